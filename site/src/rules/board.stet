@@ -1,0 +1,87 @@
+// All that a sign holds: the last length that it heard for each line, and where its last reader
+// went. Nothing here can see the real lines.
+import ./counters { Counter, Wing, counter_count, counters_per_wing, wing_count }
+
+// A procession breaks after this many followers. Otherwise a crowd of nothing but followers would
+// go to one counter for ever.
+pub const longest_procession = 40
+
+// Counters that tie take turns at being named, and each turn lasts for this many bulletins.
+const bulletins_per_turn = 4
+
+// The lengths of one wing's lines, as they were at the tick `counted_at`.
+pub data Bulletin { wing: Wing, lengths: List<Size>, counted_at: Int }
+  where lengths.size == counters_per_wing
+
+// `counted_at` is none for a wing that the board hasn't heard from.
+pub type Board {
+  pub readonly lengths: List<Size>,
+  pub readonly counted_at: List<Int?>,
+  pub readonly named: Counter = 0,
+  pub readonly last_choice: Counter? = none,
+  pub readonly procession: Int = 0,
+  bulletins_heard: Int = 0,
+} where lengths.size == counter_count and counted_at.size == wing_count
+  // A board always names a line that's as short as any it has heard of.
+  claim every length in @lengths { @lengths[@named] <= length }
+
+pub fn Board.new() -> Board {
+  Board { lengths: List.filled(counter_count, 0), counted_at: List.filled(wing_count, none) }
+}
+
+// Nobody reads a board until it has heard from every wing.
+pub fn Board.is_complete(self) -> Bool { @counted_at.all(tick => tick is not none) }
+
+pub fn Board.post(edit self, bulletin: Bulletin) {
+  spec first = bulletin.wing * counters_per_wing
+
+  claim every counter in 0..counter_count {
+    @lengths[counter]
+      == if first <= counter < first + counters_per_wing {
+        bulletin.lengths[counter - first]
+      } else {
+        (old @lengths)[counter]
+      }
+  }
+
+  for k, length in bulletin.lengths { @lengths[counters.first_in(bulletin.wing) + k] = length }
+  @counted_at[bulletin.wing] = bulletin.counted_at
+  @bulletins_heard += 1
+  @named = shortest(@lengths, @bulletins_heard / bulletins_per_turn)
+}
+
+// Of several lines that are equally short, this picks one in the quietest wing.
+fn shortest(lengths: [Size], turn: Int) -> Counter {
+  require lengths.size == counter_count
+  claim every length in lengths { lengths[result] <= length }
+
+  var best: Counter = 0
+  for counter in 1..counter_count {
+    is_shorter = lengths[counter] < lengths[best]
+    is_tied = lengths[counter] == lengths[best]
+    if is_shorter
+        or (is_tied and tie_rank(lengths, counter, turn) < tie_rank(lengths, best, turn)) {
+      best = counter
+    }
+  }
+
+  best
+}
+
+fn tie_rank(lengths: [Size], counter: Counter, turn: Int) -> (Int, Int) {
+  first = counters.first_in(counters.wing_of(counter))
+  (lengths[first..first + counters_per_wing].sum(), (counter + turn) % counters_per_wing)
+}
+
+// Where the person ahead went, if there's anyone to follow.
+pub fn Board.person_ahead(self) -> Counter? {
+  if @procession < longest_procession { @last_choice } else { none }
+}
+
+pub fn Board.see_off(edit self, counter: Counter, is_following: Bool) {
+  claim @last_choice == counter
+  claim @lengths == old @lengths and @named == old @named
+
+  @last_choice = counter
+  @procession = if is_following { @procession + 1 } else { 0 }
+}
