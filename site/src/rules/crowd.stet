@@ -1,0 +1,112 @@
+// Everyone who has come to the palace. Other modules can only move visitors between walking,
+// waiting and served through these methods, so the rules here hold whatever they do.
+import shading { Vec2 }
+import ./counters { Counter, counter_count }
+import ./habits { Habit }
+import ./visitors { Body, Visitor }
+
+pub data Waiter { visitor: Visitor, joined_at: Int }
+
+// Each counter has a line, whose first visitor is at the desk.
+pub type Crowd {
+  pub readonly arrived: Int = 0,
+  pub readonly walkers: List<Visitor> = [],
+  pub readonly lines: List<List<Waiter>>,
+  pub readonly served: Int = 0,
+} where lines.size == counter_count
+  // Arrivals always equal those walking, waiting and served.
+  claim @arrived == @walkers.size + @lines.sum(line => line.size) + @served
+  // Nobody stands in a line that they didn't choose.
+  claim every counter, line in @lines {
+    every waiter in line { waiter.visitor.counter() == counter }
+  }
+
+pub fn Crowd.new() -> Crowd { Crowd { lines: List.filled(counter_count, []) } }
+
+// The figures that the page shows.
+pub data Headcount { arrived: Int = 0, walking: Int = 0, waiting: Int = 0, served: Int = 0 }
+
+pub fn Crowd.headcount(self) -> Headcount {
+  claim result.arrived == result.walking + result.waiting + result.served
+  claim result.arrived == @arrived and result.served == @served and result.walking == @walkers.size
+
+  waiting = @lines.sum(line => line.size)
+  Headcount { arrived: @arrived, walking: @walkers.size, waiting, served: @served }
+}
+
+pub fn Crowd.admit(edit self, habit: Habit, body: Body) {
+  claim @arrived == old @arrived + 1 and @walkers.size == old @walkers.size + 1
+
+  @walkers.push(Visitor(@arrived, habit, body))
+  @arrived += 1
+}
+
+// A walker goes to the back of the line that it chose. The last walker takes over its index.
+pub fn Crowd.join_line(edit self, index: Int, now: Int) {
+  require 0 <= index < @walkers.size
+
+  spec visitor = (old @walkers)[index]
+
+  claim every counter, line in old @lines {
+    if visitor.counter() == counter {
+      identical(@lines[counter][..], line + [Waiter { visitor, joined_at: now }])
+    } else {
+      identical(@lines[counter], line)
+    }
+  }
+
+  chosen = @walkers[index].counter() else return
+  @lines[chosen].push(Waiter { visitor: @walkers.swap_remove(index), joined_at: now })
+}
+
+// Serves whoever is first in a counter's line.
+pub fn Crowd.serve(edit self, counter: Counter) -> Waiter? {
+  spec line = (old @lines)[counter]
+
+  claim if line.size == 0 { result is none and identical(self, old self) }
+  claim if line.size > 0 {
+    identical(result, some(line[0])) and @served == old @served + 1
+  }
+
+  claim if line.size > 0 { identical(@lines[counter][..], line[1..]) }
+
+  if @lines[counter].is_empty() { return none }
+  @served += 1
+  @lines[counter].remove(0)
+}
+
+pub fn Crowd.each_walker(edit self, change: fn(edit Visitor)) {
+  for edit walker in @walkers { change(edit walker) }
+}
+
+// `move` is given a counter, a place in its line, and the body that has that place.
+pub fn Crowd.each_in_line(edit self, move: fn(Counter, Int, edit Body)) {
+  for counter in 0..counter_count {
+    for place in 0..@lines[counter].size {
+      move(counter, place, edit @lines[counter][place].visitor.body)
+    }
+  }
+}
+
+// Teaches a habit to everyone who `is_reached`. Any who learn it in a line leave that line.
+pub fn Crowd.teach(edit self, habit: Habit, is_reached: fn(Vec2) -> Bool) {
+  claim @arrived == old @arrived and @served == old @served
+
+  for counter in 0..counter_count {
+    var place = 0
+    while place < @lines[counter].size {
+      visitor = @lines[counter][place].visitor
+      if visitor.habit != habit and is_reached(visitor.body.at) {
+        @leave_line(counter, place)
+      } else {
+        place += 1
+      }
+    }
+  }
+
+  @each_walker((edit walker) => if is_reached(walker.body.at) { walker.learn(habit) })
+}
+
+fn Crowd.leave_line(edit self, counter: Counter, place: Int) {
+  @walkers.push(@lines[counter].remove(place).visitor)
+}

@@ -1,0 +1,69 @@
+import shading { vec2 }
+import ./board { Bulletin }
+import ./habits { Pair }
+import ./signs { Sign }
+
+// A sign that gives every line as 9 long, apart from one that's empty.
+fn sign_naming(counter: Counter) -> Sign {
+  var sign = Sign(counter, vec2(52, 50))
+  for wing in 0..counters.wing_count {
+    lengths: List<Size> = List.filled_by(5, k => if wing * 5 + k == counter { 0 } else { 9 })
+    sign.send_dove(Bulletin { wing, lengths, counted_at: 0 })
+  }
+
+  sign.fly_doves(1_000_000)
+  sign
+}
+
+fn body_at(x: F32) -> Body { Body { at: vec2(x, 0), was_at: vec2(x, 0) } }
+
+// Trusters who stand at x = 0, 1, 2 and so on, in a counter's line.
+fn line_of(length: Int, counter: Counter) -> Crowd {
+  var crowd = Crowd(), sign = sign_naming(counter)
+  for k in 0..length {
+    crowd.admit(:trust, body_at(F32(k)))
+    crowd.each_walker((edit walker) => walker.read(edit sign, Pair { first: 0, second: 1 }))
+    crowd.join_line(0, k)
+  }
+
+  crowd
+}
+
+test "a line is served in the order that it was joined" {
+  var crowd = line_of(3, 8)
+  expect crowd.serve(7) is none
+  expect crowd.serve(8)?.joined_at == 0 and crowd.serve(8)?.joined_at == 1
+  expect crowd.headcount() == Headcount { arrived: 3, walking: 0, waiting: 1, served: 2 }
+}
+
+test "a visitor who hasn't read a sign can't join a line" {
+  var crowd = Crowd()
+  crowd.admit(:trust, body_at(0))
+  crowd.join_line(0, 0)
+  expect crowd.headcount() == Headcount { arrived: 1, walking: 1 }
+}
+
+test "those who learn a new habit leave their line undecided, and the rest close up" {
+  var crowd = line_of(5, 8)
+  crowd.teach(:compare, at => 0.5 < at.x < 2.5)
+  expect crowd.lines[8].map(waiter => waiter.visitor.id) == [0, 3, 4]
+  expect crowd.walkers.map(walker => (walker.id, walker.habit, walker.counter()))
+    == [(1, Habit.compare, none), (2, Habit.compare, none)]
+}
+
+test "teaching visitors the habit that they have changes nothing" {
+  var crowd = line_of(5, 8)
+  crowd.teach(:trust, _ => true)
+  expect crowd == line_of(5, 8)
+}
+
+test "a visitor reads each sign once, and never one that's still waiting for news" {
+  var visitor = Visitor(0, :trust, body_at(0)), first = sign_naming(3), second = sign_naming(20)
+  expect visitor.can_read(first) and not visitor.can_read(Sign(99, vec2(52, 50)))
+
+  visitor.read(edit first, Pair { first: 0, second: 1 })
+  expect visitor.counter() == 3 and not visitor.can_read(first) and visitor.can_read(second)
+
+  visitor.read(edit second, Pair { first: 0, second: 1 })
+  expect visitor.counter() == 20 and not visitor.can_read(first)
+}

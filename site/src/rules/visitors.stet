@@ -1,0 +1,58 @@
+// One visitor, and what it has made up its mind to do.
+import shading { Vec2 }
+import ./counters { Counter }
+import ./habits { Choice, Habit, Pair }
+import ./signs { Sign }
+
+// Where a visitor stands, and stood a tick ago. `velocity` is in tiles for each tick.
+pub data Body { at: Vec2, was_at: Vec2, velocity: Vec2 = Vec2.zero(), pace: F32 = 1 }
+
+// `counted_at` is the tick when the line that was picked had the length that the sign gave.
+pub data Decision { choice: Choice, counted_at: Int }
+
+// Only `read` can give a visitor a decision.
+pub type Visitor {
+  pub readonly id: Int,
+  pub body: Body,
+  pub readonly habit: Habit,
+  pub readonly decision: Decision? = none,
+  signs_read: List<Int> = [],
+}
+  // Whatever happens to a comparer, it's never bound for the line that it read was the longer.
+  claim if @habit == :compare and @decision is some(decision) {
+    decision.choice.reason is :beat(other) and decision.choice.picked.length <= other.length
+  }
+
+pub fn Visitor.new(id: Int, habit: Habit, body: Body) -> Visitor { Visitor { id, body, habit } }
+
+pub fn Visitor.counter(self) -> Counter? {
+  @decision.map(decision => decision.choice.picked.counter)
+}
+
+// A visitor thinks again at each sign that it passes, but only once, so that two signs can't send
+// it back and forth for ever.
+pub fn Visitor.can_read(self, sign: Sign) -> Bool {
+  not @signs_read.has(sign.id) and sign.board.is_complete()
+}
+
+pub fn Visitor.read(edit self, edit sign: Sign, pair: Pair) {
+  claim @decision?.choice == habits.choose(old @habit, (old sign).board, pair)
+  claim sign.board.last_choice == @counter()
+  claim sign.board.lengths == (old sign).board.lengths
+
+  choice = habits.choose(@habit, sign.board, pair)
+  counter = choice.picked.counter
+  counted_at =
+    sign.board.counted_at[counters.wing_of(counter)] else panic("the board is incomplete")
+  @decision = Decision { choice, counted_at }
+  @signs_read.push(sign.id)
+  sign.see_off(counter, choice.reason == :followed)
+}
+
+// A visitor with a new habit drops what it decided by the old one, and has to find a sign again.
+pub fn Visitor.learn(edit self, habit: Habit) {
+  claim @habit == habit
+  claim if habit == old @habit { identical(self, old self) } else { @decision is none }
+
+  if habit != @habit { self = Visitor(@id, habit, @body) }
+}
