@@ -1,0 +1,125 @@
+import ./visitors { Visitor }
+
+pub fn run_for(edit palace: Palace, seconds: Int) {
+  for _ in 0..seconds * ticks_per_second { palace.tick() }
+}
+
+pub fn everyone_in(palace: Palace) -> List<Visitor> {
+  palace.crowd.walkers + palace.crowd.lines.flat_map(line => line.map(waiter => waiter.visitor))
+}
+
+fn palace_of(habit: Habit) -> Palace { Palace { ..Palace(1), lessons: [habit, habit, habit] } }
+
+fn wing_totals(palace: Palace) -> List<Int> {
+  List.filled_by(wing_count, wing => palace.count_lines(wing).lengths.sum())
+}
+
+fn busiest_wing(palace: Palace) -> Int {
+  totals = wing_totals(palace)
+  totals.find(totals.max() else 0) else panic("there are always wings")
+}
+
+test "trusters slosh from wing to wing, and leave some wings empty meanwhile" {
+  set_time_limit(2m)
+  var palace = palace_of(:trust), busiest = Set<Int>()
+  run_for(edit palace, 30)
+  for _ in 0..10 {
+    run_for(edit palace, 10)
+    totals = wing_totals(palace)
+    expect totals.any(total => total > 200) and totals.any(total => total < 20)
+    busiest.add(busiest_wing(palace))
+  }
+
+  expect busiest.size >= 5
+}
+
+test "comparers spread out evenly" {
+  set_time_limit(2m)
+  var palace = palace_of(:compare)
+  run_for(edit palace, 40)
+  for _ in 0..6 {
+    run_for(edit palace, 10)
+    expect palace.crowd.lines.all(line => line.size < 40)
+    expect palace.crowd.lines.count(line => not line.is_empty()) > counter_count / 2
+  }
+}
+
+test "a sign shows what a line really was when it was counted, a dove's flight ago" {
+  set_time_limit(2m)
+  var palace = Palace(2), history = List<List<Int>>()
+  for _ in 0..40 * ticks_per_second {
+    // Lines are counted at the start of a tick, so history[t - 1] is what was counted at tick t.
+    history.push(palace.crowd.lines.map(line => line.size))
+    palace.tick()
+    for sign in palace.signs {
+      for counter, length in sign.board.lengths {
+        wing = counters.wing_of(counter)
+        counted_at = sign.board.counted_at[wing] else panic("the board is incomplete")
+        expect length == if counted_at < 1 { 0 } else { history[counted_at - 1][counter] }
+
+        flight = (sign.at - plan.dovecote(wing)).length() / 6 * ticks_per_second
+        expect flight - 1 <= F32(palace.now - counted_at) <= flight + ticks_between_doves + 1
+      }
+    }
+  }
+
+  expect palace.signs[1].board.lengths.any(length => length > 50)
+}
+
+test "while the doves are grounded, nobody's choice depends on the real lines" {
+  set_time_limit(2m)
+  var busy = Palace(3)
+  run_for(edit busy, 30)
+  busy.settings.dove_speed = 0
+
+  // Clerks draw random numbers too, so they're all kept busy for the two palaces to draw alike.
+  busy.busy_until.fill(1_000_000)
+  var emptied = copy busy
+  for counter in 0..counter_count {
+    while emptied.crowd.serve(counter) is not none {}
+  }
+
+  expect busy.crowd.served + 200 < emptied.crowd.served
+  for _ in 0..200 {
+    busy.admit_at(1)
+    emptied.admit_at(1)
+  }
+
+  expect choices_at_signs(edit busy) == choices_at_signs(edit emptied)
+}
+
+// Stands every walker in front of a sign, each with one of the three habits, and has them read it.
+fn choices_at_signs(edit palace: Palace) -> List<Counter?> {
+  at = palace.signs[1].at
+  palace.crowd.each_walker((edit walker) => {
+    walker = Visitor(walker.id, Habit.all[walker.id % 3], Body { at, was_at: at })
+  })
+
+  palace.spread_news()
+  palace.read_signs()
+  expect palace.crowd.walkers.all(walker => walker.counter() is not none)
+  palace.crowd.walkers.map(walker => walker.counter())
+}
+
+test "once the gates shut, everyone who came is served, and nobody has gone through a wall" {
+  set_time_limit(2m)
+  var palace = Palace(4)
+  run_for(edit palace, 25)
+  palace.settings.arrivals = 0
+  for _ in 0..120 {
+    run_for(edit palace, 1)
+    inside = everyone_in(palace)
+    expect inside.all(visitor => routes.is_open(visitor.body.at))
+    expect Set.of(inside.map(visitor => visitor.id)).size
+      == palace.crowd.arrived - palace.crowd.served
+  }
+
+  expect palace.crowd.served == palace.crowd.arrived and 950 < palace.crowd.arrived < 1150
+}
+
+test "the gates stay shut while the palace is full" {
+  var palace = Palace(5)
+  for _ in 0..capacity - 1 { palace.admit_at(0) }
+  for _ in 0..10 { palace.admit_visitors() }
+  expect palace.crowd.arrived == capacity
+}
