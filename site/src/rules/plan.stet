@@ -27,13 +27,13 @@ pub const lane_spacing: F32 = 3
 pub data Hall { back: Vec2, inward: Vec2 }
 
 pub const halls: List<Hall> = [
-  Hall { back: vec2(2, 46), inward: vec2(1, 0) },
-  Hall { back: vec2(2, 29), inward: vec2(1, 0) },
+  Hall { back: vec2(2, 47), inward: vec2(1, 0) },
+  Hall { back: vec2(2, 28), inward: vec2(1, 0) },
   Hall { back: vec2(31, 2), inward: vec2(0, 1) },
   Hall { back: vec2(52, 2), inward: vec2(0, 1) },
   Hall { back: vec2(73, 2), inward: vec2(0, 1) },
-  Hall { back: vec2(102, 29), inward: vec2(-1, 0) },
-  Hall { back: vec2(102, 46), inward: vec2(-1, 0) },
+  Hall { back: vec2(102, 28), inward: vec2(-1, 0) },
+  Hall { back: vec2(102, 47), inward: vec2(-1, 0) },
 ]
 
 // `across` is measured from the wing's middle, and runs clockwise round the palace.
@@ -97,4 +97,21 @@ pub fn is_in_porch(at: Vec2) -> Bool {
   }
 
   false
+}
+
+// How far a place is outside the court, the porches and the wings. The walls stand there.
+pub fn outside_rooms(at: Vec2) -> F32 {
+  var nearest = outside_box(at, court_center, court_half_size)
+
+  // Each room is stretched into the court, so that there's no seam where they meet.
+  for gate in 0..gate_count {
+    nearest = min(nearest, outside_box(at, porch(gate), porch_half_size + vec2(0, 1.5)))
+  }
+
+  for hall in halls {
+    half_size = vec2(wing_half_width - 1, wing_depth / 2 + 1)
+    nearest = min(nearest, outside_box(hall.local(at), vec2(0, wing_depth / 2 + 2), half_size))
+  }
+
+  nearest
 }

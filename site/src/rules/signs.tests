@@ -1,6 +1,6 @@
 import shading { vec2 }
 
-// It's 30 tiles from the dovecote of wing 3, and 50 from that of wing 1.
+// It's 30 tiles from the dovecote of wing 3, and just over 50 from that of wing 1.
 fn test_sign() -> Sign { Sign(0, vec2(52, 32)) }
 
 fn news(wing: Wing, length: Size, counted_at: Int) -> Bulletin {

@@ -1,0 +1,40 @@
+// Helpers for the tests that open the page in a tab with a GPU, and look at its picture.
+import shading { Vec2 }
+import test_tabs { BrowserTab, TestColor, css, open_blank_tab, wait }
+
+pub const canvas = "canvas"
+
+// Drawing in software is slow, so it's off except during `redraw`.
+pub fn open_palace() -> BrowserTab {
+  tab = open_blank_tab()
+  tab.add_gpu()
+  tab.resize(1040, 600)
+  tab.set_gpu_drawing(false)
+  tab.visit("/")
+  wait(50ms)
+  tab
+}
+
+pub fn redraw(tab: BrowserTab) {
+  tab.set_gpu_drawing(true)
+  wait(20ms)
+  tab.set_gpu_drawing(false)
+}
+
+// Where a place in the palace is on the canvas, before any zooming.
+pub fn pixel_of(tab: BrowserTab, at: Vec2) -> (F64, F64) {
+  box = tab.bounding_box(css(canvas))
+  scale = min(box.width / 104.0, box.height / 60.0)
+  (box.width / 2.0 + (F64(at.x) - 52.0) * scale, box.height / 2.0 + (F64(at.y) - 30.0) * scale)
+}
+
+pub fn color_at(tab: BrowserTab, at: Vec2) -> TestColor {
+  (x, y) = pixel_of(tab, at)
+  tab.color_at(css(canvas), x, y)
+}
+
+pub fn is_carpet(color: TestColor) -> Bool { color.b > color.g + 15 and color.r >= color.g }
+
+pub fn is_marble(color: TestColor) -> Bool {
+  45 < color.g < 120 and color.b > color.r + 8 and color.g > color.r
+}

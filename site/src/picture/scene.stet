@@ -1,0 +1,44 @@
+// Draws the palace, from the floor up.
+import browser
+import graphics { Frame, RenderPass }
+import shading { Camera2d, Rgb, Vec2, black }
+import ../rules/palace { Palace, ticks_per_second }
+import ../rules/plan
+import ./court
+import ./garden
+import ./rugs { Rugs }
+import ./stage { Stage }
+import ./wings
+
+pub fn draw(canvas: HTMLCanvasElement, camera: Camera2d, palace: Palace, rugs: Rugs) {
+  frame = Frame.new(canvas)
+  seconds = F32(palace.now) / ticks_per_second
+  stage = Stage { camera, pixel: camera.size.y / F32(frame.height), seconds }
+  frame.render_to_screen(black, (edit pass) => {
+    pass.camera = camera
+    pass.fill(pixel => ground_color(pixel.position_2d(), rugs, stage))
+  })
+}
+
+fn ground_color(at: Vec2, rugs: Rugs, stage: Stage) -> Rgb {
+  beyond = plan.outside_rooms(at)
+  ground = if beyond > 0.5 {
+    garden.color_at(at, beyond - 1, stage)
+  } else {
+    floor_color(at, rugs, stage)
+  }
+
+  court.with_walls(ground, at, beyond, stage)
+}
+
+fn floor_color(at: Vec2, rugs: Rugs, stage: Stage) -> Rgb {
+  for hall in plan.halls {
+    local = hall.local(at)
+    if local.x.abs() < plan.wing_half_width and local.y < plan.wing_depth {
+      return wings.color_at(hall, at, rugs, stage)
+    }
+  }
+
+  carpeted = rugs.over_marble(court.marble(at, stage), at, stage)
+  court.with_fountain(carpeted, at, stage) * court.light(at)
+}
