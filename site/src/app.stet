@@ -3,9 +3,7 @@ import browser
 import gpu
 import graphics
 import ./lens { Lens }
-import ./picture/rugs { Rugs }
-import ./picture/scene
-import ./rules/palace { Palace }
+import ./world { World }
 
 var screen: HTMLCanvasElement? = none
 var has_gpu: Bool? = none
@@ -23,16 +21,25 @@ task find_gpu {
   }
 }
 
+// The palace is all on the CPU, so it outlasts a lost GPU.
 task play {
-  run while @has_gpu == true and @screen is some(canvas)
+  run while @screen is some(canvas)
 
-  palace = Palace(1)
-  rugs = Rugs(palace.carpets)
+  var world = World(1)
+  var last_frame = await Window.next_frame()
   loop {
-    _ = await Window.next_frame()
+    now = await Window.next_frame()
+    seconds = (now - last_frame) / 1000.0
+    last_frame = now
+    if @has_gpu != true {
+      world.forget_gpu()
+      continue
+    }
+
     graphics.resize_to_display(canvas)
     lens = Lens { width: F64(canvas.client_width), height: F64(canvas.client_height) }
-    scene.draw(canvas, lens.camera(), palace, rugs)
+    world.advance(seconds)
+    world.draw(canvas, lens.camera())
   }
 }
 

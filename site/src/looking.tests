@@ -1,6 +1,7 @@
 // Helpers for the tests that open the page in a tab with a GPU, and look at its picture.
 import shading { Vec2 }
 import test_tabs { BrowserTab, TestColor, css, open_blank_tab, wait }
+import ./rules/habits { Habit }
 
 pub const canvas = "canvas"
 
@@ -37,4 +38,13 @@ pub fn is_carpet(color: TestColor) -> Bool { color.b > color.g + 15 and color.r 
 
 pub fn is_marble(color: TestColor) -> Bool {
   45 < color.g < 120 and color.b > color.r + 8 and color.g > color.r
+}
+
+// Which habit's color this is, if it's any of them.
+pub fn habit_of(color: TestColor) -> Habit? {
+  (r, g, b) = (color.r, color.g, color.b)
+  if r > 150 and g * 10 < r * 5 and b * 10 < r * 5 { return :trust }
+  if g > 130 and b > 120 and r * 10 < g * 5 { return :compare }
+  if r > 150 and g * 10 > r * 7 and b * 10 < r * 4 { return :follow }
+  none
 }

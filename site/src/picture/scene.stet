@@ -1,22 +1,31 @@
 // Draws the palace, from the floor up.
 import browser
+import gpu { Buffer }
 import graphics { Frame, RenderPass }
 import shading { Camera2d, Rgb, Vec2, black }
 import ../rules/palace { Palace, ticks_per_second }
 import ../rules/plan
 import ./court
+import ./figures
 import ./garden
 import ./rugs { Rugs }
 import ./stage { Stage }
 import ./wings
 
-pub fn draw(canvas: HTMLCanvasElement, camera: Camera2d, palace: Palace, rugs: Rugs) {
+// `blend` is how far this frame is between the last tick and the latest one.
+pub fn draw(canvas: HTMLCanvasElement, camera: Camera2d, palace: Palace, blend: F32, rugs: Rugs) {
   frame = Frame.new(canvas)
-  seconds = F32(palace.now) / ticks_per_second
+  seconds = (F32(palace.now) + blend) / ticks_per_second
   stage = Stage { camera, pixel: camera.size.y / F32(frame.height), seconds }
   frame.render_to_screen(black, (edit pass) => {
     pass.camera = camera
     pass.fill(pixel => ground_color(pixel.position_2d(), rugs, stage))
+    pass.draw_quads(
+      Buffer.of(figures.of_crowd(palace.crowd, blend)),
+      :premultiplied,
+      figure => figure.quad(),
+      (pixel, figure) => figure.color_at(pixel.position_2d(), stage),
+    )
   })
 }
 

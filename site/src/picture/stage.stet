@@ -1,9 +1,21 @@
 // What every shader needs to know about a frame, and the shapes and colors that they share.
 import shading { Camera2d, Rgb, Rgba, Vec2, saturate, smoothstep, srgb, vec2 }
+import ../rules/habits { Habit }
 
 pub const gold = srgb(0xd9a94e)
 pub const ink = srgb(0x120d1c)
 pub const lamplight = srgb(0xffc478)
+
+const coral = srgb(0xff5f56)
+const turquoise = srgb(0x35e0cf)
+const saffron = srgb(0xffcf3f)
+
+// style.css has the same three colors.
+pub table color_of(habit: Habit) -> Rgb {
+  :trust   => coral
+  :compare => turquoise
+  :follow  => saffron
+}
 
 // Everything's shadow falls this way, by this much for each tile of its height.
 pub const shadow_fall = vec2(0.45, 0.6)

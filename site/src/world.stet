@@ -1,0 +1,37 @@
+// Keeps the palace in step with the page's frames, and draws it.
+import browser
+import shading { Camera2d }
+import ./picture/rugs { Rugs }
+import ./picture/scene
+import ./rules/palace { Palace, ticks_per_second }
+
+// The first picture is of a palace that has been open for this many seconds.
+pub const head_start = 36
+
+// A hidden tab gets no frames, so a gap between two frames counts for no more than this.
+const longest_frame = 0.1
+
+// `blend` is the part of a tick that has passed since the latest one. `rugs` is none until the GPU
+// has been given the carpets.
+pub type World { pub palace: Palace, blend: F64 = 0.0, rugs: Rugs? = none }
+
+pub fn World.new(seed: Int) -> World {
+  var palace = Palace(seed)
+  for _ in 0..head_start * ticks_per_second { palace.tick() }
+  World { palace }
+}
+
+pub fn World.advance(edit self, seconds: F64) {
+  @blend += min(seconds, longest_frame) * ticks_per_second
+  while @blend >= 1.0 {
+    @palace.tick()
+    @blend -= 1.0
+  }
+}
+
+pub fn World.forget_gpu(edit self) { @rugs = none }
+
+pub fn World.draw(edit self, canvas: HTMLCanvasElement, camera: Camera2d) {
+  if @rugs is none { @rugs = Rugs(@palace.carpets) }
+  if @rugs is some(rugs) { scene.draw(canvas, camera, @palace, F32(@blend), rugs) }
+}
