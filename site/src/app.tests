@@ -3,6 +3,8 @@ import test_tabs { open_tab, wait }
 import ./looking { color_at, habit_of, is_carpet, is_marble, open_palace, redraw }
 import ./rules/habits { Habit }
 import ./rules/palace { everyone_in }
+import ./rules/plan
+import ./rules/visitors { Visitor }
 
 with test_tabs
 
@@ -26,15 +28,19 @@ test "visitors are drawn where they are, in the colors of their habits" {
   tab = open_palace()
   redraw(tab)
 
-  // The page's palace has the same seed, and is no more than a tick ahead of this one. A visitor
-  // may be hidden by someone in front, so most of them have to show and not all.
-  twin = World(1).palace
+  // The page's palace has the same seed, and has only just started.
+  everyone = everyone_in(World(1).palace)
+  in_view = everyone.filter(visitor => not everyone.any(other => hides(other, visitor)))
   for habit in Habit.all {
-    sample = everyone_in(twin).filter(visitor => visitor.habit == habit).reversed()[..20]
-    seen =
-      sample.count(visitor => habit_of(color_at(tab, visitor.body.at - vec2(0, 0.25))) == habit)
-    expect seen >= 12
+    for visitor in in_view.filter(visitor => visitor.habit == habit).reversed()[..8] {
+      expect habit_of(color_at(tab, visitor.body.at - vec2(0.03, 0.25))) == habit
+    }
   }
+}
+
+fn hides(other: Visitor, visitor: Visitor) -> Bool {
+  offset = other.body.at - visitor.body.at
+  other.id != visitor.id and offset.x.abs() < 0.6 and -0.2 < offset.y < 1.3
 }
 
 test "the palace is drawn again after the GPU is lost" {
@@ -50,4 +56,20 @@ test "a browser with no GPU is told so" {
   tab = open_tab("/")
   wait(50ms)
   expect tab.is_visible("This page needs WebGPU.")
+}
+
+test "each counter has a desk, and a clerk who's red in the face if its line is long" {
+  set_time_limit(2m)
+  tab = open_palace()
+  redraw(tab)
+  lines = World(1).palace.crowd.lines
+  expect lines.any(line => line.size > 65) and lines.any(line => line.is_empty())
+  for counter, line in lines {
+    lamp = plan.in_lane(counter, -0.5) - plan.hall_of(counter).inward.perpendicular() * 0.7
+    expect color_at(tab, lamp).r > 150
+
+    face = color_at(tab, plan.in_lane(counter, -1.35) - vec2(0, 0.2))
+    if line.size > 65 { expect face.r > face.g + 40 }
+    if line.is_empty() { expect face.r < face.g + 45 }
+  }
 }

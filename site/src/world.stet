@@ -6,7 +6,7 @@ import ./picture/scene
 import ./rules/palace { Palace, ticks_per_second }
 
 // The first picture is of a palace that has been open for this many seconds.
-pub const head_start = 36
+pub const head_start = 70
 
 // A hidden tab gets no frames, so a gap between two frames counts for no more than this.
 const longest_frame = 0.1

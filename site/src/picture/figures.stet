@@ -2,15 +2,14 @@
 import shading {
   Quad, Rgba, Vec2, fract, random, saturate, sin, smoothstep, srgb, transparent, vec2,
 }
-import ../rules/crowd { Crowd }
 import ../rules/habits { Habit }
+import ../rules/palace { Departure, Palace, departure_ticks }
 import ../rules/plan { outside_box }
 import ../rules/visitors { Visitor }
-import ./stage { Stage, color_of, ink, over }
+import ./stage { Stage, color_of, ink, over, paper }
 
 const pale_skin = srgb(0xf6d7bd)
 const dark_skin = srgb(0x8a5636)
-const paper = srgb(0xfff6e0)
 
 // `at` is where its feet are. `look` is a random number that makes it a little unlike the others.
 pub data Figure { at: Vec2, velocity: Vec2, habit: Habit, look: F32, opacity: F32 = 1 }
@@ -22,13 +21,25 @@ pub fn Figure.new(visitor: Visitor, blend: F32) -> Figure {
   Figure { at, velocity: body.at - body.was_at, habit: visitor.habit, look: random(visitor.id) }
 }
 
+// Someone who's been served slips past the desk, and fades away.
+fn Figure.departing(departure: Departure, tick: F32) -> Figure {
+  progress = saturate((tick - F32(departure.served_at)) / departure_ticks)
+  inward = plan.hall_of(departure.counter).inward
+  exit = plan.in_lane(departure.counter, -1.2) + inward.perpendicular() * 1.5
+  figure = Figure(departure.visitor, 1)
+  at = figure.at.mix(exit, progress)
+  Figure { ..figure, at, velocity: inward * -0.15, opacity: smoothstep(1, 0.5, progress) }
+}
+
 // They're sorted so that those in front cover those behind.
-pub fn of_crowd(crowd: Crowd, blend: F32) -> List<Figure> {
-  var figures = crowd.walkers.map(walker => Figure(walker, blend))
-  for line in crowd.lines {
+pub fn in_palace(palace: Palace, blend: F32) -> List<Figure> {
+  var figures = palace.crowd.walkers.map(walker => Figure(walker, blend))
+  for line in palace.crowd.lines {
     for waiter in line { figures.push(Figure(waiter.visitor, blend)) }
   }
 
+  tick = F32(palace.now) + blend
+  for departure in palace.departures { figures.push(Figure.departing(departure, tick)) }
   figures.sort_by(figure => figure.at.y)
   figures
 }

@@ -6,6 +6,7 @@ import shading { Camera2d, Rgb, Vec2, black }
 import ../rules/palace { Palace, ticks_per_second }
 import ../rules/plan
 import ./court
+import ./desks
 import ./figures
 import ./garden
 import ./rugs { Rugs }
@@ -21,7 +22,13 @@ pub fn draw(canvas: HTMLCanvasElement, camera: Camera2d, palace: Palace, blend: 
     pass.camera = camera
     pass.fill(pixel => ground_color(pixel.position_2d(), rugs, stage))
     pass.draw_quads(
-      Buffer.of(figures.of_crowd(palace.crowd, blend)),
+      Buffer.of(desks.in_palace(palace, blend)),
+      :premultiplied,
+      desk => desk.quad(),
+      (pixel, desk) => desk.color_at(pixel.position_2d(), stage),
+    )
+    pass.draw_quads(
+      Buffer.of(figures.in_palace(palace, blend)),
       :premultiplied,
       figure => figure.quad(),
       (pixel, figure) => figure.color_at(pixel.position_2d(), stage),

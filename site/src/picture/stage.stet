@@ -4,6 +4,7 @@ import ../rules/habits { Habit }
 
 pub const gold = srgb(0xd9a94e)
 pub const ink = srgb(0x120d1c)
+pub const paper = srgb(0xfff6e0)
 pub const lamplight = srgb(0xffc478)
 
 const coral = srgb(0xff5f56)

@@ -4,12 +4,12 @@ import shading { Vec2, vec2 }
 import ./board { Bulletin }
 import ./carpets { Carpets }
 import ./counters { Counter, Wing, counter_count, counters_per_wing, wing_count }
-import ./crowd { Crowd }
+import ./crowd { Crowd, Waiter }
 import ./habits { Habit, Pair }
 import ./plan { Gate }
 import ./routes { Footing, Route }
 import ./signs { Sign, beats_per_tile }
-import ./visitors { Body }
+import ./visitors { Body, Visitor }
 import ./walking { Throng }
 
 pub const ticks_per_second = 20
@@ -21,15 +21,21 @@ pub const capacity = 4000
 // makes a clerk hurry, and one that's `alarming_line` long or more doubles the pace.
 const quickest_service = 11
 const slowest_service = 23
-const alarming_line = 60
+pub const alarming_line = 60
 
 const ticks_between_doves = 42
 
 pub const reading_distance: F32 = 3
-pub const waiters_per_tile: F32 = 4.5
+pub const waiters_per_tile: F32 = 4
 
 // `arrivals` is in visitors a second, and `dove_speed` in tiles a second.
 pub data Settings { arrivals: Size = 42, dove_speed: Size = 6 }
+
+// A visitor who has been served. It's remembered for `departure_ticks`, so that it can be seen to
+// go.
+pub data Departure { visitor: Visitor, counter: Counter, waited: Int, served_at: Int }
+
+pub const departure_ticks = 24
 
 // Newcomers take the habit of their gate, in `lessons`. `floor` and the routes follow from the
 // carpets and the signs. Each clerk is free from the tick in `busy_until`.
@@ -40,7 +46,8 @@ pub type Palace {
   pub readonly carpets: Carpets,
   pub readonly signs: List<Sign>,
   pub readonly lessons: List<Habit> = [:compare, :trust, :follow],
-  pub readonly busy_until: List<Int>,
+  pub readonly departures: List<Departure> = [],
+  busy_until: List<Int>,
   floor: List<Footing>,
   to_desks: List<Route>,
   to_signs: Route,
@@ -146,12 +153,12 @@ fn Palace.read_signs(edit self) {
 fn Palace.move_everyone(edit self) {
   throng = @throng()
   @crowd.each_walker((edit walker) => {
-    wish = match walker.counter() {
+    heading = match walker.counter() {
       some(counter) => @to_desks[counter].heading(walker.body.at)
       none => @to_signs.heading(walker.body.at)
     }
 
-    walking.step(edit walker.body, wish, throng, @floor)
+    walking.step(edit walker.body, walking.weave(heading, walker.id, @now), throng, @floor)
   })
 
   // Those in line shuffle up to their places, so a long line runs back along the way it came.
@@ -184,9 +191,12 @@ fn Palace.join_lines(edit self) {
 }
 
 fn Palace.serve_petitions(edit self) {
+  @departures.retain(departure => @now - departure.served_at < departure_ticks)
   for counter in 0..counter_count {
     if @now < @busy_until[counter] { continue }
-    _ = @crowd.serve(counter) else continue
+    Waiter { visitor, joined_at } = @crowd.serve(counter) else continue
+    @departures.push(Departure { visitor, counter, waited: @now - joined_at, served_at: @now })
+
     at_ease = @rng.between(quickest_service, slowest_service)
     alarm = min(@crowd.lines[counter].size, alarming_line)
     @busy_until[counter] = @now + at_ease * alarming_line / (alarming_line + alarm)

@@ -9,16 +9,23 @@ const straight = 5
 const diagonal = 7
 const unreachable = 1_000_000
 
-// Crossing a tile takes `effort` times as long as it would on carpet.
+// `effort` is the time that it takes to cross a tile, in tenths of the time on carpet. A carpet's
+// fringe is a little slower than its middle, which keeps a crowd from hugging the inside of a bend.
 pub table Footing | effort: Int {
-  carpet          | 1
-  marble          | 3
+  carpet          | 10
+  fringe          | 12
+  marble          | 30
   wall            | 0
 }
 
+const fringe_width: F32 = 0.7
+
+pub fn Footing.speed(self) -> F32 { F32(Footing.carpet.effort) / F32(@effort) }
+
 pub fn survey(carpets: Carpets) -> List<Footing> {
   List.filled_by(plan.tile_count, tile => match fixed_footing[tile] {
-    :marble if carpets.covers(tile) => Footing.carpet
+    :marble if carpets.edge_distances[tile] < -fringe_width => Footing.carpet
+    :marble if carpets.covers(tile) => Footing.fringe
     footing => footing
   })
 }
@@ -92,5 +99,6 @@ fn Route.slope(self, tile: Int, stride: Int) -> F32 {
 // How far is left to go, in tiles of carpet.
 pub fn Route.distance(self, at: Vec2) -> F32 {
   tile = plan.tile_at(at)
-  F32(@costs[tile]) / straight - (at - plan.center_of(tile)).dot(@heading(at))
+  F32(@costs[tile]) / F32(straight * Footing.carpet.effort)
+    - (at - plan.center_of(tile)).dot(@heading(at))
 }

@@ -1,15 +1,18 @@
 // How bodies move: along a route, round each other, and never through a wall.
-import shading { Vec2, saturate, vec2 }
+import math { tau }
+import shading { Vec2, direction, saturate, sin, vec2 }
 import ./plan
 import ./routes { Footing }
 import ./visitors { Body }
 
 // In tiles for each tick.
 const walking_speed: F32 = 0.23
-const hardest_shove: F32 = 0.13
+const hardest_shove: F32 = 0.16
+
+const weave_ticks = 70
 
 // Bodies push each other away when they're closer than this, and keep `wall_margin` from a wall.
-const elbow_room: F32 = 0.72
+const elbow_room: F32 = 0.8
 const wall_margin: F32 = 0.3
 
 // Where everyone stood at the start of a tick, filed by tile so that neighbors are quick to find.
@@ -52,7 +55,7 @@ fn Throng.shove(self, at: Vec2) -> Vec2 {
 
 // Takes one tick's step. `wish` is a heading, which is 1 long for a full walk and 0 to stand.
 pub fn step(edit body: Body, wish: Vec2, throng: Throng, floor: [Footing]) {
-  speed = walking_speed * body.pace / F32(floor[plan.tile_at(body.at)].effort)
+  speed = walking_speed * body.pace * floor[plan.tile_at(body.at)].speed()
   body.velocity =
     body.velocity.mix(wish * speed + throng.shove(body.at) * speed / walking_speed, 0.3)
   body.was_at = body.at
@@ -69,3 +72,8 @@ fn slide(edit body: Body, by: Vec2) {
 
 // How eagerly someone walks who has this far to go, slowing to a stop at the end.
 pub fn eagerness(distance: F32) -> F32 { saturate(distance * 0.8) }
+
+// Nobody walks quite straight. Each visitor weaves in its own time, which spreads a crowd out.
+pub fn weave(heading: Vec2, id: Int, tick: Int) -> Vec2 {
+  heading.rotate(direction(sin(F32((tick + id * 37) % weave_ticks) / weave_ticks * tau) * 0.45))
+}
