@@ -1,6 +1,8 @@
 import shading { vec2 }
 import test_tabs { open_tab, wait }
 import ./looking { color_at, habit_of, is_carpet, is_marble, open_palace, redraw }
+import ./picture/doves
+import ./picture/signposts
 import ./rules/habits { Habit }
 import ./rules/palace { everyone_in }
 import ./rules/plan
@@ -72,4 +74,24 @@ test "each counter has a desk, and a clerk who's red in the face if its line is 
     if line.size > 65 { expect face.r > face.g + 40 }
     if line.is_empty() { expect face.r < face.g + 45 }
   }
+}
+
+test "a sign has a bar for each line that it has heard of, and doves are on their way to it" {
+  set_time_limit(2m)
+  tab = open_palace()
+  redraw(tab)
+  twin = World(1).palace
+  sign = twin.signs[1]
+
+  // This looks half way up the board, which a line of 50 would just reach.
+  expect sign.board.lengths.any(length => length > 65)
+  for counter, length in sign.board.lengths {
+    color = color_at(tab, signposts.bar_foot(sign.at, counter) - vec2(0, 1.1))
+    if length > 65 { expect color.r > 130 }
+    if length < 35 { expect color.r < 130 }
+  }
+
+  birds = doves.in_palace(twin, 1).filter(bird => not bird.is_shadow and bird.size > 0.6)
+  expect birds.size > 40
+  for bird in birds[..12] { expect color_at(tab, bird.at).b > 170 }
 }

@@ -7,9 +7,12 @@ import ../rules/palace { Palace, ticks_per_second }
 import ../rules/plan
 import ./court
 import ./desks
+import ./doves
 import ./figures
 import ./garden
+import ./marks { Mark }
 import ./rugs { Rugs }
+import ./signposts
 import ./stage { Stage }
 import ./wings
 
@@ -21,19 +24,53 @@ pub fn draw(canvas: HTMLCanvasElement, camera: Camera2d, palace: Palace, blend: 
   frame.render_to_screen(black, (edit pass) => {
     pass.camera = camera
     pass.fill(pixel => ground_color(pixel.position_2d(), rugs, stage))
+    draw_marks(edit pass, floor_marks(palace), stage)
+    draw_people(edit pass, palace, blend, stage)
+    draw_marks(edit pass, raised_marks(palace, stage), stage)
     pass.draw_quads(
-      Buffer.of(desks.in_palace(palace, blend)),
+      Buffer.of(doves.in_palace(palace, blend)),
       :premultiplied,
-      desk => desk.quad(),
-      (pixel, desk) => desk.color_at(pixel.position_2d(), stage),
-    )
-    pass.draw_quads(
-      Buffer.of(figures.in_palace(palace, blend)),
-      :premultiplied,
-      figure => figure.quad(),
-      (pixel, figure) => figure.color_at(pixel.position_2d(), stage),
+      bird => bird.quad(),
+      (pixel, bird) => bird.color_at(pixel.position_2d(), stage),
     )
   })
+}
+
+fn draw_people(edit pass: RenderPass, palace: Palace, blend: F32, stage: Stage) {
+  pass.draw_quads(
+    Buffer.of(desks.in_palace(palace, blend)),
+    :premultiplied,
+    desk => desk.quad(),
+    (pixel, desk) => desk.color_at(pixel.position_2d(), stage),
+  )
+  pass.draw_quads(
+    Buffer.of(figures.in_palace(palace, blend)),
+    :premultiplied,
+    figure => figure.quad(),
+    (pixel, figure) => figure.color_at(pixel.position_2d(), stage),
+  )
+}
+
+fn draw_marks(edit pass: RenderPass, all: [Mark], stage: Stage) {
+  pass.draw_quads(
+    Buffer.of(all),
+    :premultiplied,
+    mark => mark.quad(stage),
+    (pixel, mark) => mark.color_at(pixel.position_2d(), stage),
+  )
+}
+
+fn floor_marks(palace: Palace) -> List<Mark> {
+  var all = List<Mark>()
+  for sign in palace.signs { signposts.add_to_floor(edit all, sign) }
+  all
+}
+
+fn raised_marks(palace: Palace, stage: Stage) -> List<Mark> {
+  var all = List<Mark>()
+  for sign in palace.signs { signposts.add_lights(edit all, sign, stage.seconds) }
+  for sign in palace.signs.sorted_by(sign => sign.at.y) { signposts.add_board(edit all, sign) }
+  all
 }
 
 fn ground_color(at: Vec2, rugs: Rugs, stage: Stage) -> Rgb {

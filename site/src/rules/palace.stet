@@ -97,9 +97,12 @@ pub fn Palace.tick(edit self) {
 
 // ## News
 
+// How far each dove flies in a tick.
+pub fn Palace.wingbeats(self) -> Size { @settings.dove_speed * beats_per_tile / ticks_per_second }
+
 // The wings take turns to send their doves.
 fn Palace.spread_news(edit self) {
-  beats = @settings.dove_speed * beats_per_tile / ticks_per_second
+  beats = @wingbeats()
   for edit sign in @signs { sign.fly_doves(beats) }
   for wing in 0..wing_count {
     if @now.floor_mod(ticks_between_doves) == wing * ticks_between_doves / wing_count {
