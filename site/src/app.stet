@@ -2,11 +2,19 @@
 import browser
 import gpu
 import graphics
+import ./labels { Label, Labels }
+import ./ledger { Ledger, Sum, Tides, Waits }
 import ./lens { Lens }
 import ./world { World }
 
+// Figures that changed at every frame couldn't be read.
+const ms_between_readings = 200.0
+
 var screen: HTMLCanvasElement? = none
 var has_gpu: Bool? = none
+var viewpoint = Lens {}
+var figures: Ledger? = none
+var captions: List<Label> = []
 
 // A browser may take its GPU away, as after a long sleep, and then have none for a while.
 task find_gpu {
@@ -26,7 +34,7 @@ task play {
   run while @screen is some(canvas)
 
   var world = World(1)
-  var last_frame = await Window.next_frame()
+  var last_frame = await Window.next_frame(), last_reading = -ms_between_readings
   loop {
     now = await Window.next_frame()
     seconds = (now - last_frame) / 1000.0
@@ -37,19 +45,37 @@ task play {
     }
 
     graphics.resize_to_display(canvas)
-    lens = Lens { width: F64(canvas.client_width), height: F64(canvas.client_height) }
+    @viewpoint.resize(F64(canvas.client_width), F64(canvas.client_height))
     world.advance(seconds)
-    world.draw(canvas, lens.camera())
+    world.draw(canvas, @viewpoint.camera())
+    if now - last_reading >= ms_between_readings {
+      last_reading = now
+      (@figures, @captions) = (Ledger(world.palace), labels.in_palace(world.palace))
+    }
   }
 }
 
 view Page() {
-  <main>
-    <canvas
-      role="img"
-      aria-label="A palace seen from above, with seven wings of petition counters round a marble court."
-      on.mount={@screen = element}
-    ></canvas>
-    if @has_gpu == false { <p>"This page needs WebGPU."</p> }
+  <main class="dark">
+    <div class="palace">
+      <canvas
+        role="img"
+        aria-label="A palace seen from above, with seven wings of petition counters round a marble court."
+        on.mount={@screen = element}
+      ></canvas>
+      <Labels labels={@captions} lens={@viewpoint}/>
+      if @has_gpu == false { <p class="alert">"This page needs WebGPU."</p> }
+    </div>
+    <header class="title">
+      <h1>"Everyone Picks the Short Line"</h1>
+      <p>"Each sign names the shortest line that it has heard of. Its news comes by dove."</p>
+      if @figures is some(figures) { <Sum headcount={figures.headcount}/> }
+    </header>
+    if @figures is some(figures) {
+      <aside class="ledger">
+        <section><Waits waits={figures.waits}/></section>
+        <section><Tides tides={figures.tides}/></section>
+      </aside>
+    }
   </main>
 }

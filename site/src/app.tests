@@ -95,3 +95,22 @@ test "a sign has a bar for each line that it has heard of, and doves are on thei
   expect birds.size > 40
   for bird in birds[..12] { expect color_at(tab, bird.at).b > 170 }
 }
+
+test "a lane wears through to coral where trusters have waited, and not where they haven't" {
+  set_time_limit(2m)
+  tab = open_palace()
+  redraw(tab)
+  twin = World(1).palace
+  spots = List
+    .filled_by(35, counter => plan.in_lane(counter, 12.5))
+    .filter(at => everyone_in(twin).all(visitor => (visitor.body.at - at).length() > 1.5))
+    .filter(at => doves.in_palace(twin, 1).all(bird => (bird.at - at).length() > 1))
+  worn = spots.filter(at => twin.wear.of(:trust).waited[plan.tile_at(at)] > 400)
+  unworn = spots.filter(at => twin.wear.of(:trust).waited[plan.tile_at(at)] == 0)
+  expect worn.size > 0 and unworn.size > 5
+  for color in worn.map(at => color_at(tab, at)) {
+    expect color.r > color.b + 20 and color.r > color.g + 40
+  }
+
+  for at in unworn { expect is_carpet(color_at(tab, at)) }
+}

@@ -9,12 +9,18 @@ pub const closest_zoom = 8.0
 // `width` and `height` are the canvas's, in the page's pixels.
 pub data Lens { zoom: Zoom = Zoom.new(), width: F64 = 1.0, height: F64 = 1.0 }
 
+pub fn Lens.resize(edit self, width: F64, height: F64) {
+  (@width, @height) = (max(width, 1.0), max(height, 1.0))
+}
+
 // At a zoom of 1, the whole palace just fits.
-fn Lens.pixels_per_tile(self) -> F64 { min(@width / plan.width, @height / plan.height) }
+fn Lens.fitted_tile(self) -> F64 { min(@width / plan.width, @height / plan.height) }
 
-fn Lens.across(self) -> Extent { Extent.new(@width, @pixels_per_tile() * plan.width) }
+pub fn Lens.tile_pixels(self) -> F64 { @fitted_tile() * @zoom.scale }
 
-fn Lens.down(self) -> Extent { Extent.new(@height, @pixels_per_tile() * plan.height) }
+fn Lens.across(self) -> Extent { Extent.new(@width, @fitted_tile() * plan.width) }
+
+fn Lens.down(self) -> Extent { Extent.new(@height, @fitted_tile() * plan.height) }
 
 pub fn Lens.follow(edit self, motion: Motion) {
   @zoom.follow(motion, @across(), @down(), closest_zoom)

@@ -34,10 +34,10 @@ pub fn color_at(tab: BrowserTab, at: Vec2) -> TestColor {
   tab.color_at(css(canvas), x, y)
 }
 
-pub fn is_carpet(color: TestColor) -> Bool { color.b > color.g + 15 and color.r >= color.g }
+pub fn is_carpet(color: TestColor) -> Bool { color.b > color.g + 24 and color.g < 60 }
 
 pub fn is_marble(color: TestColor) -> Bool {
-  45 < color.g < 120 and color.b > color.r + 8 and color.g > color.r
+  45 < color.g < 120 and color.r + 8 < color.b < color.g + 24 and color.g > color.r
 }
 
 // Which habit's color this is, if it's any of them.

@@ -11,8 +11,11 @@ pub const head_start = 70
 // A hidden tab gets no frames, so a gap between two frames counts for no more than this.
 const longest_frame = 0.1
 
-// `blend` is the part of a tick that has passed since the latest one. `rugs` is none until the GPU
-// has been given the carpets.
+// Carpets wear slowly, so the GPU needn't be told of it at every tick.
+const ticks_between_rugs = 10
+
+// `blend` is the part of a tick that has passed since the latest one. `rugs` is none when the GPU
+// needs a new copy of the carpets.
 pub type World { pub palace: Palace, blend: F64 = 0.0, rugs: Rugs? = none }
 
 pub fn World.new(seed: Int) -> World {
@@ -26,12 +29,13 @@ pub fn World.advance(edit self, seconds: F64) {
   while @blend >= 1.0 {
     @palace.tick()
     @blend -= 1.0
+    if @palace.now % ticks_between_rugs == 0 { @rugs = none }
   }
 }
 
 pub fn World.forget_gpu(edit self) { @rugs = none }
 
 pub fn World.draw(edit self, canvas: HTMLCanvasElement, camera: Camera2d) {
-  if @rugs is none { @rugs = Rugs(@palace.carpets) }
+  if @rugs is none { @rugs = Rugs(@palace.carpets, @palace.wear) }
   if @rugs is some(rugs) { scene.draw(canvas, camera, @palace, F32(@blend), rugs) }
 }

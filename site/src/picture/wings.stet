@@ -14,7 +14,8 @@ pub fn color_at(hall: Hall, at: Vec2, rugs: Rugs, stage: Stage) -> Rgb {
   local = hall.local(at)
   across = repeat(local.x, lane_spacing)
   in_lane = stage.inside(max(across.abs() - 1, desk_depth - local.y))
-  floor_color = parquet(local, stage).mix(rugs.in_lane(at, across, stage), in_lane)
+  carpet = rugs.in_lane(at, hall.point(local.x - across, local.y), across, stage)
+  floor_color = parquet(local, stage).mix(carpet, in_lane)
 
   // Each desk has a lamp.
   lamp = glow(vec2(across * 0.6, local.y - 2), 4)

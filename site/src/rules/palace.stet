@@ -3,6 +3,7 @@ import random { Rng }
 import shading { Vec2, vec2 }
 import ./board { Bulletin }
 import ./carpets { Carpets }
+import ./chronicle { Chronicle }
 import ./counters { Counter, Wing, counter_count, counters_per_wing, wing_count }
 import ./crowd { Crowd, Waiter }
 import ./habits { Habit, Pair }
@@ -11,6 +12,7 @@ import ./routes { Footing, Route }
 import ./signs { Sign, beats_per_tile }
 import ./visitors { Body, Visitor }
 import ./walking { Throng }
+import ./wear { Wear }
 
 pub const ticks_per_second = 20
 
@@ -44,6 +46,8 @@ pub type Palace {
   pub readonly now: Int,
   pub readonly crowd: Crowd,
   pub readonly carpets: Carpets,
+  pub readonly wear: Wear,
+  pub readonly chronicle: Chronicle,
   pub readonly signs: List<Sign>,
   pub readonly lessons: List<Habit> = [:compare, :trust, :follow],
   pub readonly departures: List<Departure> = [],
@@ -62,6 +66,8 @@ pub fn Palace.new(seed: Int) -> Palace {
     now: -15 * ticks_per_second,
     crowd: Crowd(),
     carpets,
+    wear: Wear(),
+    chronicle: Chronicle(),
     signs,
     busy_until: List.filled(counter_count, 0),
     floor,
@@ -93,6 +99,12 @@ pub fn Palace.tick(edit self) {
   @move_everyone()
   @join_lines()
   @serve_petitions()
+  @wear.add_tick(@crowd)
+  if @now % ticks_per_second == 0 { @chronicle.end_second(@wing_totals()) }
+}
+
+pub fn Palace.wing_totals(self) -> List<Int> {
+  List.filled_by(wing_count, wing => @count_lines(wing).lengths.sum())
 }
 
 // ## News
@@ -199,6 +211,7 @@ fn Palace.serve_petitions(edit self) {
     if @now < @busy_until[counter] { continue }
     Waiter { visitor, joined_at } = @crowd.serve(counter) else continue
     @departures.push(Departure { visitor, counter, waited: @now - joined_at, served_at: @now })
+    @chronicle.note_service(visitor.habit, @now - joined_at)
 
     at_ease = @rng.between(quickest_service, slowest_service)
     alarm = min(@crowd.lines[counter].size, alarming_line)

@@ -10,13 +10,13 @@ pub fn everyone_in(palace: Palace) -> List<Visitor> {
 
 fn palace_of(habit: Habit) -> Palace { Palace { ..Palace(1), lessons: [habit, habit, habit] } }
 
-fn wing_totals(palace: Palace) -> List<Int> {
-  List.filled_by(wing_count, wing => palace.count_lines(wing).lengths.sum())
+fn busiest_wing(palace: Palace) -> Int {
+  totals = palace.wing_totals()
+  totals.find(totals.max() else 0) else panic("there are always wings")
 }
 
-fn busiest_wing(palace: Palace) -> Int {
-  totals = wing_totals(palace)
-  totals.find(totals.max() else 0) else panic("there are always wings")
+fn seconds_waited(palace: Palace, habit: Habit) -> F64 {
+  (palace.chronicle.average_wait(habit) else panic("nobody was served")) / ticks_per_second
 }
 
 test "trusters slosh from wing to wing, and leave some wings empty meanwhile" {
@@ -25,12 +25,13 @@ test "trusters slosh from wing to wing, and leave some wings empty meanwhile" {
   run_for(edit palace, 30)
   for _ in 0..10 {
     run_for(edit palace, 10)
-    totals = wing_totals(palace)
+    totals = palace.wing_totals()
     expect totals.any(total => total > 200) and totals.any(total => total < 20)
     busiest.add(busiest_wing(palace))
   }
 
   expect busiest.size >= 5
+  expect seconds_waited(palace, :trust) > 15.0
 }
 
 test "comparers spread out evenly" {
@@ -42,6 +43,8 @@ test "comparers spread out evenly" {
     expect palace.crowd.lines.all(line => line.size < 40)
     expect palace.crowd.lines.count(line => not line.is_empty()) > counter_count / 2
   }
+
+  expect seconds_waited(palace, :compare) < 8.0
 }
 
 test "a sign shows what a line really was when it was counted, a dove's flight ago" {
@@ -122,4 +125,24 @@ test "the gates stay shut while the palace is full" {
   for _ in 0..capacity - 1 { palace.admit_at(0) }
   for _ in 0..10 { palace.admit_visitors() }
   expect palace.crowd.arrived == capacity
+}
+
+test "each habit's wear adds up to the time that its visitors have waited" {
+  set_time_limit(2m)
+  var palace = Palace(6), waits = List.filled(3, 0)
+  for _ in 0..45 * ticks_per_second {
+    palace.tick()
+    for gone in palace.departures.filter(departure => departure.served_at == palace.now) {
+      waits[Int(gone.visitor.habit)] += gone.waited
+    }
+  }
+
+  for line in palace.crowd.lines {
+    for waiter in line {
+      waits[Int(waiter.visitor.habit)] += palace.now + 1 - waiter.joined_at
+    }
+  }
+
+  expect waits.all(ticks => ticks > 0)
+  expect Habit.all.map(habit => palace.wear.of(habit).waited.sum()) == waits
 }
