@@ -2,7 +2,7 @@
 import random { Rng }
 import shading { Vec2, vec2 }
 import ./board { Bulletin }
-import ./carpets { Carpets }
+import ./carpets { Carpets, distance_to_stroke }
 import ./chronicle { Chronicle }
 import ./counters { Counter, Wing, counter_count, counters_per_wing, wing_count }
 import ./crowd { Crowd, Waiter }
@@ -27,6 +27,8 @@ pub const alarming_line = 60
 
 const ticks_between_doves = 42
 
+pub const most_signs = 8
+pub const brush_radius: F32 = 3.5
 pub const reading_distance: F32 = 3
 pub const waiters_per_tile: F32 = 4
 
@@ -55,8 +57,12 @@ pub type Palace {
   floor: List<Footing>,
   to_desks: List<Route>,
   to_signs: Route,
+  stale_routes: Int = 0,
+  signs_made: Int = plan.gate_count,
   rng: Rng,
 }
+  // There's always a sign for a newcomer to go to.
+  claim 1 <= @signs.size <= most_signs
 
 pub fn Palace.new(seed: Int) -> Palace {
   carpets = Carpets.star()
@@ -72,7 +78,7 @@ pub fn Palace.new(seed: Int) -> Palace {
     busy_until: List.filled(counter_count, 0),
     floor,
     to_desks: List.filled_by(counter_count, counter => route_to_desk(floor, counter)),
-    to_signs: Route(floor, signs.map(sign => sign.at)),
+    to_signs: route_to_signs(floor, signs),
     rng: random.new(seed),
   }
 
@@ -91,8 +97,11 @@ fn route_to_desk(floor: [Footing], counter: Counter) -> Route {
   Route(floor, [middle - aside, middle + aside])
 }
 
+fn route_to_signs(floor: [Footing], all: [Sign]) -> Route { Route(floor, all.map(sign => sign.at)) }
+
 pub fn Palace.tick(edit self) {
   @now += 1
+  @refresh_a_route()
   @spread_news()
   @admit_visitors()
   @read_signs()
@@ -105,6 +114,71 @@ pub fn Palace.tick(edit self) {
 
 pub fn Palace.wing_totals(self) -> List<Int> {
   List.filled_by(wing_count, wing => @count_lines(wing).lengths.sum())
+}
+
+// ## What a person can change
+
+pub fn Palace.lay_carpet(edit self, from: Vec2, to: Vec2) {
+  @carpets.lay(from, to)
+  @survey_floor()
+}
+
+pub fn Palace.lift_carpet(edit self, from: Vec2, to: Vec2) {
+  @carpets.lift(from, to)
+  @survey_floor()
+}
+
+fn Palace.survey_floor(edit self) {
+  @floor = routes.survey(@carpets)
+  @stale_routes = counter_count
+  @to_signs = route_to_signs(@floor, @signs)
+}
+
+// Working out every route at once would stall the page. An old route is only slower, and never
+// blocked, so they can take turns.
+fn Palace.refresh_a_route(edit self) {
+  if @stale_routes == 0 { return }
+  counter = @now.floor_mod(counter_count)
+  @to_desks[counter] = route_to_desk(@floor, counter)
+  @stale_routes -= 1
+}
+
+pub fn Palace.clear_wear(edit self) { @wear = Wear() }
+
+pub type Refusal = not_in_court | too_many_signs | last_sign
+
+pub fn can_stand_sign(at: Vec2) -> Bool { plan.is_in_court(at) and routes.is_open(at) }
+
+// A new sign is blank until its first doves have come.
+pub fn Palace.place_sign(edit self, at: Vec2) {
+  if not can_stand_sign(at) { fail Refusal.not_in_court }
+  if @signs.size == most_signs { fail Refusal.too_many_signs }
+
+  var sign = Sign(@signs_made, at)
+  for wing in 0..wing_count { sign.send_dove(@count_lines(wing)) }
+  @signs.push(sign)
+  @signs_made += 1
+  @to_signs = route_to_signs(@floor, @signs)
+}
+
+pub fn Palace.remove_sign(edit self, id: Int) {
+  index = @signs.find_where(sign => sign.id == id) else return
+  if @signs.size == 1 { fail Refusal.last_sign }
+  @signs.remove(index)
+  @to_signs = route_to_signs(@floor, @signs)
+}
+
+// A stroke of a brush teaches the visitors that it passes over, and any gate too.
+pub fn Palace.teach(edit self, habit: Habit, from: Vec2, to: Vec2) {
+  @crowd.teach(habit, at => distance_to_stroke(at, from, to) < brush_radius)
+  for gate, edit lesson in @lessons {
+    if distance_to_stroke(plan.porch(gate), from, to) < brush_radius { lesson = habit }
+  }
+}
+
+pub fn Palace.teach_everyone(edit self, habit: Habit) {
+  @crowd.teach(habit, _ => true)
+  @lessons.fill(habit)
 }
 
 // ## News

@@ -146,3 +146,89 @@ test "each habit's wear adds up to the time that its visitors have waited" {
   expect waits.all(ticks => ticks > 0)
   expect Habit.all.map(habit => palace.wear.of(habit).waited.sum()) == waits
 }
+
+test "a brush over a gate teaches those who come through it later" {
+  var palace = Palace(7)
+  palace.teach(:follow, plan.porch(1), plan.porch(1))
+  run_for(edit palace, 3)
+  expect palace.lessons == [:compare, :follow, :follow]
+  expect palace.crowd.walkers.size > 50
+    and palace.crowd.walkers.all(walker => walker.habit != :trust)
+}
+
+test "a new sign is blank until its doves come, and then sends passers-by its own way" {
+  var palace = palace_of(:trust)
+  palace.place_sign(vec2(52, 44))
+  run_for(edit palace, 8)
+  expect palace.signs[3].board.last_choice is none
+  run_for(edit palace, 2)
+  expect palace.signs[3].board.last_choice is not none
+}
+
+test "signs only stand in the court, and there are from one to eight of them" {
+  var palace = Palace(8)
+  for at in [plan.fountain, plan.in_lane(3, 5), vec2(-40, 900)] {
+    expect palace.place_sign(at) fails Refusal.not_in_court
+  }
+
+  for k in 0..5 { palace.place_sign(vec2(30 + F32(k), 30)) }
+  expect palace.place_sign(vec2(70, 30)) fails Refusal.too_many_signs
+  for id in 0..7 { palace.remove_sign(id) }
+  expect palace.remove_sign(7) fails Refusal.last_sign
+}
+
+test "visitors take to a shortcut soon after it's laid" {
+  var plain = palace_of(:compare), cut = palace_of(:compare)
+  cut.lay_carpet(vec2(38, 51), vec2(20, 48))
+  run_for(edit plain, 20)
+  run_for(edit cut, 20)
+  expect steps_across(cut, 28) > 100 and steps_across(plain, 28) == 0
+}
+
+// The steps that have been taken in one column of the court's south side.
+fn steps_across(palace: Palace, x: F32) -> Int {
+  List
+    .filled_by(5, k => plan.tile_at(vec2(x, 48 + F32(k))))
+    .sum(tile => palace.wear.of(:compare).walked[tile])
+}
+
+// Places reach a little way beyond the palace.
+data Place { x: u8, y: u8 }
+
+fn Place.at(self) -> Vec2 { vec2(F32(@x) / 2 - 10, F32(@y) / 3 - 10) }
+
+type Meddling =
+  | lay(Place, Place)
+  | lift(Place, Place)
+  | place_sign(Place)
+  | remove_sign(u8)
+  | teach(Habit, Place, Place)
+  | teach_everyone(Habit)
+
+fn meddle(edit palace: Palace, meddling: Meddling) {
+  match meddling {
+    :lay(from, to) => palace.lay_carpet(from.at(), to.at())
+    :lift(from, to) => palace.lift_carpet(from.at(), to.at())
+    :place_sign(place) => palace.place_sign(place.at())
+    :remove_sign(index) => palace.remove_sign(palace.signs[Int(index) % palace.signs.size].id)
+    :teach(habit, from, to) => palace.teach(habit, from.at(), to.at())
+    :teach_everyone(habit) => palace.teach_everyone(habit)
+  }
+}
+
+test "whatever a person does, everyone is served in the end" (meddlings: [Meddling; 6]) {
+  set_time_limit(5m)
+  var palace = Palace(9)
+  palace.settings.arrivals = 3
+  for meddling in meddlings {
+    run_for(edit palace, 3)
+    _ = meddle(edit palace, meddling) catch _ { continue }  // A refusal changes nothing.
+  }
+
+  palace.settings.arrivals = 0
+  for _ in 0..240 {
+    if palace.crowd.served < palace.crowd.arrived { run_for(edit palace, 1) }
+  }
+
+  expect palace.crowd.served == palace.crowd.arrived and palace.crowd.arrived > 0
+}
