@@ -56,3 +56,16 @@ h1 { margin: 0; font-size: 24px; line-height: 1.05; color: var(--gold) }
 .tides { display: block; width: 100%; overflow: visible }
 .tides text { font-size: 9px; fill: var(--faint) }
 .tides path { fill: #6a5fb0d8; stroke: #d6d0ff; stroke-width: 0.6; stroke-linejoin: round }
+
+/* The bar along the bottom. */
+.toolbar {
+  display: flex; flex-wrap: wrap; justify-content: center; align-items: center; gap: 2px 22px;
+  padding: 5px 10px 7px; border-top: 1px solid #e6c27a50; background: #0d141f;
+}
+.hint { flex: 100%; margin: 0; font-size: 13px; text-align: center; color: var(--faint) }
+.tools { display: flex; gap: 3px }
+.tools button { color: var(--habit, var(--paper)) }
+.tools button[aria-pressed=true] { background: var(--habit, var(--gold)); color: #120d1c }
+.toasts { --toasts-inset: auto 1rem 6rem auto }
+.palace canvas { cursor: crosshair }
+.palace .tool-look { cursor: grab }

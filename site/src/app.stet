@@ -2,9 +2,14 @@
 import browser
 import gpu
 import graphics
+import extra/gestures
+import widgets/toasts
+import ./hand
 import ./labels { Label, Labels }
 import ./ledger { Ledger, Sum, Tides, Waits }
-import ./lens { Lens }
+import ./picture/pointing { Cursor }
+import ./toolbar { Toolbar }
+import ./tools
 import ./world { World }
 
 // Figures that changed at every frame couldn't be read.
@@ -12,7 +17,6 @@ const ms_between_readings = 200.0
 
 var screen: HTMLCanvasElement? = none
 var has_gpu: Bool? = none
-var viewpoint = Lens {}
 var figures: Ledger? = none
 var captions: List<Label> = []
 
@@ -45,9 +49,13 @@ task play {
     }
 
     graphics.resize_to_display(canvas)
-    @viewpoint.resize(F64(canvas.client_width), F64(canvas.client_height))
+    hand.resize(F64(canvas.client_width), F64(canvas.client_height))
+    for stroke in hand.take_strokes() {
+      world.apply(stroke) catch refusal { toasts.show(tools.explain(refusal)) }
+    }
+
     world.advance(seconds)
-    world.draw(canvas, @viewpoint.camera())
+    world.draw(canvas, hand.viewpoint.camera(), Cursor { tool: hand.tool, at: hand.place() })
     if now - last_reading >= ms_between_readings {
       last_reading = now
       (@figures, @captions) = (Ledger(world.palace), labels.in_palace(world.palace))
@@ -61,9 +69,17 @@ view Page() {
       <canvas
         role="img"
         aria-label="A palace seen from above, with seven wings of petition counters round a marble court."
+        class="tool-{hand.tool.name}"
         on.mount={@screen = element}
+        on.pointerdown={hand.press(event)}
+        on.pointermove={hand.move(event)}
+        on.pointerup={hand.lift(event)}
+        on.pointercancel={hand.cancel(event)}
+        on.pointerleave={hand.leave()}
+        on.wheel.prevent={hand.move_lens(gestures.wheel(event, always_zooms: true))}
+        on.contextmenu={event.prevent_default()}
       ></canvas>
-      <Labels labels={@captions} lens={@viewpoint}/>
+      <Labels labels={@captions} lens={hand.viewpoint}/>
       if @has_gpu == false { <p class="alert">"This page needs WebGPU."</p> }
     </div>
     <header class="title">
@@ -77,5 +93,7 @@ view Page() {
         <section><Tides tides={figures.tides}/></section>
       </aside>
     }
+    <Toolbar/>
+    <toasts.ToastList/>
   </main>
 }

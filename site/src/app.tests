@@ -1,6 +1,6 @@
 import shading { vec2 }
 import test_tabs { open_tab, wait }
-import ./looking { color_at, habit_of, is_carpet, is_marble, open_palace, redraw }
+import ./looking { color_at, habit_of, is_carpet, is_marble, is_water, open_palace, redraw }
 import ./picture/doves
 import ./picture/signposts
 import ./rules/habits { Habit }
@@ -17,8 +17,7 @@ test "the palace has carpets, marble, a fountain, walls and a garden" {
   expect is_carpet(color_at(tab, vec2(74, 43.3))) and is_carpet(color_at(tab, vec2(95, 47)))
   expect is_marble(color_at(tab, vec2(76, 52))) and is_marble(color_at(tab, vec2(26, 35.5)))
 
-  water = color_at(tab, vec2(55, 36.2))
-  expect water.b > water.r + 40
+  expect is_water(color_at(tab, vec2(55, 36.2)))
   wall = color_at(tab, vec2(25, 56.5))
   expect wall.r > 130 and wall.r > wall.b
   lawn = color_at(tab, vec2(10, 10))

@@ -40,6 +40,9 @@ pub fn is_marble(color: TestColor) -> Bool {
   45 < color.g < 120 and color.r + 8 < color.b < color.g + 24 and color.g > color.r
 }
 
+// Ripples change the water's brightness, so this goes by its hue.
+pub fn is_water(color: TestColor) -> Bool { color.b > color.r + 45 and color.g > color.r + 20 }
+
 // Which habit's color this is, if it's any of them.
 pub fn habit_of(color: TestColor) -> Habit? {
   (r, g, b) = (color.r, color.g, color.b)
@@ -48,3 +51,17 @@ pub fn habit_of(color: TestColor) -> Habit? {
   if r > 150 and g * 10 > r * 7 and b * 10 < r * 4 { return :follow }
   none
 }
+
+pub fn point_at(tab: BrowserTab, at: Vec2) {
+  (x, y) = pixel_of(tab, at)
+  tab.point_at(css(canvas), x, y)
+}
+
+pub fn drag(tab: BrowserTab, from: Vec2, to: Vec2) {
+  point_at(tab, from)
+  tab.pointer_down()
+  point_at(tab, to)
+  tab.pointer_up()
+}
+
+pub fn tap(tab: BrowserTab, at: Vec2) { drag(tab, at, at) }

@@ -1,9 +1,11 @@
 // Keeps the palace in step with the page's frames, and draws it.
 import browser
 import shading { Camera2d }
+import ./picture/pointing { Cursor }
 import ./picture/rugs { Rugs }
 import ./picture/scene
 import ./rules/palace { Palace, ticks_per_second }
+import ./tools { Stroke }
 
 // The first picture is of a palace that has been open for this many seconds.
 pub const head_start = 70
@@ -33,9 +35,16 @@ pub fn World.advance(edit self, seconds: F64) {
   }
 }
 
+pub fn World.apply(edit self, stroke: Stroke) {
+  stroke.apply(edit @palace)
+  if stroke.tool is :path | :lift { @rugs = none }
+}
+
 pub fn World.forget_gpu(edit self) { @rugs = none }
 
-pub fn World.draw(edit self, canvas: HTMLCanvasElement, camera: Camera2d) {
+pub fn World.draw(edit self, canvas: HTMLCanvasElement, camera: Camera2d, cursor: Cursor) {
   if @rugs is none { @rugs = Rugs(@palace.carpets, @palace.wear) }
-  if @rugs is some(rugs) { scene.draw(canvas, camera, @palace, F32(@blend), rugs) }
+  if @rugs is some(rugs) {
+    scene.draw(canvas, camera, @palace, F32(@blend), rugs, cursor)
+  }
 }

@@ -11,13 +11,21 @@ import ./doves
 import ./figures
 import ./garden
 import ./marks { Mark }
+import ./pointing { Cursor }
 import ./rugs { Rugs }
 import ./signposts
 import ./stage { Stage }
 import ./wings
 
 // `blend` is how far this frame is between the last tick and the latest one.
-pub fn draw(canvas: HTMLCanvasElement, camera: Camera2d, palace: Palace, blend: F32, rugs: Rugs) {
+pub fn draw(
+  canvas: HTMLCanvasElement,
+  camera: Camera2d,
+  palace: Palace,
+  blend: F32,
+  rugs: Rugs,
+  cursor: Cursor,
+) {
   frame = Frame.new(canvas)
   seconds = (F32(palace.now) + blend) / ticks_per_second
   stage = Stage { camera, pixel: camera.size.y / F32(frame.height), seconds }
@@ -26,7 +34,7 @@ pub fn draw(canvas: HTMLCanvasElement, camera: Camera2d, palace: Palace, blend: 
     pass.fill(pixel => ground_color(pixel.position_2d(), rugs, stage))
     draw_marks(edit pass, floor_marks(palace), stage)
     draw_people(edit pass, palace, blend, stage)
-    draw_marks(edit pass, raised_marks(palace, stage), stage)
+    draw_marks(edit pass, raised_marks(palace, cursor, stage), stage)
     pass.draw_quads(
       Buffer.of(doves.in_palace(palace, blend)),
       :premultiplied,
@@ -66,10 +74,12 @@ fn floor_marks(palace: Palace) -> List<Mark> {
   all
 }
 
-fn raised_marks(palace: Palace, stage: Stage) -> List<Mark> {
+fn raised_marks(palace: Palace, cursor: Cursor, stage: Stage) -> List<Mark> {
   var all = List<Mark>()
   for sign in palace.signs { signposts.add_lights(edit all, sign, stage.seconds) }
   for sign in palace.signs.sorted_by(sign => sign.at.y) { signposts.add_board(edit all, sign) }
+  pointing.add_gates(edit all, palace, stage.seconds)
+  pointing.add_cursor(edit all, cursor, palace)
   all
 }
 

@@ -74,3 +74,11 @@ pub fn bar_foot(foot: Vec2, counter: Counter) -> Vec2 {
     F32(counter - counter_count / 2) * bar_spacing + F32(wing - counters.wing_count / 2) * wing_gap
   board_center(foot) + vec2(across, board_half_size.y - 0.22)
 }
+
+// Which sign's board or post is drawn at a place.
+pub fn find(all: [Sign], at: Vec2) -> Int? {
+  all.find_last_where(sign => {
+    plan.outside_box(at, board_center(sign.at), board_half_size) < 0.3
+      or (at - sign.at + vec2(0, 0.7)).length() < 1.5
+  })
+}

@@ -1,0 +1,71 @@
+import shading { vec2 }
+import test_tabs { BrowserTab, css, wait }
+import ./looking {
+  color_at, drag, habit_of, is_carpet, is_marble, is_water, open_palace, redraw, tap,
+}
+
+with test_tabs
+
+test "a drag lays a carpet, and another lifts it" {
+  set_time_limit(2m)
+  tab = open_palace()
+  tab.click("Path")
+  drag(tab, vec2(72, 53), vec2(82, 53))
+  redraw(tab)
+  expect is_carpet(color_at(tab, vec2(76, 52.6))) and is_marble(color_at(tab, vec2(74, 49)))
+
+  tab.click("Lift")
+  drag(tab, vec2(72, 53), vec2(82, 53))
+  redraw(tab)
+  expect is_marble(color_at(tab, vec2(76, 52.6)))
+}
+
+test "a brush changes a gate's lanterns, and the coats that it passes over" {
+  set_time_limit(2m)
+  tab = open_palace()
+  lanterns = [vec2(34.5, 58.4), vec2(48.5, 58.4), vec2(69.5, 58.4)]
+  stream = List.filled_by(20, k => vec2(51 + F32(k % 5) * 0.45, 53 + F32(k / 5) * 0.6))
+  redraw(tab)
+  expect lanterns.filter_map(at => habit_of(color_at(tab, at))) == [:compare, :trust, :follow]
+  expect stream.any(at => habit_of(color_at(tab, at)) == :trust)
+
+  drag(tab, vec2(52, 50), vec2(52, 57))
+  redraw(tab)
+  expect lanterns.filter_map(at => habit_of(color_at(tab, at))) == [:compare, :compare, :follow]
+  coats = stream.filter_map(at => habit_of(color_at(tab, at)))
+  expect coats.has(:compare) and not coats.has(:trust)
+}
+
+test "a tap puts up a sign or takes one down, and a refusal is explained" {
+  set_time_limit(2m)
+  tab = open_palace()
+  tab.click("Sign")
+  tap(tab, vec2(76, 52))
+  wait(300ms)
+  expect tab.texts(css(".label-sign"))[3] == "No news yet doves are coming"
+
+  tap(tab, vec2(76, 49))
+  tap(tab, vec2(52, 35))
+  wait(300ms)
+  expect tab.count(css(".label-sign")) == 3
+  expect tab.is_visible("A sign has to stand on the floor of the court.")
+}
+
+test "the wheel zooms in, and the words move with the picture" {
+  set_time_limit(2m)
+  tab = open_palace()
+  before = between_wings(tab)
+  for _ in 0..3 { tab.scroll_by(css("canvas"), 0.0, -300.0) }
+  redraw(tab)
+  scale = F32(between_wings(tab) / before)
+  expect scale > 1.5
+
+  middle = vec2(52, 30)
+  expect is_water(color_at(tab, middle + (vec2(55, 36.2) - middle) * scale))
+}
+
+// How far apart the names of the two outer northern wings are.
+fn between_wings(tab: BrowserTab) -> F64 {
+  boxes = tab.bounding_boxes(css(".label-wing"))
+  boxes[4].x + boxes[4].width / 2.0 - boxes[2].x - boxes[2].width / 2.0
+}

@@ -1,0 +1,40 @@
+// The marks that show what a touch would do, and which habit each gate is teaching.
+import shading { Vec2, sin, vec2, white }
+import ../rules/carpets { path_radius }
+import ../rules/palace { Palace, brush_radius, can_stand_sign, reading_distance }
+import ../rules/plan
+import ../tools { Tool }
+import ./marks { Mark }
+import ./signposts
+import ./stage { color_of, gold, ink, lamplight }
+
+// `at` is none while the pointer isn't over the picture.
+pub data Cursor { tool: Tool, at: Vec2? }
+
+pub fn add_cursor(edit all: List<Mark>, cursor: Cursor, palace: Palace) {
+  at = cursor.at else return
+  if cursor.tool.teaches is some(habit) {
+    all.push(marks.round(:halo, at, brush_radius * 1.5, color_of(habit), 0.2))
+    all.push(marks.round(:ring, at, brush_radius, color_of(habit)))
+  }
+
+  if cursor.tool is :path | :lift { all.push(marks.round(:ring, at, path_radius, white, 0.8)) }
+  if cursor.tool == :sign and signposts.find(palace.signs, at) is none and can_stand_sign(at) {
+    all.push(marks.round(:ring, at, reading_distance, lamplight, 0.7))
+    all.push(marks.box(signposts.board_center(at), signposts.board_half_size, gold, 0.25))
+  }
+}
+
+// A gate has a lantern on each side, in the color of its habit.
+pub fn add_gates(edit all: List<Mark>, palace: Palace, seconds: F32) {
+  for gate, habit in palace.lessons {
+    for side in [-1, 1] {
+      at = plan.porch(gate) + vec2(F32(side) * (plan.porch_half_size.x + 0.5), 0.9)
+      flicker = 0.45 + sin(seconds * 5 + at.x) * 0.05
+      all.push(marks.round(:disc, at, 0.95, ink))
+      all.push(marks.round(:disc, at, 0.85, gold * 0.6))
+      all.push(marks.round(:disc, at, 0.62, color_of(habit)))
+      all.push(marks.round(:halo, at, 3.4, color_of(habit), flicker))
+    }
+  }
+}

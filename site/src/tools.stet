@@ -1,0 +1,64 @@
+// The tools that a person can pick up, and what each does to the palace.
+import icons
+import shading { Vec2 }
+import ./picture/signposts
+import ./rules/habits { Habit }
+import ./rules/palace { Palace, Refusal, most_signs }
+
+pub table Tool | label: Str | key: Str | teaches: Habit? {
+  look         | "Look"     | "1"      | none
+  path         | "Path"     | "2"      | none
+  lift         | "Lift"     | "3"      | none
+  sign         | "Sign"     | "4"      | none
+  trust        | "Trust"    | "5"      | :trust
+  compare      | "Compare"  | "6"      | :compare
+  follow       | "Follow"   | "7"      | :follow
+}
+
+pub table hint(tool: Tool) -> Str {
+  :look    => "Drag to move about, and scroll or pinch to zoom."
+  :path    => "Drag to lay a carpet. Bare marble is three times as slow to cross."
+  :lift    => "Drag to lift a carpet, and send the crowd another way."
+  :sign    => "Tap the court to put up a sign, or a sign to take it down. Passers-by think again at each one."
+  :trust   => "Brush visitors or a gate, and they'll go wherever the sign says."
+  :compare => "Brush visitors or a gate, and they'll compare two counters at random."
+  :follow  => "Brush visitors or a gate, and they'll follow the person ahead."
+}
+
+pub table icon(tool: Tool) -> icons.Drawing {
+  :look                         => icons.search
+  :path                         => icons.route
+  :lift                         => icons.eraser
+  :sign                         => icons.signpost
+  :trust or :compare or :follow => icons.brush
+}
+
+// A tap is a stroke that ends where it began.
+pub data Stroke { tool: Tool, from: Vec2, to: Vec2 }
+
+pub fn Stroke.apply(self, edit palace: Palace) {
+  match @tool {
+    :look => {}
+    :path => palace.lay_carpet(@from, @to)
+    :lift => palace.lift_carpet(@from, @to)
+    :sign => toggle_sign(edit palace, @to)
+    :trust => palace.teach(:trust, @from, @to)
+    :compare => palace.teach(:compare, @from, @to)
+    :follow => palace.teach(:follow, @from, @to)
+  }
+}
+
+fn toggle_sign(edit palace: Palace, at: Vec2) {
+  match signposts.find(palace.signs, at) {
+    some(index) => palace.remove_sign(palace.signs[index].id)
+    none => palace.place_sign(at)
+  }
+}
+
+pub fn explain(refusal: Refusal) -> Text {
+  match refusal {
+    :not_in_court => "A sign has to stand on the floor of the court."
+    :too_many_signs => "The palace only has {most_signs} signs. Take one down first."
+    :last_sign => "The visitors need at least one sign."
+  }
+}
