@@ -51,7 +51,7 @@ h1 { margin: 0; font-size: 24px; line-height: 1.05; color: var(--gold) }
 .waits li { display: grid; grid-template-columns: 70px 1fr 36px; align-items: center; margin: 0; color: var(--habit) }
 .waits b { text-align: right; color: var(--paper) }
 .bar { height: 6px; border-radius: 3px; background: #ffffff18 }
-.bar span { display: block; height: 100%; border-radius: 3px; background: var(--habit); transition: width 1s }
+.bar span { display: block; height: 100%; border-radius: 3px; background: var(--habit) }
 
 .tides { display: block; width: 100%; overflow: visible }
 .tides text { font-size: 9px; fill: var(--faint) }
@@ -69,3 +69,12 @@ h1 { margin: 0; font-size: 24px; line-height: 1.05; color: var(--gold) }
 .toasts { --toasts-inset: auto 1rem 6rem auto }
 .palace canvas { cursor: crosshair }
 .palace .tool-look { cursor: grab }
+.hint button { margin-left: 0.7em; font-size: inherit; color: var(--habit) }
+.sliders { display: flex; gap: 16px }
+.sliders label { width: 110px; gap: 0; font-size: 11px; font-weight: normal; line-height: 1.1; color: var(--faint) }
+.sliders input { width: 100%; height: 18px; min-height: 0; margin: 0 }
+
+.about { max-width: 34rem }
+.about h2 { color: var(--gold) }
+.about b { color: var(--habit) }
+.about .shortcuts { display: block; columns: 3 8rem }

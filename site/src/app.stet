@@ -3,11 +3,16 @@ import browser
 import gpu
 import graphics
 import extra/gestures
+import widgets/shortcuts
 import widgets/toasts
+import widgets/tooltips { Tooltips }
+import ./about { About }
+import ./controls
 import ./hand
 import ./labels { Label, Labels }
 import ./ledger { Ledger, Sum, Tides, Waits }
 import ./picture/pointing { Cursor }
+import ./picture/scene { Sight }
 import ./toolbar { Toolbar }
 import ./tools
 import ./world { World }
@@ -50,12 +55,9 @@ task play {
 
     graphics.resize_to_display(canvas)
     hand.resize(F64(canvas.client_width), F64(canvas.client_height))
-    for stroke in hand.take_strokes() {
-      world.apply(stroke) catch refusal { toasts.show(tools.explain(refusal)) }
-    }
-
-    world.advance(seconds)
-    world.draw(canvas, hand.viewpoint.camera(), Cursor { tool: hand.tool, at: hand.place() })
+    pass_input(edit world)
+    world.advance(seconds, controls.pace)
+    world.draw(canvas, sight())
     if now - last_reading >= ms_between_readings {
       last_reading = now
       (@figures, @captions) = (Ledger(world.palace), labels.in_palace(world.palace))
@@ -63,8 +65,27 @@ task play {
   }
 }
 
+fn pass_input(edit world: World) {
+  for request in controls.take_requests() { world.grant(request) }
+  for stroke in hand.take_strokes() {
+    world.apply(stroke) catch refusal { toasts.show(tools.explain(refusal)) }
+  }
+
+  world.palace.settings = controls.settings
+}
+
+fn sight() -> Sight {
+  cursor = Cursor { tool: hand.tool, at: hand.place() }
+  Sight { camera: hand.viewpoint.camera(), cursor, hides_crowd: controls.hides_crowd }
+}
+
 view Page() {
-  <main class="dark">
+  var keys = shortcuts.Listener()
+
+  <main
+    class="dark"
+    on.keydown={if @keys.press(event, controls.commands) is some(id) { controls.run(id) }}
+  >
     <div class="palace">
       <canvas
         role="img"
@@ -94,6 +115,8 @@ view Page() {
       </aside>
     }
     <Toolbar/>
+    if controls.shows_help { <About/> }
     <toasts.ToastList/>
+    <Tooltips/>
   </main>
 }

@@ -1,9 +1,8 @@
 // Keeps the palace in step with the page's frames, and draws it.
 import browser
-import shading { Camera2d }
-import ./picture/pointing { Cursor }
 import ./picture/rugs { Rugs }
-import ./picture/scene
+import ./picture/scene { Sight }
+import ./rules/habits { Habit }
 import ./rules/palace { Palace, ticks_per_second }
 import ./tools { Stroke }
 
@@ -18,16 +17,17 @@ const ticks_between_rugs = 10
 
 // `blend` is the part of a tick that has passed since the latest one. `rugs` is none when the GPU
 // needs a new copy of the carpets.
-pub type World { pub palace: Palace, blend: F64 = 0.0, rugs: Rugs? = none }
+pub type World { seed: Int, pub palace: Palace, blend: F64 = 0.0, rugs: Rugs? = none }
 
 pub fn World.new(seed: Int) -> World {
   var palace = Palace(seed)
   for _ in 0..head_start * ticks_per_second { palace.tick() }
-  World { palace }
+  World { seed, palace }
 }
 
-pub fn World.advance(edit self, seconds: F64) {
-  @blend += min(seconds, longest_frame) * ticks_per_second
+// `pace` is how many of the palace's seconds pass in a real one.
+pub fn World.advance(edit self, seconds: F64, pace: F64) {
+  @blend += min(seconds, longest_frame) * pace * ticks_per_second
   while @blend >= 1.0 {
     @palace.tick()
     @blend -= 1.0
@@ -40,11 +40,22 @@ pub fn World.apply(edit self, stroke: Stroke) {
   if stroke.tool is :path | :lift { @rugs = none }
 }
 
+pub type Request = teach_everyone(Habit) | clear_wear | start_over
+
+// A palace that starts over is empty, so that its first stampede can be watched from the gates.
+pub fn World.grant(edit self, request: Request) {
+  match request {
+    :teach_everyone(habit) => @palace.teach_everyone(habit)
+    :clear_wear => @palace.clear_wear()
+    :start_over => (@seed, @palace) = (@seed + 1, Palace(@seed + 1))
+  }
+
+  @rugs = none
+}
+
 pub fn World.forget_gpu(edit self) { @rugs = none }
 
-pub fn World.draw(edit self, canvas: HTMLCanvasElement, camera: Camera2d, cursor: Cursor) {
+pub fn World.draw(edit self, canvas: HTMLCanvasElement, sight: Sight) {
   if @rugs is none { @rugs = Rugs(@palace.carpets, @palace.wear) }
-  if @rugs is some(rugs) {
-    scene.draw(canvas, camera, @palace, F32(@blend), rugs, cursor)
-  }
+  if @rugs is some(rugs) { scene.draw(canvas, sight, @palace, F32(@blend), rugs) }
 }

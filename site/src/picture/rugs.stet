@@ -15,9 +15,6 @@ const border = srgb(0x17112e)
 // Wear is drawn in proportion to the most worn tile, once that has had this many ticks.
 const threadbare = 3000
 
-// Threads are dimmer than coats, so that visitors stand out from them.
-const thread_brightness: F32 = 0.24
-
 // The GPU's copy of the carpets, with a pixel for each tile. In `walked` and `waited`, the three
 // habits are red, green and blue.
 pub type Rugs { edges: Texture, walked: Texture, waited: Texture }
@@ -80,7 +77,7 @@ pub fn Rugs.in_lane(self, at: Vec2, middle: Vec2, across: F32, stage: Stage) -> 
 
 fn with_thread(below: Rgb, habit: Habit, distance: F32, width: F32, at: Vec2, stage: Stage) -> Rgb {
   stitches = 1 + sin(at.x * 24) * sin(at.y * 24) * 0.45 * stage.detail(0.13)
-  below.mix(color_of(habit) * (thread_brightness * stitches), stage.line(distance, width))
+  below.mix(color_of(habit) * (stage.thread_brightness * stitches), stage.line(distance, width))
 }
 
 fn Rugs.stain(self, at: Vec2) -> Rgb {

@@ -17,40 +17,48 @@ import ./signposts
 import ./stage { Stage }
 import ./wings
 
+// How the palace is being looked at. Hiding the crowd leaves the carpets clear to read.
+pub data Sight { camera: Camera2d, cursor: Cursor, hides_crowd: Bool }
+
 // `blend` is how far this frame is between the last tick and the latest one.
-pub fn draw(
-  canvas: HTMLCanvasElement,
-  camera: Camera2d,
-  palace: Palace,
-  blend: F32,
-  rugs: Rugs,
-  cursor: Cursor,
-) {
+pub fn draw(canvas: HTMLCanvasElement, sight: Sight, palace: Palace, blend: F32, rugs: Rugs) {
   frame = Frame.new(canvas)
-  seconds = (F32(palace.now) + blend) / ticks_per_second
-  stage = Stage { camera, pixel: camera.size.y / F32(frame.height), seconds }
+  stage = Stage {
+    pixel: sight.camera.size.y / F32(frame.height),
+    seconds: (F32(palace.now) + blend) / ticks_per_second,
+    thread_brightness: if sight.hides_crowd { 0.75 } else { 0.24 },
+  }
+
   frame.render_to_screen(black, (edit pass) => {
-    pass.camera = camera
+    pass.camera = sight.camera
     pass.fill(pixel => ground_color(pixel.position_2d(), rugs, stage))
     draw_marks(edit pass, floor_marks(palace), stage)
-    draw_people(edit pass, palace, blend, stage)
-    draw_marks(edit pass, raised_marks(palace, cursor, stage), stage)
-    pass.draw_quads(
-      Buffer.of(doves.in_palace(palace, blend)),
-      :premultiplied,
-      bird => bird.quad(),
-      (pixel, bird) => bird.color_at(pixel.position_2d(), stage),
-    )
+    draw_desks(edit pass, palace, blend, stage)
+    if not sight.hides_crowd { draw_crowd(edit pass, palace, blend, stage) }
+    draw_marks(edit pass, raised_marks(palace, sight.cursor, stage), stage)
+    if not sight.hides_crowd { draw_doves(edit pass, palace, blend, stage) }
   })
 }
 
-fn draw_people(edit pass: RenderPass, palace: Palace, blend: F32, stage: Stage) {
+fn draw_doves(edit pass: RenderPass, palace: Palace, blend: F32, stage: Stage) {
+  pass.draw_quads(
+    Buffer.of(doves.in_palace(palace, blend)),
+    :premultiplied,
+    bird => bird.quad(),
+    (pixel, bird) => bird.color_at(pixel.position_2d(), stage),
+  )
+}
+
+fn draw_desks(edit pass: RenderPass, palace: Palace, blend: F32, stage: Stage) {
   pass.draw_quads(
     Buffer.of(desks.in_palace(palace, blend)),
     :premultiplied,
     desk => desk.quad(),
     (pixel, desk) => desk.color_at(pixel.position_2d(), stage),
   )
+}
+
+fn draw_crowd(edit pass: RenderPass, palace: Palace, blend: F32, stage: Stage) {
   pass.draw_quads(
     Buffer.of(figures.in_palace(palace, blend)),
     :premultiplied,

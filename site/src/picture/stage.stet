@@ -1,5 +1,5 @@
 // What every shader needs to know about a frame, and the shapes and colors that they share.
-import shading { Camera2d, Rgb, Rgba, Vec2, saturate, smoothstep, srgb, vec2 }
+import shading { Rgb, Rgba, Vec2, saturate, smoothstep, srgb, vec2 }
 import ../rules/habits { Habit }
 
 pub const gold = srgb(0xd9a94e)
@@ -22,8 +22,8 @@ pub table color_of(habit: Habit) -> Rgb {
 pub const shadow_fall = vec2(0.45, 0.6)
 
 // `pixel` is the width of a pixel, in tiles. `seconds` is the palace's time, which stops when it's
-// paused.
-pub data Stage { camera: Camera2d, pixel: F32, seconds: F32 }
+// paused. A carpet's threads are usually dimmer than coats, so that visitors stand out from them.
+pub data Stage { pixel: F32, seconds: F32, thread_brightness: F32 }
 
 // How much of a pixel a shape covers, given the distance outside its edge.
 pub fn Stage.inside(self, distance: F32) -> F32 { saturate(0.5 - distance / @pixel) }

@@ -1,0 +1,51 @@
+// What the buttons, the sliders and the keys have asked for.
+import widgets/shortcuts { Command }
+import ./hand
+import ./rules/palace { Settings }
+import ./tools { Tool }
+import ./world { Request }
+
+const fast_pace = 4.0
+
+pub var settings = Settings {}
+pub var is_paused = false
+pub var is_fast = false
+pub var hides_crowd = false
+pub var shows_help = false
+
+var requests: List<Request> = []
+
+// The palace's seconds for each real one.
+pub live pace = if @is_paused { 0.0 } else if @is_fast { fast_pace } else { 1.0 }
+
+pub type Action = pick_up(Tool) | pause | hurry | hide_crowd | help
+
+pub const commands: List<Command<Action>> = Tool.all.map(tool => Command {
+  id: Action.pick_up(tool),
+  label: tool.label,
+  keys: tool.key,
+})
+  + [
+    Command { id: Action.pause, label: "Pause", keys: "p" },
+    Command { id: Action.hurry, label: "Fast forward", keys: "f" },
+    Command { id: Action.hide_crowd, label: "Read the carpets", keys: "c" },
+    Command { id: Action.help, label: "About", keys: "?" },
+  ]
+
+pub fn run(action: Action) {
+  match action {
+    :pick_up(tool) => hand.pick_up(tool)
+    :pause => @is_paused = not @is_paused
+    :hurry => (@is_fast, @is_paused) = (not @is_fast, false)
+    :hide_crowd => @hides_crowd = not @hides_crowd
+    :help => @shows_help = not @shows_help
+  }
+}
+
+pub fn set_arrivals(per_second: Size) { @settings.arrivals = per_second }
+
+pub fn set_dove_speed(tiles_per_second: Size) { @settings.dove_speed = tiles_per_second }
+
+pub fn ask(request: Request) { @requests.push(request) }
+
+pub fn take_requests() -> List<Request> { replace(edit @requests, []) }

@@ -1,0 +1,85 @@
+import shading { vec2 }
+import test_tabs { BrowserTab, css, open_tab, wait }
+import ./looking { color_at, habit_of, open_palace, redraw }
+
+with test_tabs
+
+// How many have arrived, are walking, are waiting and have been served.
+fn headcount(tab: BrowserTab) -> List<Int> {
+  figures = tab.texts(css(".sum b")).filter_map(text => text.replace(",", "").to_int())
+  expect figures.size == 4 and figures[0] == figures[1..].sum()
+  figures
+}
+
+fn arrivals_in_two_seconds(tab: BrowserTab) -> Int {
+  wait(300ms)
+  before = headcount(tab)[0]
+  wait(2s)
+  headcount(tab)[0] - before
+}
+
+test "the palace can be paused and hurried, and its gates shut" {
+  set_time_limit(2m)
+  tab = open_palace()
+  tab.set_frame_rate(10)
+  expect 55 < arrivals_in_two_seconds(tab) < 115
+  tab.click("Pause")
+  expect arrivals_in_two_seconds(tab) == 0
+  tab.press("f")
+  expect 260 < arrivals_in_two_seconds(tab) < 410
+  tab.type("Arrivals", "0")
+  expect arrivals_in_two_seconds(tab) == 0
+}
+
+test "faster doves bring fresher news" {
+  set_time_limit(2m)
+  tab = open_palace()
+  tab.set_frame_rate(10)
+  expect tab.texts(css(".label-sign span")).all(text => age_of(text) >= 6)
+  tab.type("Dove speed", "30")
+  wait(5s)
+  expect tab.texts(css(".label-sign span")).all(text => age_of(text) <= 4)
+}
+
+fn age_of(text: Str) -> Int {
+  text.words().list().reversed()[2].to_int()
+    else panic("it should end with a number of seconds ago")
+}
+
+test "teaching everyone changes every gate, and starting over undoes it" {
+  set_time_limit(2m)
+  tab = open_palace()
+  lanterns = [vec2(34.5, 58.4), vec2(48.5, 58.4), vec2(69.5, 58.4)]
+  tab.press("7")
+  tab.click("Teach everyone")
+  redraw(tab)
+  expect lanterns.filter_map(at => habit_of(color_at(tab, at))) == [:follow, :follow, :follow]
+
+  tab.click("Start over")
+  wait(300ms)
+  redraw(tab)
+  expect lanterns.filter_map(at => habit_of(color_at(tab, at))) == [:compare, :trust, :follow]
+  expect headcount(tab)[0] < 40 and tab.texts(css(".waits b")) == ["–", "–", "–"]
+}
+
+test "reading the carpets shows the wear under a line, until they're mended" {
+  set_time_limit(2m)
+  tab = open_palace()
+  in_line = List.filled_by(8, k => vec2(6 + F32(k), 28))
+  tab.click("Pause")
+  tab.click("Read the carpets")
+  redraw(tab)
+  expect in_line.all(at => habit_of(color_at(tab, at)) == :trust)
+
+  tab.click("Mend the carpets")
+  redraw(tab)
+  expect in_line.all(at => color_at(tab, at).b > color_at(tab, at).r)
+}
+
+test "the About box opens and closes" {
+  tab = open_tab("/")
+  tab.click("About")
+  expect tab.is_visible("Why is the short line so long?")
+  tab.click("Close")
+  expect not tab.is_visible("Why is the short line so long?")
+}
