@@ -10,7 +10,7 @@ html, body { margin: 0; height: 100%; overflow: hidden; background: #0e1a1e }
 .habit-follow { --habit: #ffcf3f }
 
 main {
-  --gold: #e6c27a; --paper: #fff6e0; --faint: #b4c2c4; --panel: #0d141fd0;
+  --gold: #e6c27a; --paper: #fff6e0; --faint: #b4c2c4; --panel: #0d141fe0;
   position: fixed; inset: 0; display: grid; grid-template: minmax(0, 1fr) auto / minmax(0, 1fr);
   color: var(--paper); font-variant-numeric: tabular-nums;
 }
@@ -31,27 +31,29 @@ main {
 .label-sign { translate: -50% -100% }
 .label-sign span { display: block; font-size: 0.88em; color: #c5d0ff }
 
-/* The title and the ledger stand in the two northern gardens. */
+/* The title and the ledger stand in the two northern gardens, and grow with the palace. */
 .title, .ledger {
-  position: absolute; top: 10px; box-sizing: border-box; width: 248px; padding: 10px 14px;
-  border-radius: 10px; background: var(--panel); font-size: 12px; line-height: 1.35;
+  position: absolute; top: 0.8em; box-sizing: border-box; width: 20.5em; padding: 0.8em 1.1em;
+  border-radius: 0.8em; background: var(--panel); line-height: 1.35; pointer-events: none;
+  font-size: clamp(10px, min(100vw / 104, (100dvh - 66px) / 60), 18px);
 }
-.title { left: 10px }
-.ledger { right: 10px; display: grid; gap: 8px }
-h1 { margin: 0; font-size: 24px; line-height: 1.05; color: var(--gold) }
-.title p { margin: 8px 0 0; color: var(--faint) }
-.ledger h2 { display: flex; justify-content: space-between; margin: 0 0 3px; font-size: 13px; color: var(--gold) }
-.ledger small { font: 11px var(--font-sans); color: var(--faint); align-self: center }
+.title { left: 0.8em }
+.ledger { right: 0.8em; display: grid; gap: 0.6em }
+h1 { margin: 0; font-size: 2em; line-height: 1.05; color: var(--gold) }
+.title p { margin: 0.7em 0 0 }
+.story { min-height: 5.4em; color: #d5ddff }
+.ledger h2 { display: flex; justify-content: space-between; margin: 0 0 0.2em; font-size: 1.05em; color: var(--gold) }
+.ledger small { font: 0.85em var(--font-sans); color: var(--faint); align-self: center }
 
-.sum { display: flex; justify-content: space-between }
-.sum span { font-size: 11px; text-align: center }
-.sum b { display: block; font-size: 13px; color: var(--paper) }
+.sum { display: flex; justify-content: space-between; color: var(--faint) }
+.sum span { font-size: 0.9em; text-align: center }
+.sum b { display: block; font-size: 1.2em; color: var(--paper) }
 
 .waits { margin: 0; padding: 0; list-style: none }
-.waits li { display: grid; grid-template-columns: 70px 1fr 36px; align-items: center; margin: 0; color: var(--habit) }
+.waits li { display: grid; grid-template-columns: 5.8em 1fr 3em; align-items: center; margin: 0; color: var(--habit) }
 .waits b { text-align: right; color: var(--paper) }
-.bar { height: 6px; border-radius: 3px; background: #ffffff18 }
-.bar span { display: block; height: 100%; border-radius: 3px; background: var(--habit) }
+.bar { height: 0.5em; border-radius: 1em; background: #ffffff18 }
+.bar span { display: block; height: 100%; border-radius: 1em; background: var(--habit) }
 
 .tides { display: block; width: 100%; overflow: visible }
 .tides text { font-size: 9px; fill: var(--faint) }

@@ -7,7 +7,7 @@ pub view About() {
   <Dialog class="about" aria-label="About" on.close={controls.run(:help)}>
     <h2>"Why is the short line so long?"</h2>
     <p>
-      "A visitor can't see the lines. It only has a sign, whose bars show each line as it was when the last dove left that wing. Everyone reads the same old news, and they all arrive together."
+      "A visitor can't see the lines. It only has a sign, whose bars show each line as it was when the last dove left that wing. The blue bars across the lanes are where the glowing sign believes each line ends. Everyone reads the same old news, and they all arrive together."
     </p>
     <ul>
       <li class="habit-trust">

@@ -24,6 +24,7 @@ var screen: HTMLCanvasElement? = none
 var has_gpu: Bool? = none
 var figures: Ledger? = none
 var captions: List<Label> = []
+var story = ""
 
 // A browser may take its GPU away, as after a long sleep, and then have none for a while.
 task find_gpu {
@@ -61,6 +62,7 @@ task play {
     if now - last_reading >= ms_between_readings {
       last_reading = now
       (@figures, @captions) = (Ledger(world.palace), labels.in_palace(world.palace))
+      @story = world.subject.story(world.palace)
     }
   }
 }
@@ -105,8 +107,8 @@ view Page() {
     </div>
     <header class="title">
       <h1>"Everyone Picks the Short Line"</h1>
-      <p>"Each sign names the shortest line that it has heard of. Its news comes by dove."</p>
       if @figures is some(figures) { <Sum headcount={figures.headcount}/> }
+      <p class="story">{@story}</p>
     </header>
     if @figures is some(figures) {
       <aside class="ledger">

@@ -4,7 +4,6 @@ import ./looking { color_at, habit_of, is_carpet, is_marble, is_water, open_pala
 import ./picture/doves
 import ./picture/signposts
 import ./rules/habits { Habit }
-import ./rules/palace { everyone_in }
 import ./rules/plan
 import ./rules/visitors { Visitor }
 
@@ -30,7 +29,7 @@ test "visitors are drawn where they are, in the colors of their habits" {
   redraw(tab)
 
   // The page's palace has the same seed, and has only just started.
-  everyone = everyone_in(World(1).palace)
+  everyone = World(1).palace.crowd.everyone()
   in_view = everyone.filter(visitor => not everyone.any(other => hides(other, visitor)))
   for habit in Habit.all {
     for visitor in in_view.filter(visitor => visitor.habit == habit).reversed()[..8] {
@@ -102,7 +101,7 @@ test "a lane wears through to coral where trusters have waited, and not where th
   twin = World(1).palace
   spots = List
     .filled_by(35, counter => plan.in_lane(counter, 12.5))
-    .filter(at => everyone_in(twin).all(visitor => (visitor.body.at - at).length() > 1.5))
+    .filter(at => twin.crowd.everyone().all(visitor => (visitor.body.at - at).length() > 1.5))
     .filter(at => doves.in_palace(twin, 1).all(bird => (bird.at - at).length() > 1))
   worn = spots.filter(at => twin.wear.of(:trust).waited[plan.tile_at(at)] > 400)
   unworn = spots.filter(at => twin.wear.of(:trust).waited[plan.tile_at(at)] == 0)

@@ -16,7 +16,7 @@ pub table Tool | label: Str | key: Str | teaches: Habit? {
 }
 
 pub table hint(tool: Tool) -> Str {
-  :look    => "Drag to move about, and scroll or pinch to zoom."
+  :look    => "Tap a visitor or a sign for its story. Drag to move about, and scroll or pinch to zoom."
   :path    => "Drag to lay a carpet. Bare marble is three times as slow to cross."
   :lift    => "Drag to lift a carpet, and send the crowd another way."
   :sign    => "Tap the court to put up a sign, or a sign to take it down. Passers-by think again at each one."

@@ -5,6 +5,7 @@ import ./picture/scene { Sight }
 import ./rules/habits { Habit }
 import ./rules/palace { Palace, ticks_per_second }
 import ./tools { Stroke }
+import ./watching { Subject }
 
 // The first picture is of a palace that has been open for this many seconds.
 pub const head_start = 70
@@ -17,7 +18,13 @@ const ticks_between_rugs = 10
 
 // `blend` is the part of a tick that has passed since the latest one. `rugs` is none when the GPU
 // needs a new copy of the carpets.
-pub type World { seed: Int, pub palace: Palace, blend: F64 = 0.0, rugs: Rugs? = none }
+pub type World {
+  seed: Int,
+  pub palace: Palace,
+  pub readonly subject: Subject = watching.middle_sign,
+  blend: F64 = 0.0,
+  rugs: Rugs? = none,
+}
 
 pub fn World.new(seed: Int) -> World {
   var palace = Palace(seed)
@@ -30,6 +37,7 @@ pub fn World.advance(edit self, seconds: F64, pace: F64) {
   @blend += min(seconds, longest_frame) * pace * ticks_per_second
   while @blend >= 1.0 {
     @palace.tick()
+    @subject.keep_up(@palace)
     @blend -= 1.0
     if @palace.now % ticks_between_rugs == 0 { @rugs = none }
   }
@@ -37,6 +45,10 @@ pub fn World.advance(edit self, seconds: F64, pace: F64) {
 
 pub fn World.apply(edit self, stroke: Stroke) {
   stroke.apply(edit @palace)
+  if stroke.tool == :look and watching.subject_at(@palace, stroke.to) is some(seen) {
+    @subject = seen
+  }
+
   if stroke.tool is :path | :lift { @rugs = none }
 }
 
@@ -47,7 +59,7 @@ pub fn World.grant(edit self, request: Request) {
   match request {
     :teach_everyone(habit) => @palace.teach_everyone(habit)
     :clear_wear => @palace.clear_wear()
-    :start_over => (@seed, @palace) = (@seed + 1, Palace(@seed + 1))
+    :start_over => self = World { seed: @seed + 1, palace: Palace(@seed + 1) }
   }
 
   @rugs = none
@@ -57,5 +69,7 @@ pub fn World.forget_gpu(edit self) { @rugs = none }
 
 pub fn World.draw(edit self, canvas: HTMLCanvasElement, sight: Sight) {
   if @rugs is none { @rugs = Rugs(@palace.carpets, @palace.wear) }
-  if @rugs is some(rugs) { scene.draw(canvas, sight, @palace, F32(@blend), rugs) }
+  if @rugs is some(rugs) {
+    scene.draw(canvas, sight, @subject, @palace, F32(@blend), rugs)
+  }
 }

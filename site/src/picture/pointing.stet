@@ -1,11 +1,16 @@
-// The marks that show what a touch would do, and which habit each gate is teaching.
+// The marks that show what a touch would do, what's being watched, and which habit each gate is
+// teaching.
 import shading { Vec2, sin, vec2, white }
 import ../rules/carpets { path_radius }
-import ../rules/palace { Palace, brush_radius, can_stand_sign, reading_distance }
+import ../rules/palace { Palace, brush_radius, can_stand_sign, reading_distance, waiters_per_tile }
 import ../rules/plan
+import ../rules/signs { Sign }
+import ../rules/visitors { Visitor }
 import ../tools { Tool }
+import ../watching { Subject }
+import ./figures { Figure }
 import ./marks { Mark }
-import ./signposts
+import ./signposts { beacon }
 import ./stage { color_of, gold, ink, lamplight }
 
 // `at` is none while the pointer isn't over the picture.
@@ -37,4 +42,40 @@ pub fn add_gates(edit all: List<Mark>, palace: Palace, seconds: F32) {
       all.push(marks.round(:halo, at, 3.4, color_of(habit), flicker))
     }
   }
+}
+
+pub fn spotlight(subject: Subject, palace: Palace, blend: F32) -> List<Mark> {
+  match subject {
+    :sign(id) => beliefs(watching.sign_with(palace, id))
+    :visitor(id) => ringed(palace.crowd.find(id) else return [], blend)
+    :served(_) => []
+  }
+}
+
+// A bar across each lane shows where a sign believes that its line ends.
+fn beliefs(sign: Sign) -> List<Mark> {
+  var all = List<Mark>()
+  board = signposts.board_center(sign.at)
+  all.push(Mark { shape: :halo, at: board, half_size: vec2(7.5, 4), color: beacon.with_alpha(0.8) })
+  all.push(marks.box(board, signposts.board_half_size + 0.48, beacon))
+  for counter, length in sign.board.lengths {
+    from_desk = F32(length) / waiters_per_tile + 0.3
+    if from_desk > plan.wing_depth - plan.desk_depth or not sign.board.is_complete() { continue }
+    at = plan.in_lane(counter, from_desk)
+    half_size = plan.hall_of(counter).inward.perpendicular().abs() * 1.0 + 0.13
+    all.push(marks.box(at, half_size + 0.07, ink, 0.7))
+    all.push(marks.box(at, half_size, beacon))
+  }
+
+  all
+}
+
+fn ringed(visitor: Visitor, blend: F32) -> List<Mark> {
+  at = Figure(visitor, blend).at - vec2(0, 0.45)
+  var all: List<Mark> = [marks.round(:ring, at, 1, white), marks.round(:halo, at, 2.2, white, 0.3)]
+  if visitor.counter() is some(counter) {
+    all.push(marks.round(:ring, plan.in_lane(counter, -0.7), 1.5, white))
+  }
+
+  all
 }

@@ -5,6 +5,7 @@ import graphics { Frame, RenderPass }
 import shading { Camera2d, Rgb, Vec2, black }
 import ../rules/palace { Palace, ticks_per_second }
 import ../rules/plan
+import ../watching { Subject }
 import ./court
 import ./desks
 import ./doves
@@ -21,7 +22,14 @@ import ./wings
 pub data Sight { camera: Camera2d, cursor: Cursor, hides_crowd: Bool }
 
 // `blend` is how far this frame is between the last tick and the latest one.
-pub fn draw(canvas: HTMLCanvasElement, sight: Sight, palace: Palace, blend: F32, rugs: Rugs) {
+pub fn draw(
+  canvas: HTMLCanvasElement,
+  sight: Sight,
+  subject: Subject,
+  palace: Palace,
+  blend: F32,
+  rugs: Rugs,
+) {
   frame = Frame.new(canvas)
   stage = Stage {
     pixel: sight.camera.size.y / F32(frame.height),
@@ -35,6 +43,7 @@ pub fn draw(canvas: HTMLCanvasElement, sight: Sight, palace: Palace, blend: F32,
     draw_marks(edit pass, floor_marks(palace), stage)
     draw_desks(edit pass, palace, blend, stage)
     if not sight.hides_crowd { draw_crowd(edit pass, palace, blend, stage) }
+    draw_marks(edit pass, pointing.spotlight(subject, palace, blend), stage)
     draw_marks(edit pass, raised_marks(palace, sight.cursor, stage), stage)
     if not sight.hides_crowd { draw_doves(edit pass, palace, blend, stage) }
   })

@@ -9,7 +9,7 @@ import ./marks { Mark }
 import ./stage { gold, ink, lamplight, paper }
 
 const slate = srgb(0x14182b)
-const beacon = srgb(0xb9c8ff)
+pub const beacon = srgb(0xb9c8ff)
 
 pub const board_half_size = vec2(4.3, 1.3)
 const bar_spacing: F32 = 0.195

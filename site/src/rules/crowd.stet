@@ -34,6 +34,19 @@ pub fn Crowd.headcount(self) -> Headcount {
   Headcount { arrived: @arrived, walking: @walkers.size, waiting, served: @served }
 }
 
+// Everyone who's still inside.
+pub fn Crowd.everyone(self) -> List<Visitor> {
+  @walkers + @lines.flat_map(line => line.map(waiter => waiter.visitor))
+}
+
+pub fn Crowd.find(self, id: Int) -> Visitor? {
+  for line in @lines {
+    if line.first_where(waiter => waiter.visitor.id == id) is some(waiter) { return waiter.visitor }
+  }
+
+  @walkers.first_where(walker => walker.id == id)
+}
+
 pub fn Crowd.admit(edit self, habit: Habit, body: Body) {
   claim @arrived == old @arrived + 1 and @walkers.size == old @walkers.size + 1
 

@@ -1,11 +1,5 @@
-import ./visitors { Visitor }
-
 pub fn run_for(edit palace: Palace, seconds: Int) {
   for _ in 0..seconds * ticks_per_second { palace.tick() }
-}
-
-pub fn everyone_in(palace: Palace) -> List<Visitor> {
-  palace.crowd.walkers + palace.crowd.lines.flat_map(line => line.map(waiter => waiter.visitor))
 }
 
 fn palace_of(habit: Habit) -> Palace { Palace { ..Palace(1), lessons: [habit, habit, habit] } }
@@ -111,7 +105,7 @@ test "once the gates shut, everyone who came is served, and nobody has gone thro
   palace.settings.arrivals = 0
   for _ in 0..120 {
     run_for(edit palace, 1)
-    inside = everyone_in(palace)
+    inside = palace.crowd.everyone()
     expect inside.all(visitor => routes.is_open(visitor.body.at))
     expect Set.of(inside.map(visitor => visitor.id)).size
       == palace.crowd.arrived - palace.crowd.served

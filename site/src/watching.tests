@@ -1,0 +1,73 @@
+import test_tabs { css, wait }
+import ./looking { color_at, open_palace, redraw, tap }
+import ./rules/habits { Choice, Reason }
+import ./rules/palace { run_for }
+import ./rules/plan
+import ./world { World }
+
+fn decided(reason: Reason) -> Decision {
+  Decision {
+    choice: Choice { picked: Reading { counter: 12, length: 3 }, reason },
+    counted_at: 100,
+  }
+}
+
+expect reasoning(decided(:was_named), 300)
+  == "trusted a sign that named Pardons 3: 3 in line 10 s ago."
+
+expect reasoning(decided(:followed), 300) == "followed the person ahead to Pardons 3."
+
+expect reasoning(decided(:beat(Reading { counter: 0, length: 8 })), 300)
+  == "compared Pardons 3 (3) with Tolls 1 (8), and took the first."
+
+test "a visitor's story runs from the gate to the desk" {
+  var palace = Palace(1), subject = Subject.visitor(0), stories = List<Text>()
+  run_for(edit palace, 1)
+  for _ in 0..30 * ticks_per_second {
+    stories.push(subject.story(palace))
+    palace.tick()
+    subject.keep_up(palace)
+  }
+
+  expect stories.any(story => story.ends_with("on the way."))
+  expect subject.story(palace).starts_with("Visitor 0 was served at ")
+}
+
+test "a tap on empty floor picks nobody, and a sign that's gone has a stand-in" {
+  var palace = Palace(1)
+  run_for(edit palace, 1)
+  expect subject_at(palace, vec2(25, 25)) is none
+  palace.remove_sign(1)
+  expect sign_with(palace, 1).id == 0
+}
+
+test "the page tells a sign's story and marks its beliefs, and then a tapped visitor's"
+    with test_tabs {
+  set_time_limit(2m)
+  tab = open_palace()
+  twin = World(1).palace
+  named = twin.signs[1].board.named
+  coming = twin.crowd.walkers.count(walker => walker.counter() == named)
+  expect tab.has_text(css(".story"), "the shortest line is at {counter_name(named)}: empty")
+  expect tab.has_text(
+    css(".story"),
+    "has {twin.crowd.lines[named].size} in line, and {coming} on the way.",
+  )
+
+  redraw(tab)
+  counter =
+    twin.signs[1].board.lengths.find_where(length => 20 < length < 50) else panic("no such line")
+  believed_end = plan.in_lane(counter, F32(twin.signs[1].board.lengths[counter]) / 4 + 0.3)
+  expect color_at(tab, believed_end).b > 200
+
+  // This one is standing in a long line, whose desk the doves never fly over.
+  visitor = twin.crowd.lines[9][30].visitor
+  tab.click("Pause")
+  tab.click("Look")
+  tap(tab, visitor.body.at - vec2(0, 0.4))
+  wait(300ms)
+  redraw(tab)
+  expect tab.has_text(css(".story"), "Visitor {visitor.id.with_commas()} ")
+  expect tab.has_text(css(".story"), "It's now number 31 in line.")
+  expect color_at(tab, plan.in_lane(9, -0.7) + vec2(0, 1.5)).b > 200
+}
