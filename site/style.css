@@ -80,3 +80,40 @@ h1 { margin: 0; font-size: 2em; line-height: 1.05; color: var(--gold) }
 .about h2 { color: var(--gold) }
 .about b { color: var(--habit) }
 .about .shortcuts { display: block; columns: 3 8rem }
+
+/* A tall window has no room beside the palace, so the words go above and below it. */
+@media (max-aspect-ratio: 1/1) {
+  main { grid-template: auto minmax(0, 1fr) auto auto / minmax(0, 1fr) }
+  .title, .ledger { position: static; width: auto; border-radius: 0; font-size: clamp(12px, 2vw, 16px); background: #0d141f }
+  .title { order: -1 }
+  .ledger { grid-template-columns: 1fr 1fr; gap: 1.2em }
+  .ledger small { display: none }
+  h1 { font-size: 1.8em }
+  .story { min-height: 2.7em }
+  .tides { max-height: 9em }
+}
+
+@media (max-width: 1120px) {
+  .toolbar { column-gap: 12px }
+  .tools button:not(.icon) { padding-inline: 7px }
+  .sliders label { width: 84px }
+}
+
+@media (max-width: 700px) {
+  .story { min-height: 4.1em }
+  .toolbar { gap: 4px 8px; padding-inline: 4px }
+  .hint { min-height: 2.8em; font-size: 12px; line-height: 1.4 }
+  .tools { gap: 0 }
+  .tools button:not(.icon) { flex-direction: column; gap: 1px; height: auto; padding: 4px 9px; font-size: 11px }
+  .sliders { gap: 8px }
+  .sliders label { width: 64px }
+}
+
+/* A phone on its side. */
+@media (max-height: 480px) and (min-aspect-ratio: 1/1) {
+  .title, .ledger { width: 15.5em; padding: 0.5em 0.7em; font-size: 9px }
+  h1 { font-size: 1.5em }
+  .ledger section + section, .sliders { display: none }
+  .toolbar { gap: 0 8px; padding-block: 2px }
+  .tools button { font-size: 12px }
+}

@@ -93,6 +93,8 @@ view Page() {
         role="img"
         aria-label="A palace seen from above, with seven wings of petition counters round a marble court."
         class="tool-{hand.tool.name}"
+        tabindex="0"
+        on.keydown={hand.press_key(event)}
         on.mount={@screen = element}
         on.pointerdown={hand.press(event)}
         on.pointermove={hand.move(event)}

@@ -22,6 +22,12 @@ pub fn resize(width: F64, height: F64) { @viewpoint.resize(width, height) }
 
 pub fn move_lens(motion: Motion) { @viewpoint.follow(motion) }
 
+// The arrows move the lens, and + and - zoom it.
+pub fn press_key(event: KeyEvent) {
+  move_lens(gestures.key(event, @viewpoint.width, @viewpoint.height) else return)
+  event.prevent_default()
+}
+
 // Where the pointer is in the palace, if it's over the picture.
 pub fn place() -> Vec2? {
   (x, y) = try @cursor
@@ -31,12 +37,15 @@ pub fn place() -> Vec2? {
 pub fn press(event: PointerEvent) {
   @pointers.press(event)
   @is_panning = @pointers.count() > 1 or event.button != 0
-  @cursor = (event.x, event.y)
+
+  // A finger that has only just landed may be the start of a pinch, so it doesn't brush yet.
+  if not event.touch { @cursor = (event.x, event.y) }
 }
 
 pub fn move(event: PointerEvent) {
-  @cursor = (event.x, event.y)
-  motion = @pointers.move(event) else return
+  moved = @pointers.move(event)
+  if not event.touch or moved is not none { @cursor = (event.x, event.y) }
+  motion = moved else return
   if @is_panning or @tool is :look | :sign { return move_lens(motion) }
 
   from = @viewpoint.place_at(motion.x - motion.dx, motion.y - motion.dy)

@@ -1,7 +1,7 @@
 import shading { vec2 }
 import test_tabs { BrowserTab, css, wait }
 import ./looking {
-  color_at, drag, habit_of, is_carpet, is_marble, is_water, open_palace, redraw, tap,
+  color_at, drag, habit_of, is_carpet, is_marble, is_water, open_palace, pixel_of, redraw, tap,
 }
 
 with test_tabs
@@ -68,4 +68,28 @@ test "the wheel zooms in, and the words move with the picture" {
 fn between_wings(tab: BrowserTab) -> F64 {
   boxes = tab.bounding_boxes(css(".label-wing"))
   boxes[4].x + boxes[4].width / 2.0 - boxes[2].x - boxes[2].width / 2.0
+}
+
+test "on a phone the page fits, and two fingers zoom without using the tool" {
+  set_time_limit(2m)
+  tab = open_palace()
+  tab.resize(390, 800)
+  wait(300ms)
+  for part in [".tools button", ".sliders label", ".title", ".ledger", ".label-wing"] {
+    expect tab.bounding_boxes(css(part)).all(box => box.x >= 0.0 and box.x + box.width <= 390.0)
+  }
+
+  tab.click("Sign")
+  before = between_wings(tab)
+  (x, y) = pixel_of(tab, vec2(52, 26))
+  tab.finger_down(css("canvas"), x - 20.0, y)
+  tab.finger_down(css("canvas"), x + 20.0, y, finger: 2)
+  tab.finger_move(css("canvas"), x + 60.0, y, finger: 2)
+  tab.finger_up(finger: 2)
+  tab.finger_up()
+  wait(300ms)
+  expect 1.9 < between_wings(tab) / before < 2.1 and tab.count(css(".label-sign")) == 3
+
+  tab.press_in(css("canvas"), "0")
+  expect 0.99 < between_wings(tab) / before < 1.01
 }
