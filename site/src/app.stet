@@ -89,21 +89,7 @@ view Page() {
     on.keydown={if @keys.press(event, controls.commands) is some(id) { controls.run(id) }}
   >
     <div class="palace">
-      <canvas
-        role="img"
-        aria-label="A palace seen from above, with seven wings of petition counters round a marble court."
-        class="tool-{hand.tool.name}"
-        tabindex="0"
-        on.keydown={hand.press_key(event)}
-        on.mount={@screen = element}
-        on.pointerdown={hand.press(event)}
-        on.pointermove={hand.move(event)}
-        on.pointerup={hand.lift(event)}
-        on.pointercancel={hand.cancel(event)}
-        on.pointerleave={hand.leave()}
-        on.wheel.prevent={hand.move_lens(gestures.wheel(event, always_zooms: true))}
-        on.contextmenu={event.prevent_default()}
-      ></canvas>
+      <Picture/>
       <Labels labels={@captions} lens={hand.viewpoint}/>
       if @has_gpu == false { <p class="alert">"This page needs WebGPU."</p> }
     </div>
@@ -123,4 +109,22 @@ view Page() {
     <toasts.ToastList/>
     <Tooltips/>
   </main>
+}
+
+view Picture() {
+  <canvas
+    role="img"
+    aria-label="A palace seen from above, with seven wings of petition counters round a marble court."
+    class="tool-{hand.tool.name}"
+    tabindex="0"
+    on.keydown={hand.press_key(event)}
+    on.mount={@screen = element}
+    on.pointerdown={hand.press(event)}
+    on.pointermove={hand.move(event)}
+    on.pointerup={hand.lift(event)}
+    on.pointercancel={hand.cancel(event)}
+    on.pointerleave={hand.leave()}
+    on.wheel.prevent={hand.move_lens(gestures.wheel(event, always_zooms: true))}
+    on.contextmenu={event.prevent_default()}
+  ></canvas>
 }

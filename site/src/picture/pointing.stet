@@ -2,9 +2,10 @@
 // teaching.
 import shading { Vec2, sin, vec2, white }
 import ../rules/carpets { path_radius }
-import ../rules/palace { Palace, brush_radius, can_stand_sign, reading_distance, waiters_per_tile }
+import ../rules/palace { Palace, brush_radius, can_stand_sign, reading_distance }
 import ../rules/plan
 import ../rules/signs { Sign }
+import ../rules/traffic { waiters_per_tile }
 import ../rules/visitors { Visitor }
 import ../tools { Tool }
 import ../watching { Subject }

@@ -8,10 +8,10 @@ import ./counters { Counter, Wing, counter_count, counters_per_wing, wing_count 
 import ./crowd { Crowd, Waiter }
 import ./habits { Habit, Pair }
 import ./plan { Gate }
-import ./routes { Footing, Route }
+import ./routes
 import ./signs { Sign, beats_per_tile }
+import ./traffic { Traffic }
 import ./visitors { Body, Visitor }
-import ./walking { Throng }
 import ./wear { Wear }
 
 pub const ticks_per_second = 20
@@ -30,7 +30,6 @@ const ticks_between_doves = 42
 pub const most_signs = 8
 pub const brush_radius: F32 = 3.5
 pub const reading_distance: F32 = 3
-pub const waiters_per_tile: F32 = 4
 
 // `arrivals` is in visitors a second, and `dove_speed` in tiles a second.
 pub data Settings { arrivals: Size = 42, dove_speed: Size = 6 }
@@ -41,8 +40,8 @@ pub data Departure { visitor: Visitor, counter: Counter, waited: Int, served_at:
 
 pub const departure_ticks = 24
 
-// Newcomers take the habit of their gate, in `lessons`. `floor` and the routes follow from the
-// carpets and the signs. Each clerk is free from the tick in `busy_until`.
+// Newcomers take the habit of their gate, in `lessons`. Each clerk is free from the tick in
+// `busy_until`.
 pub type Palace {
   pub settings: Settings = Settings {},
   pub readonly now: Int,
@@ -54,10 +53,7 @@ pub type Palace {
   pub readonly lessons: List<Habit> = [:compare, :trust, :follow],
   pub readonly departures: List<Departure> = [],
   busy_until: List<Int>,
-  floor: List<Footing>,
-  to_desks: List<Route>,
-  to_signs: Route,
-  stale_routes: Int = 0,
+  traffic: Traffic,
   signs_made: Int = plan.gate_count,
   rng: Rng,
 }
@@ -66,7 +62,6 @@ pub type Palace {
 
 pub fn Palace.new(seed: Int) -> Palace {
   carpets = Carpets.star()
-  floor = routes.survey(carpets)
   signs = List.filled_by(plan.gate_count, gate => Sign(gate, plan.porch(gate) - vec2(0, 6)))
   var palace = Palace {
     now: -15 * ticks_per_second,
@@ -76,9 +71,7 @@ pub fn Palace.new(seed: Int) -> Palace {
     chronicle: Chronicle(),
     signs,
     busy_until: List.filled(counter_count, 0),
-    floor,
-    to_desks: List.filled_by(counter_count, counter => route_to_desk(floor, counter)),
-    to_signs: route_to_signs(floor, signs),
+    traffic: Traffic(carpets, signs),
     rng: random.new(seed),
   }
 
@@ -91,22 +84,12 @@ pub fn Palace.new(seed: Int) -> Palace {
   palace
 }
 
-// The goal is both of the tiles in front of the desk.
-fn route_to_desk(floor: [Footing], counter: Counter) -> Route {
-  (middle, aside) = (plan.in_lane(counter, 0.5), plan.hall_of(counter).inward.perpendicular() * 0.5)
-  Route(floor, [middle - aside, middle + aside])
-}
-
-fn route_to_signs(floor: [Footing], all: [Sign]) -> Route { Route(floor, all.map(sign => sign.at)) }
-
 pub fn Palace.tick(edit self) {
   @now += 1
-  @refresh_a_route()
   @spread_news()
   @admit_visitors()
   @read_signs()
-  @move_everyone()
-  @join_lines()
+  @traffic.tick(edit @crowd, @now)
   @serve_petitions()
   @wear.add_tick(@crowd)
   if @now % ticks_per_second == 0 { @chronicle.end_second(@wing_totals()) }
@@ -120,27 +103,12 @@ pub fn Palace.wing_totals(self) -> List<Int> {
 
 pub fn Palace.lay_carpet(edit self, from: Vec2, to: Vec2) {
   @carpets.lay(from, to)
-  @survey_floor()
+  @traffic.replan(@carpets, @signs)
 }
 
 pub fn Palace.lift_carpet(edit self, from: Vec2, to: Vec2) {
   @carpets.lift(from, to)
-  @survey_floor()
-}
-
-fn Palace.survey_floor(edit self) {
-  @floor = routes.survey(@carpets)
-  @stale_routes = counter_count
-  @to_signs = route_to_signs(@floor, @signs)
-}
-
-// Working out every route at once would stall the page. An old route is only slower, and never
-// blocked, so they can take turns.
-fn Palace.refresh_a_route(edit self) {
-  if @stale_routes == 0 { return }
-  counter = @now.floor_mod(counter_count)
-  @to_desks[counter] = route_to_desk(@floor, counter)
-  @stale_routes -= 1
+  @traffic.replan(@carpets, @signs)
 }
 
 pub fn Palace.clear_wear(edit self) { @wear = Wear() }
@@ -158,14 +126,14 @@ pub fn Palace.place_sign(edit self, at: Vec2) {
   for wing in 0..wing_count { sign.send_dove(@count_lines(wing)) }
   @signs.push(sign)
   @signs_made += 1
-  @to_signs = route_to_signs(@floor, @signs)
+  @traffic.replan(@carpets, @signs)
 }
 
 pub fn Palace.remove_sign(edit self, id: Int) {
   index = @signs.find_where(sign => sign.id == id) else return
   if @signs.size == 1 { fail Refusal.last_sign }
   @signs.remove(index)
-  @to_signs = route_to_signs(@floor, @signs)
+  @traffic.replan(@carpets, @signs)
 }
 
 // A stroke of a brush teaches the visitors that it passes over, and any gate too.
@@ -239,45 +207,7 @@ fn Palace.read_signs(edit self) {
   })
 }
 
-fn Palace.move_everyone(edit self) {
-  throng = @throng()
-  @crowd.each_walker((edit walker) => {
-    heading = match walker.counter() {
-      some(counter) => @to_desks[counter].heading(walker.body.at)
-      none => @to_signs.heading(walker.body.at)
-    }
-
-    walking.step(edit walker.body, walking.weave(heading, walker.id, @now), throng, @floor)
-  })
-
-  // Those in line shuffle up to their places, so a long line runs back along the way it came.
-  @crowd.each_in_line((counter, place, edit body) => {
-    route = @to_desks[counter]
-    gap = route.distance(body.at) - F32(place) / waiters_per_tile
-    walking.step(edit body, route.heading(body.at) * walking.eagerness(gap), throng, @floor)
-  })
-}
-
-fn Palace.throng(self) -> Throng {
-  var throng = Throng()
-  for walker in @crowd.walkers { throng.add(walker.body.at) }
-  for line in @crowd.lines {
-    for waiter in line { throng.add(waiter.visitor.body.at) }
-  }
-
-  throng
-}
-
-// A walker joins its line on reaching the back of it.
-fn Palace.join_lines(edit self) {
-  for index in reverse 0..@crowd.walkers.size {
-    counter = @crowd.walkers[index].counter() else continue
-    back_of_line = F32(@crowd.lines[counter].size) / waiters_per_tile + 0.7
-    if @to_desks[counter].distance(@crowd.walkers[index].body.at) < back_of_line {
-      @crowd.join_line(index, @now)
-    }
-  }
-}
+// ## Clerks
 
 fn Palace.serve_petitions(edit self) {
   @departures.retain(departure => @now - departure.served_at < departure_ticks)
