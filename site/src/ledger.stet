@@ -9,9 +9,11 @@ import ./rules/palace { Palace, ticks_per_second }
 // A wait of this many seconds fills its bar.
 const longest_wait = 45.0
 
-// The chart has a row for each wing, and this many in line reach the row above.
+// The chart has a row for each wing, and a ridge may rise a little way into the row above. The
+// highest stands for `usual_peak` visitors, or for more if a wing has had more.
 const row_height = 12
-const waiting_per_row = 350.0
+const highest_ridge = 20.0
+const usual_peak = 600
 
 // `waits` has the seconds for each habit, and `tides` has each wing's history.
 pub data Ledger { headcount: Headcount, waits: List<F64?>, tides: List<List<Int>> }
@@ -63,6 +65,8 @@ pub view Waits(waits: [F64?]) {
 }
 
 pub view Tides(tides: [List<Int>]) {
+  peak = max(tides.filter_map(history => history.max()).max() else 0, usual_peak)
+
   <h2>"Waiting in each wing " <small>"last {seconds_kept / 60} min"</small></h2>
   <svg
     class="tides"
@@ -73,16 +77,16 @@ pub view Tides(tides: [List<Int>]) {
     for wing in 0..wing_count {
       baseline = (wing + 1) * row_height
       <text x="-50" y={baseline}>{counters.wing_name(wing)}</text>
-      <path d={ridge(tides[wing], baseline)}/>
+      <path d={ridge(tides[wing], baseline, peak)}/>
     }
   </svg>
 }
 
 // The latest second is at the right-hand edge.
-fn ridge(history: [Int], baseline: Int) -> Text {
+fn ridge(history: [Int], baseline: Int, peak: Int) -> Text {
   var path = "M0 {baseline}H{x_of(history.size - 1)}"
   for k, waiting in history {
-    y = F64(baseline) - F64(waiting) / waiting_per_row * row_height
+    y = F64(baseline) - F64(waiting) / F64(peak) * highest_ridge
     path.add("L{x_of(history.size - 1 - k)} {y.to_fixed(1)}")
   }
 
@@ -93,4 +97,4 @@ fn x_of(seconds_ago: Int) -> Text {
   (190.0 * (1.0 - F64(seconds_ago) / (seconds_kept - 1))).to_fixed(1)
 }
 
-expect ridge([350, 0, 175], 24) == "M0 24H186.8L186.8 12.0L188.4 24.0L190.0 18.0V24Z"
+expect ridge([800, 0, 200], 24, 800) == "M0 24H186.8L186.8 4.0L188.4 24.0L190.0 19.0V24Z"

@@ -12,13 +12,23 @@ const pale_skin = srgb(0xf6d7bd)
 const dark_skin = srgb(0x8a5636)
 
 // `at` is where its feet are. `look` is a random number that makes it a little unlike the others.
-pub data Figure { at: Vec2, velocity: Vec2, habit: Habit, look: F32, opacity: F32 = 1 }
+pub data Figure { at: Vec2, velocity: Vec2, habit: Habit, look: F32, opacity: F32 }
 
 // `blend` is how far this frame is between the last tick and the latest one.
 pub fn Figure.new(visitor: Visitor, blend: F32) -> Figure {
   body = visitor.body
   at = body.was_at.mix(body.at, blend)
-  Figure { at, velocity: body.at - body.was_at, habit: visitor.habit, look: random(visitor.id) }
+
+  // A newcomer fades in as it crosses the porch.
+  is_new = visitor.decision is none
+  opacity: F32 = if is_new { smoothstep(1.2, 0.2, at.y - plan.porch(0).y) } else { 1 }
+  Figure {
+    at,
+    velocity: body.at - body.was_at,
+    habit: visitor.habit,
+    look: random(visitor.id),
+    opacity,
+  }
 }
 
 // Someone who's been served slips past the desk, and fades away.
@@ -61,6 +71,7 @@ pub fn Figure.color_at(self, at: Vec2, stage: Stage) -> Rgba {
   skin = pale_skin.mix(dark_skin, fract(@look * 41))
   coat = outside_box(spot, vec2(0, -0.26), vec2(0.17 + spot.y * 0.24, 0.17)) - 0.13
   head = (spot - vec2(0, -0.66)).length() - 0.16
+  eyes = vec2((spot.x - @velocity.x * 0.25).abs() - 0.06, spot.y + 0.65).length() - 0.022
   hat = outside_hat(@habit, spot - vec2(0, -0.74))
   petition = outside_box(spot, vec2(0.17, -0.3), vec2(0.05, 0.09))
   shadow = smoothstep(0.48, 0.2, ((at - @at - vec2(0.1, 0.03)) * vec2(1, 1.9)).length())
@@ -70,6 +81,8 @@ pub fn Figure.color_at(self, at: Vec2, stage: Stage) -> Rgba {
   color = over(color, coat_color * (0.72 - spot.x * 1.1 - spot.y * 0.5), stage.inside(coat))
   color = over(color, paper * 0.8, stage.inside(petition) * stage.detail(0.2))
   color = over(color, skin * (0.85 - spot.x * 1.5), stage.inside(head))
+  color =
+    over(color, ink, stage.inside(eyes) * stage.detail(0.1) * smoothstep(-0.1, -0.05, @velocity.y))
   over(color, coat_color * (1.1 - spot.x * 1.5), stage.inside(hat)) * @opacity
 }
 

@@ -58,11 +58,11 @@ pub fn Rugs.over_marble(self, marble: Rgb, at: Vec2, stage: Stage) -> Rgb {
 
 // In the court, each habit's threads run their own way, so a much used carpet turns to tartan.
 fn Rugs.tartan(self, at: Vec2, stage: Stage) -> Rgb {
-  widths = @waited.sample(at / plan.size).rgb() * 0.5
+  widths = @waited.sample(at / plan.size).rgb() * 0.42
   var color = plush(at, stage) + @stain(at)
-  color = with_thread(color, :trust, repeat(at.x + at.y, 1) * 0.7, widths.r, at, stage)
-  color = with_thread(color, :follow, repeat(at.x - at.y, 1) * 0.7, widths.b, at, stage)
-  with_thread(color, :compare, repeat(at.y + 0.25, 1), widths.g, at, stage)
+  color = with_thread(color, :trust, repeat(at.x + at.y, 1.5) * 0.7, widths.r, at, stage)
+  color = with_thread(color, :follow, repeat(at.x - at.y, 1.5) * 0.7, widths.b, at, stage)
+  with_thread(color, :compare, repeat(at.y + 0.375, 1.5), widths.g, at, stage)
 }
 
 // A lane has a stripe for each habit, which shows how far from the desk that habit has waited.
@@ -83,7 +83,7 @@ fn with_thread(below: Rgb, habit: Habit, distance: F32, width: F32, at: Vec2, st
 fn Rugs.stain(self, at: Vec2) -> Rgb {
   walked = @walked.sample(at / plan.size)
   (color_of(:trust) * walked.r + color_of(:compare) * walked.g + color_of(:follow) * walked.b)
-    * 0.075
+    * 0.055
 }
 
 // Unworn carpet, with a faint diamond pattern.

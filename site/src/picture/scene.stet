@@ -18,6 +18,9 @@ import ./signposts
 import ./stage { Stage }
 import ./wings
 
+// The shaders' clock starts again each hour, before an F32 gets too coarse for a wingbeat.
+const ticks_per_hour = 3600 * ticks_per_second
+
 // How the palace is being looked at. Hiding the crowd leaves the carpets clear to read.
 pub data Sight { camera: Camera2d, cursor: Cursor, hides_crowd: Bool }
 
@@ -33,7 +36,7 @@ pub fn draw(
   frame = Frame.new(canvas)
   stage = Stage {
     pixel: sight.camera.size.y / F32(frame.height),
-    seconds: (F32(palace.now) + blend) / ticks_per_second,
+    seconds: (F32(palace.now % ticks_per_hour) + blend) / ticks_per_second,
     thread_brightness: if sight.hides_crowd { 0.75 } else { 0.24 },
   }
 
