@@ -59,6 +59,6 @@ pub fn explain(refusal: Refusal) -> Text {
   match refusal {
     :not_in_court => "A sign has to stand on the floor of the court."
     :too_many_signs => "The palace only has {most_signs} signs. Take one down first."
-    :last_sign => "The visitors need at least one sign."
+    :last_sign => "The visitors need at least one sign that has news."
   }
 }

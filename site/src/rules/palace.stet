@@ -126,12 +126,11 @@ pub fn Palace.place_sign(edit self, at: Vec2) {
   for wing in 0..wing_count { sign.send_dove(@count_lines(wing)) }
   @signs.push(sign)
   @signs_made += 1
-  @traffic.replan(@carpets, @signs)
 }
 
 pub fn Palace.remove_sign(edit self, id: Int) {
   index = @signs.find_where(sign => sign.id == id) else return
-  if @signs.size == 1 { fail Refusal.last_sign }
+  if not @signs.any(sign => sign.id != id and sign.board.is_complete()) { fail Refusal.last_sign }
   @signs.remove(index)
   @traffic.replan(@carpets, @signs)
 }
@@ -156,14 +155,18 @@ pub fn Palace.wingbeats(self) -> Size { @settings.dove_speed * beats_per_tile / 
 
 // The wings take turns to send their doves.
 fn Palace.spread_news(edit self) {
-  beats = @wingbeats()
+  (beats, readable_before) = (@wingbeats(), @readable_signs())
   for edit sign in @signs { sign.fly_doves(beats) }
+  if @readable_signs() != readable_before { @traffic.replan(@carpets, @signs) }
+
   for wing in 0..wing_count {
     if @now.floor_mod(ticks_between_doves) == wing * ticks_between_doves / wing_count {
       @send_doves(wing)
     }
   }
 }
+
+fn Palace.readable_signs(self) -> Int { @signs.count(sign => sign.board.is_complete()) }
 
 fn Palace.send_doves(edit self, wing: Wing) {
   bulletin = @count_lines(wing)

@@ -167,8 +167,22 @@ test "signs only stand in the court, and there are from one to eight of them" {
 
   for k in 0..5 { palace.place_sign(vec2(30 + F32(k), 30)) }
   expect palace.place_sign(vec2(70, 30)) fails Refusal.too_many_signs
+  run_for(edit palace, 15)
   for id in 0..7 { palace.remove_sign(id) }
   expect palace.remove_sign(7) fails Refusal.last_sign
+}
+
+test "newcomers pass a blank sign by, and the last sign with news stays up" {
+  var palace = Palace(8)
+  palace.settings.dove_speed = 1
+  palace.place_sign(vec2(38, 53))
+  palace.remove_sign(0)
+  palace.remove_sign(2)
+  expect palace.remove_sign(1) fails Refusal.last_sign
+
+  run_for(edit palace, 25)
+  expect not palace.signs[1].board.is_complete()
+  expect palace.crowd.walkers.all(walker => walker.id > 300 or walker.counter() is not none)
 }
 
 test "visitors take to a shortcut soon after it's laid" {

@@ -20,7 +20,7 @@ pub type Traffic {
 pub fn Traffic.new(carpets: Carpets, signs: [Sign]) -> Traffic {
   floor = routes.survey(carpets)
   to_desks = List.filled_by(counter_count, counter => route_to_desk(floor, counter))
-  Traffic { floor, to_desks, to_signs: Route(floor, signs.map(sign => sign.at)) }
+  Traffic { floor, to_desks, to_signs: route_to_signs(floor, signs) }
 }
 
 // The goal is both of the tiles in front of the desk.
@@ -29,10 +29,15 @@ fn route_to_desk(floor: [Footing], counter: Counter) -> Route {
   Route(floor, [middle - aside, middle + aside])
 }
 
-// Call this whenever the carpets or the signs have changed.
+// Nobody makes for a blank sign, or thousands might pile up there while its doves were coming.
+fn route_to_signs(floor: [Footing], signs: [Sign]) -> Route {
+  Route(floor, signs.filter(sign => sign.board.is_complete()).map(sign => sign.at))
+}
+
+// Call this whenever the carpets have changed, or which signs can be read.
 pub fn Traffic.replan(edit self, carpets: Carpets, signs: [Sign]) {
   @floor = routes.survey(carpets)
-  @to_signs = Route(@floor, signs.map(sign => sign.at))
+  @to_signs = route_to_signs(@floor, signs)
   @stale_routes = counter_count
 }
 
