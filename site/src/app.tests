@@ -1,6 +1,8 @@
-import shading { vec2 }
-import test_tabs { open_tab, wait }
-import ./looking { color_at, habit_of, is_carpet, is_marble, is_water, open_palace, redraw }
+import shading { Vec2, vec2 }
+import test_tabs { TestColor, open_tab, wait }
+import ./looking {
+  color_at, habit_of, is_carpet, is_marble, is_water, open_palace, point_at, redraw,
+}
 import ./picture/doves
 import ./picture/signposts
 import ./rules/habits { Habit }
@@ -111,4 +113,50 @@ test "a lane wears through to coral where trusters have waited, and not where th
   }
 
   for at in unworn { expect is_carpet(color_at(tab, at)) }
+}
+
+test "a string of lights runs to the counter that a sign names, and the brush has a ring" {
+  set_time_limit(2m)
+  tab = open_palace()
+  tab.click("Pause")
+  tab.click("Read the carpets")
+  point_at(tab, vec2(78, 52))
+  redraw(tab)
+  expect habit_of(color_at(tab, vec2(81.5, 52))) == :compare
+
+  // The lights are 1.1 tiles apart, so this stretch has at least one.
+  sign = World(1).palace.signs[0]
+  (from, to) = (signposts.board_center(sign.at), plan.in_lane(sign.board.named, 0))
+  stretch = List.filled_by(12, k => from + (to - from).normalize_or_zero() * (13 + F32(k) * 0.12))
+  expect stretch.any(at => color_at(tab, at).b > 150)
+}
+
+test "worn lanes have a stripe for each habit, side by side" {
+  set_time_limit(2m)
+  tab = open_palace()
+  tab.click("Pause")
+  tab.click("Read the carpets")
+  redraw(tab)
+  wear = World(1).palace.wear
+  for (habit, aside) in [
+    (Habit.compare, F32(0.6)),
+    (Habit.trust, F32(0)),
+    (Habit.follow, F32(-0.6)),
+  ] {
+    spots = List.filled_by(10 * 6, k => plan.in_lane(k / 6, F32(k % 6) * 2 + 2.5))
+    most_worn = spots.max_by(at => worn_across(wear.of(habit).waited, at)) else panic("no spots")
+    expect hue_of(color_at(tab, most_worn + vec2(0, aside))) == habit
+  }
+}
+
+// This is for the western lanes, each of which is two rows of tiles.
+fn worn_across(waited: [Int], at: Vec2) -> Int {
+  waited[plan.tile_at(at - vec2(0, 0.5))] + waited[plan.tile_at(at + vec2(0, 0.5))]
+}
+
+// A thin stripe is mixed with the carpet round it, so this only asks which color it leans to.
+fn hue_of(color: TestColor) -> Habit? {
+  if color.g > color.r + 30 { return :compare }
+  if color.r < color.b + 30 { return none }
+  if color.g > color.b + 30 { :follow } else { :trust }
 }
