@@ -91,6 +91,8 @@ test "a sign has a bar for each line that it has heard of, and doves are on thei
     if length < 35 { expect color.r < 130 }
   }
 
+  expect color_at(tab, signposts.bar_foot(sign.at, sign.board.named) - vec2(0, 1.95)).b > 220
+
   birds = doves.in_palace(twin, 1).filter(bird => not bird.is_shadow and bird.size > 0.6)
   expect birds.size > 40
   for bird in birds[..12] { expect color_at(tab, bird.at).b > 170 }
@@ -147,6 +149,20 @@ test "worn lanes have a stripe for each habit, side by side" {
     most_worn = spots.max_by(at => worn_across(wear.of(habit).waited, at)) else panic("no spots")
     expect hue_of(color_at(tab, most_worn + vec2(0, aside))) == habit
   }
+
+  // Followers have never stood in this lane, though comparers have.
+  lane = List
+      .filled_by(10, counter => plan.in_lane(counter, 2.5))
+      .filter(at => worn_across(wear.of(:follow).waited, at) == 0)
+      .max_by(at => worn_across(wear.of(:compare).waited, at))
+    else panic("no such lane")
+  expect worn_across(wear.of(:compare).waited, lane) > 50
+  expect hue_of(color_at(tab, lane - vec2(0, 0.6))) is none
+
+  // Lines have run out into the court in the west, and never in the east.
+  west = List.filled_by(15, k => vec2(20.2, 24 + F32(k) * 0.15))
+  expect west.any(at => hue_of(color_at(tab, at)) == :trust)
+  expect west.all(at => is_carpet(color_at(tab, vec2(104 - at.x, at.y))))
 }
 
 // This is for the western lanes, each of which is two rows of tiles.

@@ -63,6 +63,19 @@ test "a sign shows what a line really was when it was counted, a dove's flight a
   expect palace.signs[1].board.lengths.any(length => length > 50)
 }
 
+test "a visitor decides on coming within three tiles of a sign, and never anywhere else" {
+  var palace = Palace(2)
+  for _ in 0..12 * ticks_per_second {
+    before = Map.of(palace.crowd.walkers, walker => (walker.id, walker.decision))
+    palace.tick()
+    for walker in palace.crowd.walkers {
+      is_near = palace.signs.any(sign => (sign.at - walker.body.was_at).length() < 3)
+      if is_near { expect walker.decision is not none }
+      if not is_near { expect walker.decision == (before.get(walker.id) else none) }
+    }
+  }
+}
+
 test "while the doves are grounded, nobody's choice depends on the real lines" {
   set_time_limit(2m)
   var busy = Palace(3)
