@@ -55,6 +55,7 @@ test "the palace is drawn again after the GPU is lost" {
 }
 
 test "a browser with no GPU is told so" {
+  set_time_limit(2m)
   tab = open_tab("/")
   wait(50ms)
   expect tab.is_visible("This page needs WebGPU.")

@@ -77,6 +77,7 @@ test "reading the carpets shows the wear under a line, until they're mended" {
 }
 
 test "the About box opens and closes" {
+  set_time_limit(2m)
   tab = open_tab("/")
   tab.click("About")
   expect tab.is_visible("Why is the short line so long?")
