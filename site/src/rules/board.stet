@@ -75,6 +75,8 @@ fn tie_rank(lengths: [Size], counter: Counter, turn: Int) -> (Int, Int) {
 
 // Where the person ahead went, if there's anyone to follow.
 pub fn Board.person_ahead(self) -> Counter? {
+  claim result == @last_choice or (result is none and @procession >= longest_procession)
+
   if @procession < longest_procession { @last_choice } else { none }
 }
 

@@ -34,7 +34,16 @@ pub fn choose(habit: Habit, board: Board, pair: Pair) -> Choice {
       and board.lengths[picked] <= board.lengths[pair.second]
   }
 
+  // The line that a comparer beat is the other of its pair, with the figure that the board gave.
+  claim if habit == :compare {
+    result.reason is :beat(other)
+      and other.counter == (if picked == pair.first { pair.second } else { pair.first })
+      and other.length == board.lengths[other.counter]
+  }
+
   claim if habit == :follow { picked == (board.person_ahead() else board.named) }
+  claim (result.reason == :followed) == (habit == :follow and board.person_ahead() is not none)
+  claim (result.reason is :beat(_)) == (habit == :compare)
 
   match habit {
     :trust => trust(board)

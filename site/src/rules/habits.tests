@@ -1,4 +1,4 @@
-import ./board { board_showing, longest_procession }
+import ./board { board_showing }
 
 const any_pair = Pair { first: 0, second: 1 }
 
@@ -23,12 +23,18 @@ test "a follower goes after the person ahead, until the procession is too long" 
   expect choose(:follow, board, any_pair).picked.counter == 12
 
   board.see_off(4, false)
-  for _ in 0..longest_procession {
+  for _ in 0..40 {
     expect choose(:follow, board, any_pair).picked.counter == 4
     board.see_off(4, true)
   }
 
   expect choose(:follow, board, any_pair).picked.counter == 12
+}
+
+test "every two counters are drawn together sooner or later" {
+  var rng = random.new(1), pairs = Set<Pair>()
+  for _ in 0..20_000 { pairs.add(Pair.draw(edit rng)) }
+  expect pairs.size == 35 * 34
 }
 
 test "every counter is drawn about as often, in either place of a pair" {
