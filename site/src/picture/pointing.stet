@@ -2,11 +2,11 @@
 // teaching.
 import shading { Vec2, sin, vec2, white }
 import ../rules/carpets { path_radius }
-import ../rules/palace { Palace, brush_radius, can_stand_sign, reading_distance }
+import ../rules/palace { Palace, brush_radius, can_stand_sign }
 import ../rules/plan
 import ../rules/signs { Sign }
 import ../rules/traffic { waiters_per_tile }
-import ../rules/visitors { Visitor }
+import ../rules/visitors { Visitor, reading_distance }
 import ../tools { Tool }
 import ../watching { Subject }
 import ./figures { Figure }

@@ -2,9 +2,9 @@
 // string of lights to the counter that it names.
 import shading { Vec2, fract, saturate, srgb, vec2, white }
 import ../rules/counters { Counter, counter_count }
-import ../rules/palace { reading_distance }
 import ../rules/plan
 import ../rules/signs { Sign }
+import ../rules/visitors { reading_distance }
 import ./marks { Mark }
 import ./stage { gold, ink, lamplight, paper }
 

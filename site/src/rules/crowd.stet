@@ -1,8 +1,11 @@
 // Everyone who has come to the palace. Other modules can only move visitors between walking,
-// waiting and served through these methods, so the rules here hold whatever they do.
+// waiting and served through these methods, so the rules here hold whatever they do. None of them
+// lends a whole visitor, which could then be swapped for another.
+import random { Rng }
 import shading { Vec2 }
 import ./counters { Counter, counter_count }
-import ./habits { Habit }
+import ./habits { Habit, Pair }
+import ./signs { Sign }
 import ./visitors { Body, Visitor }
 
 pub data Waiter { visitor: Visitor, joined_at: Int }
@@ -20,6 +23,16 @@ pub type Crowd {
   claim every counter, line in @lines {
     every waiter in line { waiter.visitor.counter() == counter }
   }
+  // Nobody is in two places, and everyone inside has the id of someone who arrived.
+  claim @arrived >= 0
+  claim every id: Int {
+    count_with_id(@walkers, @lines, id) <= if 0 <= id < @arrived { 1 } else { 0 }
+  }
+
+spec fn count_with_id(walkers: [Visitor], lines: [List<Waiter>], id: Int) -> Int {
+  walkers.count(walker => walker.id == id)
+    + lines.sum(line => line.count(waiter => waiter.visitor.id == id))
+}
 
 pub fn Crowd.new() -> Crowd { Crowd { lines: List.filled(counter_count, []) } }
 
@@ -88,8 +101,18 @@ pub fn Crowd.serve(edit self, counter: Counter) -> Waiter? {
   @lines[counter].remove(0)
 }
 
-pub fn Crowd.each_walker(edit self, change: fn(edit Visitor)) {
-  for edit walker in @walkers { change(edit walker) }
+// Each walker reads every sign that it can.
+pub fn Crowd.read_signs(edit self, edit signs: List<Sign>, edit rng: Rng) {
+  for edit walker in @walkers {
+    for edit sign in signs {
+      if walker.can_read(sign) { walker.read(edit sign, Pair.draw(edit rng)) }
+    }
+  }
+}
+
+// `move` is given a walker's id, the counter that it's bound for, and its body.
+pub fn Crowd.each_walker(edit self, move: fn(Int, Counter?, edit Body)) {
+  for edit walker in @walkers { move(walker.id, walker.counter(), edit walker.body) }
 }
 
 // `move` is given a counter, a place in its line, and the body that has that place.
@@ -117,7 +140,9 @@ pub fn Crowd.teach(edit self, habit: Habit, is_reached: fn(Vec2) -> Bool) {
     }
   }
 
-  @each_walker((edit walker) => if is_reached(walker.body.at) { walker.learn(habit) })
+  for edit walker in @walkers {
+    if is_reached(walker.body.at) { walker.learn(habit) }
+  }
 }
 
 fn Crowd.leave_line(edit self, counter: Counter, place: Int) {

@@ -1,11 +1,9 @@
 import shading { vec2 }
 import ./board { Bulletin }
-import ./habits { Pair }
-import ./signs { Sign }
 
-// A sign that gives every line as 9 long, apart from one that's empty.
+// A sign at x = 2 that gives every line as 9 long, apart from one that's empty.
 fn sign_naming(counter: Counter) -> Sign {
-  var sign = Sign(counter, vec2(52, 50))
+  var sign = Sign(counter, vec2(2, 0))
   for wing in 0..counters.wing_count {
     lengths: List<Size> = List.filled_by(5, k => if wing * 5 + k == counter { 0 } else { 9 })
     sign.send_dove(Bulletin { wing, lengths, counted_at: 0 })
@@ -19,10 +17,10 @@ fn body_at(x: F32) -> Body { Body { at: vec2(x, 0), was_at: vec2(x, 0) } }
 
 // Trusters who stand at x = 0, 1, 2 and so on, in a counter's line.
 fn line_of(length: Int, counter: Counter) -> Crowd {
-  var crowd = Crowd(), sign = sign_naming(counter)
+  var crowd = Crowd(), signs: List<Sign> = [sign_naming(counter)], rng = random.new(1)
   for k in 0..length {
     crowd.admit(:trust, body_at(F32(k)))
-    crowd.each_walker((edit walker) => walker.read(edit sign, Pair { first: 0, second: 1 }))
+    crowd.read_signs(edit signs, edit rng)
     crowd.join_line(0, k)
   }
 
@@ -57,9 +55,14 @@ test "teaching visitors the habit that they have changes nothing" {
   expect crowd == line_of(5, 8)
 }
 
+test "a sign can be read from less than three tiles away" {
+  readers = [-1.0, -0.9, 4.9, 5.0].map(x => Visitor(0, :trust, body_at(F32(x))))
+  expect readers.map(reader => reader.can_read(sign_naming(3))) == [false, true, true, false]
+}
+
 test "a visitor reads each sign once, and never one that's still waiting for news" {
   var visitor = Visitor(0, :trust, body_at(0)), first = sign_naming(3), second = sign_naming(20)
-  expect visitor.can_read(first) and not visitor.can_read(Sign(99, vec2(52, 50)))
+  expect visitor.can_read(first) and not visitor.can_read(Sign(99, vec2(2, 0)))
 
   visitor.read(edit first, Pair { first: 0, second: 1 })
   expect visitor.counter() == 3 and not visitor.can_read(first) and visitor.can_read(second)

@@ -6,7 +6,7 @@ import ./carpets { Carpets, distance_to_stroke }
 import ./chronicle { Chronicle }
 import ./counters { Counter, Wing, counter_count, counters_per_wing, wing_count }
 import ./crowd { Crowd, Waiter }
-import ./habits { Habit, Pair }
+import ./habits { Habit }
 import ./plan { Gate }
 import ./routes
 import ./signs { Sign, beats_per_tile }
@@ -29,7 +29,6 @@ const ticks_between_doves = 42
 
 pub const most_signs = 8
 pub const brush_radius: F32 = 3.5
-pub const reading_distance: F32 = 3
 
 // `arrivals` is in visitors a second, and `dove_speed` in tiles a second.
 pub data Settings { arrivals: Size = 42, dove_speed: Size = 6 }
@@ -88,7 +87,7 @@ pub fn Palace.tick(edit self) {
   @now += 1
   @spread_news()
   @admit_visitors()
-  @read_signs()
+  @crowd.read_signs(edit @signs, edit @rng)
   @traffic.tick(edit @crowd, @now)
   @serve_petitions()
   @wear.add_tick(@crowd)
@@ -199,15 +198,6 @@ fn Palace.admit_at(edit self, gate: Gate) {
   (across, haste) = @rng.float32_pair()
   at = plan.porch(gate) + vec2(across * 3.6 - 1.8, 1.1)
   @crowd.admit(@lessons[gate], Body { at, was_at: at, pace: 0.85 + haste * 0.3 })
-}
-
-fn Palace.read_signs(edit self) {
-  @crowd.each_walker((edit walker) => {
-    for edit sign in @signs {
-      is_near = (walker.body.at - sign.at).length_squared() < reading_distance * reading_distance
-      if is_near and walker.can_read(sign) { walker.read(edit sign, Pair.draw(edit @rng)) }
-    }
-  })
 }
 
 // ## Clerks

@@ -100,13 +100,15 @@ test "while the doves are grounded, nobody's choice depends on the real lines" {
 
 // Stands every walker in front of a sign, each with one of the three habits, and has them read it.
 fn choices_at_signs(edit palace: Palace) -> List<Counter?> {
-  at = palace.signs[1].at
-  palace.crowd.each_walker((edit walker) => {
-    walker = Visitor(walker.id, Habit.all[walker.id % 3], Body { at, was_at: at })
-  })
+  // They're taught outside the palace, in three groups, so that the lines are left as they are. A
+  // change of habit makes them forget the signs that they've read.
+  palace.crowd.each_walker((id, _, edit body) => body.at = vec2(F32(id % 3), -1))
+  for habit in [Habit.trust, :compare] { palace.crowd.teach(habit, at => at.y < 0) }
+  for k, habit in Habit.all { palace.crowd.teach(habit, at => at == vec2(F32(k), -1)) }
 
+  palace.crowd.each_walker((_, _, edit body) => body.at = palace.signs[1].at)
   palace.spread_news()
-  palace.read_signs()
+  palace.crowd.read_signs(edit palace.signs, edit palace.rng)
   expect palace.crowd.walkers.all(walker => walker.counter() is not none)
   palace.crowd.walkers.map(walker => walker.counter())
 }

@@ -58,13 +58,13 @@ fn Traffic.refresh_a_route(edit self, now: Int) {
 
 fn Traffic.move_everyone(self, edit crowd: Crowd, now: Int) {
   throng = throng_of(crowd)
-  crowd.each_walker((edit walker) => {
-    heading = match walker.counter() {
-      some(counter) => @to_desks[counter].heading(walker.body.at)
-      none => @to_signs.heading(walker.body.at)
+  crowd.each_walker((id, bound_for, edit body) => {
+    heading = match bound_for {
+      some(counter) => @to_desks[counter].heading(body.at)
+      none => @to_signs.heading(body.at)
     }
 
-    walking.step(edit walker.body, walking.weave(heading, walker.id, now), throng, @floor)
+    walking.step(edit body, walking.weave(heading, id, now), throng, @floor)
   })
 
   // Those in line shuffle up to their places, so a long line runs back along the way it came.

@@ -4,6 +4,8 @@ import ./counters { Counter }
 import ./habits { Choice, Habit, Pair }
 import ./signs { Sign }
 
+pub const reading_distance: F32 = 3
+
 // Where a visitor stands, and stood a tick ago. `velocity` is in tiles for each tick.
 pub data Body { at: Vec2, was_at: Vec2, velocity: Vec2 = Vec2.zero(), pace: F32 = 1 }
 
@@ -32,10 +34,16 @@ pub fn Visitor.counter(self) -> Counter? {
 // A visitor thinks again at each sign that it passes, but only once, so that two signs can't send
 // it back and forth for ever.
 pub fn Visitor.can_read(self, sign: Sign) -> Bool {
-  not @signs_read.has(sign.id) and sign.board.is_complete()
+  is_within_reach(sign, @body.at) and not @signs_read.has(sign.id) and sign.board.is_complete()
+}
+
+pub fn is_within_reach(sign: Sign, at: Vec2) -> Bool {
+  (at - sign.at).length_squared() < reading_distance * reading_distance
 }
 
 pub fn Visitor.read(edit self, edit sign: Sign, pair: Pair) {
+  proved require @can_read(sign)
+
   claim @decision?.choice == habits.choose(old @habit, (old sign).board, pair)
   claim sign.board.last_choice == @counter()
   claim sign.board.lengths == (old sign).board.lengths
