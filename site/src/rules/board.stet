@@ -32,6 +32,19 @@ pub fn Board.new() -> Board {
 // Nobody reads a board until it has heard from every wing.
 pub fn Board.is_complete(self) -> Bool { @counted_at.all(tick => tick is not none) }
 
+// The board has this bulletin's figures, and its date.
+pub spec fn Board.shows(self, bulletin: Bulletin) -> Bool {
+  @counted_at[bulletin.wing] == bulletin.counted_at and every k in 0..counters_per_wing {
+    @lengths[bulletin.wing * counters_per_wing + k] == bulletin.lengths[k]
+  }
+}
+
+pub spec fn Board.agrees_about(self, wing: Wing, other: Board) -> Bool {
+  @counted_at[wing] == other.counted_at[wing] and every k in 0..counters_per_wing {
+    @lengths[wing * counters_per_wing + k] == other.lengths[wing * counters_per_wing + k]
+  }
+}
+
 pub fn Board.post(edit self, bulletin: Bulletin) {
   spec first = bulletin.wing * counters_per_wing
 
@@ -43,6 +56,12 @@ pub fn Board.post(edit self, bulletin: Bulletin) {
         (old @lengths)[counter]
       }
   }
+
+  claim @shows(bulletin)
+  claim every wing in 0..wing_count { wing == bulletin.wing or @agrees_about(wing, old self) }
+
+  // News doesn't change who the person ahead is.
+  claim @last_choice == old @last_choice and @procession == old @procession
 
   for k, length in bulletin.lengths { @lengths[counters.first_in(bulletin.wing) + k] = length }
   @counted_at[bulletin.wing] = bulletin.counted_at
@@ -82,7 +101,7 @@ pub fn Board.person_ahead(self) -> Counter? {
 
 pub fn Board.see_off(edit self, counter: Counter, is_following: Bool) {
   claim @last_choice == counter
-  claim @lengths == old @lengths and @named == old @named
+  claim @lengths == old @lengths and @counted_at == old @counted_at and @named == old @named
 
   @last_choice = counter
   @procession = if is_following { @procession + 1 } else { 0 }

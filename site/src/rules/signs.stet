@@ -16,17 +16,22 @@ pub type Sign {
   pub readonly board: Board,
   pub readonly doves: List<Dove> = [],
 }
+  // Every dove has the whole way to fly from its wing.
+  claim every dove in @doves { dove.distance == distance_between(dove.bulletin.wing, @at) }
+  // A sign never moves.
+  claim every method { @id == old @id and identical(@at, old @at) }
 
 pub fn Sign.new(id: Int, at: Vec2) -> Sign { Sign { id, at, board: Board() } }
 
-pub fn Sign.distance_from(self, wing: Wing) -> Int {
-  ((@at - plan.dovecote(wing)).length() * beats_per_tile).to_int_clamped(0, 1_000_000)
+fn distance_between(wing: Wing, at: Vec2) -> Int {
+  ((at - plan.dovecote(wing)).length() * beats_per_tile).to_int_clamped(0, 1_000_000)
 }
 
 pub fn Sign.send_dove(edit self, bulletin: Bulletin) {
   claim @board == old @board
+  claim @doves == old @doves + [Dove { bulletin, distance: distance_between(bulletin.wing, @at) }]
 
-  @doves.push(Dove { bulletin, distance: @distance_from(bulletin.wing) })
+  @doves.push(Dove { bulletin, distance: distance_between(bulletin.wing, @at) })
 }
 
 // Every dove flies on by `beats`, and those that land post their bulletins.
@@ -38,12 +43,46 @@ pub fn Sign.fly_doves(edit self, beats: Size) {
     }
   }
 
+  claim @has_heard_from(old self, beats)
+  claim @has_flown_on_from(old self, beats)
+  claim every dove in @doves {
+    any earlier in old @doves { dove.is_ahead_of(earlier, beats) }
+  }
+
+  claim if (old @board).is_complete() { @board.is_complete() }
+
   for dove in @doves {
     if dove.flown + beats >= dove.distance { @board.post(dove.bulletin) }
   }
 
   for edit dove in @doves { dove.flown += beats }
   @doves.retain(dove => dove.flown < dove.distance)
+}
+
+// A wing's news is that of a dove that landed within the last `beats`, or as it was if none did.
+pub spec fn Sign.has_heard_from(self, earlier: Sign, beats: Int) -> Bool {
+  every wing in 0..counters.wing_count {
+    if any dove in earlier.doves { dove.lands(wing, beats) } {
+      any dove in earlier.doves { dove.lands(wing, beats) and @board.shows(dove.bulletin) }
+    } else {
+      @board.agrees_about(wing, earlier.board)
+    }
+  }
+}
+
+spec fn Dove.lands(self, wing: Wing, beats: Int) -> Bool {
+  @bulletin.wing == wing and @flown + beats >= @distance
+}
+
+// Every dove that hasn't landed is `beats` farther on, with the same bulletin.
+pub spec fn Sign.has_flown_on_from(self, earlier: Sign, beats: Int) -> Bool {
+  every dove in earlier.doves {
+    dove.flown + beats >= dove.distance or any later in @doves { later.is_ahead_of(dove, beats) }
+  }
+}
+
+pub spec fn Dove.is_ahead_of(self, earlier: Dove, beats: Int) -> Bool {
+  @bulletin == earlier.bulletin and @flown == earlier.flown + beats
 }
 
 spec fn Dove.reports(self, counter: Int, length: Int) -> Bool {
