@@ -16,7 +16,8 @@ pub fn in_palace(palace: Palace, blend: F32) -> List<Bird> {
   var shadows = List<Bird>(), birds = List<Bird>()
   for sign in palace.signs {
     for dove in sign.doves {
-      progress = saturate((F32(dove.flown) + F32(palace.wingbeats()) * blend) / F32(dove.distance))
+      progress =
+        saturate((F32(dove.flown) + F32(palace.settings.wingbeats()) * blend) / F32(dove.distance))
       bird = Bird(sign, dove, progress)
       birds.push(bird)
       shadows.push(Bird {

@@ -56,31 +56,40 @@ pub type Palace {
   signs_made: Int = plan.gate_count,
   rng: Rng,
 }
-  // There's always a sign for a newcomer to go to.
   claim 1 <= @signs.size <= most_signs
+  // There's always a sign for a newcomer to go to, which it can read.
+  claim any sign in @signs { sign.board.is_complete() }
+  claim every sign in @signs { can_stand_sign(sign.at) }
+  // A visitor remembers a sign by its id, so no two have the same one.
+  claim every later, sign in @signs {
+    sign.id < @signs_made and every earlier in 0..later { @signs[earlier].id < sign.id }
+  }
 
 pub fn Palace.new(seed: Int) -> Palace {
   carpets = Carpets.star()
-  signs = List.filled_by(plan.gate_count, gate => Sign(gate, plan.porch(gate) - vec2(0, 6)))
-  var palace = Palace {
-    now: -15 * ticks_per_second,
+  Palace {
+    now: 0,
     crowd: Crowd(),
     carpets,
     wear: Wear(),
     chronicle: Chronicle(),
-    signs,
+    signs: first_signs,
     busy_until: List.filled(counter_count, 0),
-    traffic: Traffic(carpets, signs),
+    traffic: Traffic(carpets, first_signs),
     rng: random.new(seed),
   }
+}
 
-  // The doves are already going round when the gates open, at tick 0.
-  while palace.now < 0 {
-    palace.now += 1
-    palace.spread_news()
+const first_signs: List<Sign> = signs_at_opening()
+
+// The doves are already going round when the gates open, at tick 0.
+fn signs_at_opening() -> List<Sign> {
+  var signs = List.filled_by(plan.gate_count, gate => Sign(gate, plan.porch(gate) - vec2(0, 6)))
+  for now in 1 - 15 * ticks_per_second..=0 {
+    carry_news(edit signs, Crowd(), now, Settings {}.wingbeats())
   }
 
-  palace
+  signs
 }
 
 pub fn Palace.tick(edit self) {
@@ -95,7 +104,7 @@ pub fn Palace.tick(edit self) {
 }
 
 pub fn Palace.wing_totals(self) -> List<Int> {
-  List.filled_by(wing_count, wing => @count_lines(wing).lengths.sum())
+  List.filled_by(wing_count, wing => count_lines(@crowd, wing, @now).lengths.sum())
 }
 
 // ## What a person can change
@@ -118,16 +127,26 @@ pub fn can_stand_sign(at: Vec2) -> Bool { plan.is_in_court(at) and routes.is_ope
 
 // A new sign is blank until its first doves have come.
 pub fn Palace.place_sign(edit self, at: Vec2) {
+  claim succeeds == (can_stand_sign(at) and old @signs.size < most_signs)
+  claim if fails { identical(self, old self) }
+
   if not can_stand_sign(at) { fail Refusal.not_in_court }
   if @signs.size == most_signs { fail Refusal.too_many_signs }
 
   var sign = Sign(@signs_made, at)
-  for wing in 0..wing_count { sign.send_dove(@count_lines(wing)) }
+  for wing in 0..wing_count { sign.send_dove(count_lines(@crowd, wing, @now)) }
   @signs.push(sign)
   @signs_made += 1
 }
 
 pub fn Palace.remove_sign(edit self, id: Int) {
+  claim fails == every sign in old @signs { sign.id == id or not sign.board.is_complete() }
+  claim if fails {
+    identical(self, old self)
+  } else {
+    every sign in @signs { sign.id != id }
+  }
+
   index = @signs.find_where(sign => sign.id == id) else return
   if not @signs.any(sign => sign.id != id and sign.board.is_complete()) { fail Refusal.last_sign }
   @signs.remove(index)
@@ -150,32 +169,32 @@ pub fn Palace.teach_everyone(edit self, habit: Habit) {
 // ## News
 
 // How far each dove flies in a tick.
-pub fn Palace.wingbeats(self) -> Size { @settings.dove_speed * beats_per_tile / ticks_per_second }
+pub fn Settings.wingbeats(self) -> Size { @dove_speed * beats_per_tile / ticks_per_second }
 
-// The wings take turns to send their doves.
 fn Palace.spread_news(edit self) {
-  (beats, readable_before) = (@wingbeats(), @readable_signs())
-  for edit sign in @signs { sign.fly_doves(beats) }
+  readable_before = @readable_signs()
+  carry_news(edit @signs, @crowd, @now, @settings.wingbeats())
   if @readable_signs() != readable_before { @traffic.replan(@carpets, @signs) }
-
-  for wing in 0..wing_count {
-    if @now.floor_mod(ticks_between_doves) == wing * ticks_between_doves / wing_count {
-      @send_doves(wing)
-    }
-  }
 }
 
 fn Palace.readable_signs(self) -> Int { @signs.count(sign => sign.board.is_complete()) }
 
-fn Palace.send_doves(edit self, wing: Wing) {
-  bulletin = @count_lines(wing)
-  for edit sign in @signs { sign.send_dove(bulletin) }
+// The wings take turns to send their doves.
+fn carry_news(edit signs: List<Sign>, crowd: Crowd, now: Int, beats: Size) {
+  for edit sign in signs {
+    sign.fly_doves(beats)
+    for wing in 0..wing_count {
+      if now.floor_mod(ticks_between_doves) == wing * ticks_between_doves / wing_count {
+        sign.send_dove(count_lines(crowd, wing, now))
+      }
+    }
+  }
 }
 
-fn Palace.count_lines(self, wing: Wing) -> Bulletin {
+fn count_lines(crowd: Crowd, wing: Wing, now: Int) -> Bulletin {
   lengths: List<Size> =
-    List.filled_by(counters_per_wing, k => @crowd.lines[counters.first_in(wing) + k].size)
-  Bulletin { wing, lengths, counted_at: @now }
+    List.filled_by(counters_per_wing, k => crowd.lines[counters.first_in(wing) + k].size)
+  Bulletin { wing, lengths, counted_at: now }
 }
 
 // ## Visitors
