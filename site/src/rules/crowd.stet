@@ -103,6 +103,9 @@ pub fn Crowd.serve(edit self, counter: Counter) -> Waiter? {
 
 // Each walker reads every sign that it can.
 pub fn Crowd.read_signs(edit self, edit signs: List<Sign>, edit rng: Rng) {
+  claim signs.size == old signs.size
+    and every i, sign in signs { sign.has_same_news((old signs)[i]) }
+
   for edit walker in @walkers {
     for edit sign in signs {
       if walker.can_read(sign) { walker.read(edit sign, Pair.draw(edit rng)) }

@@ -9,7 +9,7 @@ import ./crowd { Crowd, Waiter }
 import ./habits { Habit }
 import ./plan { Gate }
 import ./routes
-import ./signs { Sign, beats_per_tile }
+import ./signs { Dove, Sign, beats_per_tile }
 import ./traffic { Traffic }
 import ./visitors { Body, Visitor }
 import ./wear { Wear }
@@ -64,6 +64,13 @@ pub type Palace {
   claim every later, sign in @signs {
     sign.id < @signs_made and every earlier in 0..later { @signs[earlier].id < sign.id }
   }
+  // No tool hurries a dove or changes what a sign says, and a new sign's doves carry true counts.
+  claim every pub method except [tick] {
+    @now == old @now and every sign in @signs {
+      (any earlier in old @signs { identical(sign, earlier) })
+        or is_newly_placed(sign, @crowd, @now)
+    }
+  }
 
 pub fn Palace.new(seed: Int) -> Palace {
   carpets = Carpets.star()
@@ -86,13 +93,20 @@ const first_signs: List<Sign> = signs_at_opening()
 fn signs_at_opening() -> List<Sign> {
   var signs = List.filled_by(plan.gate_count, gate => Sign(gate, plan.porch(gate) - vec2(0, 6)))
   for now in 1 - 15 * ticks_per_second..=0 {
-    carry_news(edit signs, Crowd(), now, Settings {}.wingbeats())
+    for edit sign in signs { carry_news(edit sign, Crowd(), now, Settings {}.wingbeats()) }
   }
 
   signs
 }
 
 pub fn Palace.tick(edit self) {
+  spec beats = old @settings.dove_speed * beats_per_tile / ticks_per_second
+
+  claim @now == old @now + 1
+  claim @signs.size == old @signs.size and every i, sign in @signs {
+    has_news_moved_on((old @signs)[i], sign, old @crowd, @now, beats)
+  }
+
   @now += 1
   @spread_news()
   @admit_visitors()
@@ -171,22 +185,52 @@ pub fn Palace.teach_everyone(edit self, habit: Habit) {
 // How far each dove flies in a tick.
 pub fn Settings.wingbeats(self) -> Size { @dove_speed * beats_per_tile / ticks_per_second }
 
+// In one tick, each dove flies on by `beats`, a sign learns only from those that land, and any
+// other dove has just set off.
+spec fn has_news_moved_on(before: Sign, after: Sign, crowd: Crowd, now: Int, beats: Int) -> Bool {
+  after.id == before.id
+    and identical(after.at, before.at)
+    and after.has_heard_from(before, beats)
+    and after.has_flown_on_from(before, beats)
+    and every dove in after.doves {
+      is_setting_off(dove, crowd, now)
+        or any earlier in before.doves { dove.is_ahead_of(earlier, beats) }
+    }
+}
+
+// The dove is still at its wing, and carries the lengths that the lines there have now.
+spec fn is_setting_off(dove: Dove, crowd: Crowd, now: Int) -> Bool {
+  dove.flown == 0 and dove.bulletin.counted_at == now and every k in 0..counters_per_wing {
+    dove.bulletin.lengths[k] == crowd.lines[dove.bulletin.wing * counters_per_wing + k].size
+  }
+}
+
+spec fn is_newly_placed(sign: Sign, crowd: Crowd, now: Int) -> Bool {
+  sign.doves.size == wing_count and every wing, dove in sign.doves {
+    sign.board.counted_at[wing] is none
+      and dove.bulletin.wing == wing
+      and is_setting_off(dove, crowd, now)
+  }
+}
+
 fn Palace.spread_news(edit self) {
   readable_before = @readable_signs()
-  carry_news(edit @signs, @crowd, @now, @settings.wingbeats())
+  for edit sign in @signs { carry_news(edit sign, @crowd, @now, @settings.wingbeats()) }
   if @readable_signs() != readable_before { @traffic.replan(@carpets, @signs) }
 }
 
 fn Palace.readable_signs(self) -> Int { @signs.count(sign => sign.board.is_complete()) }
 
 // The wings take turns to send their doves.
-fn carry_news(edit signs: List<Sign>, crowd: Crowd, now: Int, beats: Size) {
-  for edit sign in signs {
-    sign.fly_doves(beats)
-    for wing in 0..wing_count {
-      if now.floor_mod(ticks_between_doves) == wing * ticks_between_doves / wing_count {
-        sign.send_dove(count_lines(crowd, wing, now))
-      }
+fn carry_news(edit sign: Sign, crowd: Crowd, now: Int, beats: Size) {
+  claim has_news_moved_on(old sign, sign, crowd, now, beats)
+
+  sign.fly_doves(beats)
+  for wing in 0..wing_count {
+    invariant has_news_moved_on(old sign, sign, crowd, now, beats)
+
+    if now.floor_mod(ticks_between_doves) == wing * ticks_between_doves / wing_count {
+      sign.send_dove(count_lines(crowd, wing, now))
     }
   }
 }

@@ -90,6 +90,16 @@ spec fn Dove.reports(self, counter: Int, length: Int) -> Bool {
   0 <= place < counters.counters_per_wing and @bulletin.lengths[place] == length
 }
 
+// The two differ only in who has read them.
+pub spec fn Sign.has_same_news(self, other: Sign) -> Bool {
+  @id == other.id
+    and identical(@at, other.at)
+    and @doves == other.doves
+    and @board.lengths == other.board.lengths
+    and @board.counted_at == other.board.counted_at
+    and @board.named == other.board.named
+}
+
 pub fn Sign.see_off(edit self, counter: counters.Counter, is_following: Bool) {
   claim @board.lengths == (old @board).lengths and @board.last_choice == counter
 
