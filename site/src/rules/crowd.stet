@@ -6,7 +6,7 @@ import shading { Vec2 }
 import ./counters { Counter, counter_count }
 import ./habits { Habit, Pair }
 import ./signs { Sign }
-import ./visitors { Body, Visitor }
+import ./visitors { Body, Mind, Visitor }
 
 pub data Waiter { visitor: Visitor, joined_at: Int }
 
@@ -25,9 +25,36 @@ pub type Crowd {
   }
   // Nobody is in two places, and everyone inside has the id of someone who arrived.
   claim @arrived >= 0
+  claim every walker in @walkers { walker.id < @arrived }
+  claim every line in @lines {
+    every waiter in line { waiter.visitor.id < @arrived }
+  }
   claim every id: Int {
     count_with_id(@walkers, @lines, id) <= if 0 <= id < @arrived { 1 } else { 0 }
   }
+  // Nobody's mind changes as they walk, join a line or are served.
+  claim every pub method except [admit, read_signs, teach] { @has_only_minds_of(old self) }
+
+pub spec fn Crowd.has(self, mind: Mind) -> Bool {
+  (any walker in @walkers { walker.mind() == mind }) or any line in @lines {
+    any waiter in line { waiter.visitor.mind() == mind }
+  }
+}
+
+pub spec fn Crowd.has_only_minds_of(self, earlier: Crowd) -> Bool {
+  every mind: Mind {
+    if @has(mind) { earlier.has(mind) }
+  }
+}
+
+// Anyone whose mind has changed now has this habit, and no decision.
+pub spec fn Crowd.has_only_learned(self, habit: Habit, earlier: Crowd) -> Bool {
+  every mind: Mind {
+    if @has(mind) {
+      earlier.has(mind) or (mind.habit == habit and mind.decision is none)
+    }
+  }
+}
 
 spec fn count_with_id(walkers: [Visitor], lines: [List<Waiter>], id: Int) -> Int {
   walkers.count(walker => walker.id == id)
@@ -103,8 +130,19 @@ pub fn Crowd.serve(edit self, counter: Counter) -> Waiter? {
 
 // Each walker reads every sign that it can.
 pub fn Crowd.read_signs(edit self, edit signs: List<Sign>, edit rng: Rng) {
+  claim identical(@lines, old @lines) and @walkers.size == old @walkers.size
+  claim every i, walker in @walkers {
+    walker.mind() == (old @walkers)[i].mind()
+      or (old @walkers)[i].may_come_to(walker.mind(), old signs)
+  }
+
   claim signs.size == old signs.size
     and every i, sign in signs { sign.has_same_news((old signs)[i]) }
+
+  // Nobody passes a sign by.
+  claim every walker in @walkers {
+    every sign in signs { not walker.can_read(sign) }
+  }
 
   for edit walker in @walkers {
     for edit sign in signs {
@@ -130,10 +168,22 @@ pub fn Crowd.each_in_line(edit self, move: fn(Counter, Int, edit Body)) {
 // Teaches a habit to everyone who `is_reached`. Any who learn it in a line leave that line.
 pub fn Crowd.teach(edit self, habit: Habit, is_reached: fn(Vec2) -> Bool) {
   claim @arrived == old @arrived and @served == old @served
+  claim @has_only_learned(habit, old self)
+
+  // Whoever is out of reach, or has the habit already, keeps their decision.
+  claim every walker in old @walkers {
+    if walker.habit == habit or not is_reached(walker.body.at) { @has(walker.mind()) }
+  }
+
+  claim keeps_places(old @lines, @lines, habit, is_reached)
 
   for counter in 0..counter_count {
+    invariant keeps_places(old @lines, @lines, habit, is_reached)
+
     var place = 0
     while place < @lines[counter].size {
+      invariant keeps_places(old @lines, @lines, habit, is_reached)
+
       visitor = @lines[counter][place].visitor
       if visitor.habit != habit and is_reached(visitor.body.at) {
         @leave_line(counter, place)
@@ -145,6 +195,21 @@ pub fn Crowd.teach(edit self, habit: Habit, is_reached: fn(Vec2) -> Bool) {
 
   for edit walker in @walkers {
     if is_reached(walker.body.at) { walker.learn(habit) }
+  }
+}
+
+spec fn keeps_places(
+  before: [List<Waiter>],
+  after: [List<Waiter>],
+  habit: Habit,
+  is_reached: fn(Vec2) -> Bool,
+) -> Bool {
+  after.size == before.size and every counter, line in before {
+    every waiter in line {
+      if waiter.visitor.habit == habit or not is_reached(waiter.visitor.body.at) {
+        any stayer in after[counter] { identical(stayer, waiter) }
+      }
+    }
   }
 }
 

@@ -55,6 +55,19 @@ test "teaching visitors the habit that they have changes nothing" {
   expect crowd == line_of(5, 8)
 }
 
+test "followers go where the last reader went, and the one after forty of them trusts the sign" {
+  var crowd = Crowd(), signs: List<Sign> = [sign_naming(8)], rng = random.new(1)
+  for habit in [Habit.follow, :compare] + List.filled(42, Habit.follow) + [Habit.compare, :follow] {
+    crowd.admit(habit, body_at(0))
+  }
+
+  crowd.read_signs(edit signs, edit rng)
+  chosen = crowd.walkers.filter_map(walker => walker.counter())
+  (first, second) = (chosen[1], chosen[44])
+  expect Set.of([8, first, second]).size == 3
+  expect chosen == [8] + List.filled(41, first) + [8, 8, second, second]
+}
+
 test "a sign can be read from less than three tiles away" {
   readers = [-1.0, -0.9, 4.9, 5.0].map(x => Visitor(0, :trust, body_at(F32(x))))
   expect readers.map(reader => reader.can_read(sign_naming(3))) == [false, true, true, false]

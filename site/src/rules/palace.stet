@@ -11,7 +11,7 @@ import ./plan { Gate }
 import ./routes
 import ./signs { Dove, Sign, beats_per_tile }
 import ./traffic { Traffic }
-import ./visitors { Body, Visitor }
+import ./visitors { Body, Mind, Visitor }
 import ./wear { Wear }
 
 pub const ticks_per_second = 20
@@ -71,6 +71,8 @@ pub type Palace {
         or is_newly_placed(sign, @crowd, @now)
     }
   }
+  // Nor does any tool but a brush touch a visitor.
+  claim every pub method except [tick, teach, teach_everyone] { identical(@crowd, old @crowd) }
 
 pub fn Palace.new(seed: Int) -> Palace {
   carpets = Carpets.star()
@@ -105,6 +107,21 @@ pub fn Palace.tick(edit self) {
   claim @now == old @now + 1
   claim @signs.size == old @signs.size and every i, sign in @signs {
     has_news_moved_on((old @signs)[i], sign, old @crowd, @now, beats)
+  }
+
+  // A visitor keeps its decision, unless it's walking and reads one of the palace's signs.
+  claim every mind: Mind {
+    if @crowd.has(mind) and mind.id < old @crowd.arrived {
+      (old @crowd).has(mind)
+        or any walker in old @crowd.walkers { walker.may_come_to(mind, @signs) }
+    }
+  }
+
+  // One who has only just come in has no decision, unless it has read one of them too.
+  claim every mind: Mind {
+    if @crowd.has(mind) and mind.id >= old @crowd.arrived {
+      mind.decision is none or any sign in @signs { mind.follows_from(sign.board) }
+    }
   }
 
   @now += 1
@@ -169,6 +186,8 @@ pub fn Palace.remove_sign(edit self, id: Int) {
 
 // A stroke of a brush teaches the visitors that it passes over, and any gate too.
 pub fn Palace.teach(edit self, habit: Habit, from: Vec2, to: Vec2) {
+  claim @crowd.has_only_learned(habit, old @crowd)
+
   @crowd.teach(habit, at => distance_to_stroke(at, from, to) < brush_radius)
   for gate, edit lesson in @lessons {
     if distance_to_stroke(plan.porch(gate), from, to) < brush_radius { lesson = habit }
@@ -176,6 +195,8 @@ pub fn Palace.teach(edit self, habit: Habit, from: Vec2, to: Vec2) {
 }
 
 pub fn Palace.teach_everyone(edit self, habit: Habit) {
+  claim @crowd.has_only_learned(habit, old @crowd)
+
   @crowd.teach(habit, _ => true)
   @lessons.fill(habit)
 }
@@ -248,6 +269,15 @@ const gate_shares: List<F64> = [0.2, 0.6, 0.2]
 const tries_per_tick = 4
 
 fn Palace.admit_visitors(edit self) {
+  claim identical(@crowd.lines, old @crowd.lines)
+  claim every i, walker in @crowd.walkers {
+    if i < old @crowd.walkers.size {
+      identical(walker, (old @crowd.walkers)[i])
+    } else {
+      walker.id >= old @crowd.arrived and walker.decision is none
+    }
+  }
+
   chance = F64(@settings.arrivals) / ticks_per_second / tries_per_tick
   for gate, share in gate_shares {
     for _ in 0..tries_per_tick {
@@ -266,6 +296,8 @@ fn Palace.admit_at(edit self, gate: Gate) {
 // ## Clerks
 
 fn Palace.serve_petitions(edit self) {
+  claim @crowd.has_only_minds_of(old @crowd)
+
   @departures.retain(departure => @now - departure.served_at < departure_ticks)
   for counter in 0..counter_count {
     if @now < @busy_until[counter] { continue }

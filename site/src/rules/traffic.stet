@@ -42,6 +42,8 @@ pub fn Traffic.replan(edit self, carpets: Carpets, signs: [Sign]) {
 }
 
 pub fn Traffic.tick(edit self, edit crowd: Crowd, now: Int) {
+  claim crowd.has_only_minds_of(old crowd)
+
   @refresh_a_route(now)
   @move_everyone(edit crowd, now)
   @join_lines(edit crowd, now)

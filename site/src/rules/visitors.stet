@@ -1,5 +1,6 @@
 // One visitor, and what it has made up its mind to do.
 import shading { Vec2 }
+import ./board { Board }
 import ./counters { Counter }
 import ./habits { Choice, Habit, Pair }
 import ./signs { Sign }
@@ -11,6 +12,25 @@ pub data Body { at: Vec2, was_at: Vec2, velocity: Vec2 = Vec2.zero(), pace: F32 
 
 // `counted_at` is the tick when the line that was picked had the length that the sign gave.
 pub data Decision { choice: Choice, counted_at: Int }
+
+// What a visitor means to do, wherever it stands.
+pub data Mind { id: Int, habit: Habit, decision: Decision? }
+
+// The decision has the board's own figures and date, and a reason that suits the habit.
+pub spec fn Mind.follows_from(self, board: Board) -> Bool {
+  decision = @decision else return false
+  picked = decision.choice.picked
+  picked.length == board.lengths[picked.counter]
+    and board.counted_at[picked.counter / counters.counters_per_wing] == decision.counted_at
+    and match decision.choice.reason {
+      :was_named => @habit != :compare and picked.counter == board.named
+      :beat(other) => @habit == :compare
+        and other.counter != picked.counter
+        and other.length == board.lengths[other.counter]
+        and picked.length <= other.length
+      :followed => @habit == :follow
+    }
+}
 
 // Only `read` can give a visitor a decision.
 pub type Visitor {
@@ -26,6 +46,15 @@ pub type Visitor {
   }
 
 pub fn Visitor.new(id: Int, habit: Habit, body: Body) -> Visitor { Visitor { id, body, habit } }
+
+pub spec fn Visitor.mind(self) -> Mind { Mind { id: @id, habit: @habit, decision: @decision } }
+
+// This visitor has come to `mind` by reading one of these signs from where it stands.
+pub spec fn Visitor.may_come_to(self, mind: Mind, signs: [Sign]) -> Bool {
+  mind.id == @id and mind.habit == @habit and any sign in signs {
+    is_within_reach(sign, @body.at) and sign.board.is_complete() and mind.follows_from(sign.board)
+  }
+}
 
 pub fn Visitor.counter(self) -> Counter? {
   @decision.map(decision => decision.choice.picked.counter)
@@ -45,6 +74,7 @@ pub fn Visitor.read(edit self, edit sign: Sign, pair: Pair) {
   proved require @can_read(sign)
 
   claim @decision?.choice == habits.choose(old @habit, (old sign).board, pair)
+  claim @mind().follows_from((old sign).board)
   claim sign.board.last_choice == @counter()
   claim sign.board.lengths == (old sign).board.lengths
 
