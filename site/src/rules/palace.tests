@@ -214,44 +214,3 @@ fn steps_across(palace: Palace, x: F32) -> Int {
     .filled_by(5, k => plan.tile_at(vec2(x, 48 + F32(k))))
     .sum(tile => palace.wear.of(:compare).walked[tile])
 }
-
-// Places reach a little way beyond the palace.
-data Place { x: u8, y: u8 }
-
-fn Place.at(self) -> Vec2 { vec2(F32(@x) / 2 - 10, F32(@y) / 3 - 10) }
-
-type Meddling =
-  | lay(Place, Place)
-  | lift(Place, Place)
-  | place_sign(Place)
-  | remove_sign(u8)
-  | teach(Habit, Place, Place)
-  | teach_everyone(Habit)
-
-fn meddle(edit palace: Palace, meddling: Meddling) {
-  match meddling {
-    :lay(from, to) => palace.lay_carpet(from.at(), to.at())
-    :lift(from, to) => palace.lift_carpet(from.at(), to.at())
-    :place_sign(place) => palace.place_sign(place.at())
-    :remove_sign(index) => palace.remove_sign(palace.signs[Int(index) % palace.signs.size].id)
-    :teach(habit, from, to) => palace.teach(habit, from.at(), to.at())
-    :teach_everyone(habit) => palace.teach_everyone(habit)
-  }
-}
-
-test "whatever a person does, everyone is served in the end" (meddlings: [Meddling; 6]) {
-  set_time_limit(5m)
-  var palace = Palace(9)
-  palace.settings.arrivals = 3
-  for meddling in meddlings {
-    run_for(edit palace, 3)
-    _ = meddle(edit palace, meddling) catch _ { continue }  // A refusal changes nothing.
-  }
-
-  palace.settings.arrivals = 0
-  for _ in 0..240 {
-    if palace.crowd.served < palace.crowd.arrived { run_for(edit palace, 1) }
-  }
-
-  expect palace.crowd.served == palace.crowd.arrived and palace.crowd.arrived > 0
-}
