@@ -123,7 +123,9 @@ fn check_decision(visitor: Visitor, sign: Sign) {
   expect picked.length == lengths[picked.counter]
   expect sign.board.counted_at[picked.counter / 5] == decision.counted_at
   match decision.choice.reason {
-    :was_named => { expect visitor.habit != :compare and lengths.min() == picked.length }
+    :was_named => {
+      expect visitor.habit != :compare and lengths.min() == picked.length
+    }
     :beat(other) => {
       expect visitor.habit == :compare and other.counter != picked.counter
       expect picked.length <= other.length and other.length == lengths[other.counter]
@@ -178,9 +180,7 @@ pub fn Audit.set_arrivals(edit self, per_second: Size) { @palace.settings.arriva
 
 pub fn Audit.meddle(edit self, meddling: Meddling) {
   before = copy @palace
-  @apply(meddling) catch _ {
-    expect @palace.signs == before.signs
-  }
+  @apply(meddling) catch _ { expect @palace.signs == before.signs }
 
   @check_lessons(before.crowd, meddling)
   @check_signs()
@@ -234,8 +234,9 @@ fn Audit.check_lessons(edit self, before: Crowd, meddling: Meddling) {
 fn new_habit(visitor: Visitor, meddling: Meddling) -> Habit? {
   match meddling {
     :teach_everyone(habit) if habit != visitor.habit => habit
-    :teach(habit, from, to) if habit != visitor.habit
-      and carpets.distance_to_stroke(visitor.body.at, from.at(), to.at()) < 3.5 => habit
+    :teach(habit, from, to)
+      if habit != visitor.habit
+        and carpets.distance_to_stroke(visitor.body.at, from.at(), to.at()) < 3.5 => habit
     else => none
   }
 }

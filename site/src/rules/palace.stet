@@ -64,6 +64,7 @@ pub type Palace {
   claim every later, sign in @signs {
     sign.id < @signs_made and every earlier in 0..later { @signs[earlier].id < sign.id }
   }
+  claim @crowd.arrived - @crowd.served <= capacity
   // No tool hurries a dove or changes what a sign says, and a new sign's doves carry true counts.
   claim every pub method except [tick] {
     @now == old @now and every sign in @signs {
@@ -288,6 +289,8 @@ fn Palace.admit_visitors(edit self) {
 }
 
 fn Palace.admit_at(edit self, gate: Gate) {
+  proved require @crowd.arrived - @crowd.served < capacity
+
   (across, haste) = @rng.float32_pair()
   at = plan.porch(gate) + vec2(across * 3.6 - 1.8, 1.1)
   @crowd.admit(@lessons[gate], Body { at, was_at: at, pace: 0.85 + haste * 0.3 })

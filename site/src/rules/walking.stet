@@ -55,6 +55,9 @@ fn Throng.shove(self, at: Vec2) -> Vec2 {
 
 // Takes one tick's step. `wish` is a heading, which is 1 long for a full walk and 0 to stand.
 pub fn step(edit body: Body, wish: Vec2, throng: Throng, floor: [Footing]) {
+  // However hard it's pushed, a body never steps into a wall.
+  claim if routes.is_open(old body.at) { routes.is_open(body.at) }
+
   speed = walking_speed * body.pace * floor[plan.tile_at(body.at)].speed()
   body.velocity =
     body.velocity.mix(wish * speed + throng.shove(body.at) * speed / walking_speed, 0.3)

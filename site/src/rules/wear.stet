@@ -7,6 +7,7 @@ import ./plan
 pub data Tracks { walked: List<Int>, waited: List<Int> }
 
 pub type Wear { by_habit: List<Tracks> }
+  claim @by_habit.size == Habit.all.size
 
 pub fn Wear.new() -> Wear {
   unworn = List.filled(plan.tile_count, 0)
@@ -16,6 +17,13 @@ pub fn Wear.new() -> Wear {
 pub fn Wear.of(self, habit: Habit) -> read Tracks { @by_habit[Int(habit)] }
 
 pub fn Wear.add_tick(edit self, crowd: Crowd) {
+  // Each tick in line adds one to the wear of that visitor's habit.
+  claim every habit: Habit {
+    @by_habit[Int(habit)].waited.sum()
+      == (old @by_habit)[Int(habit)].waited.sum()
+        + crowd.lines.sum(line => line.count(waiter => waiter.visitor.habit == habit))
+  }
+
   for walker in crowd.walkers {
     @by_habit[Int(walker.habit)].walked[plan.tile_at(walker.body.at)] += 1
   }
