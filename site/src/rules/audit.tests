@@ -42,6 +42,7 @@ pub fn Audit.run_for(edit self, seconds: Int) {
     @palace.tick()
     @check_signs()
     @check_visitors(before)
+    @check_joining()
     @longest_line = max(@longest_line, @palace.crowd.lines.map(line => line.size).max() else 0)
     for gone in @palace.departures.filter(departure => departure.served_at == @palace.now) {
       waiter = before.lines[gone.counter].first()
@@ -131,6 +132,15 @@ fn check_decision(visitor: Visitor, sign: Sign) {
       expect picked.length <= other.length and other.length == lengths[other.counter]
     }
     :followed => { expect visitor.habit == :follow }
+  }
+}
+
+// Four stand on each tile of a line, and a walker joins within a step or two of its end.
+fn Audit.check_joining(self) {
+  for counter, line in @palace.crowd.lines {
+    if line.last() is some(last) and last.joined_at == @palace.now {
+      expect (last.visitor.body.at - plan.in_lane(counter, 0)).length() < F32(line.size) / 4 + 3
+    }
   }
 }
 

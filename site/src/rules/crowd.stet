@@ -80,6 +80,11 @@ pub fn Crowd.everyone(self) -> List<Visitor> {
 }
 
 pub fn Crowd.find(self, id: Int) -> Visitor? {
+  claim if result is some(found) { found.id == id and @has(found.mind()) }
+  claim if result is none {
+    every mind: Mind { mind.id != id or not @has(mind) }
+  }
+
   for line in @lines {
     if line.first_where(waiter => waiter.visitor.id == id) is some(waiter) { return waiter.visitor }
   }

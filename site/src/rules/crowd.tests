@@ -66,6 +66,10 @@ test "followers go where the last reader went, and the one after forty of them t
   (first, second) = (chosen[1], chosen[44])
   expect Set.of([8, first, second]).size == 3
   expect chosen == [8] + List.filled(41, first) + [8, 8, second, second]
+
+  // The one who broke the procession leads the next.
+  reasons = crowd.walkers.filter_map(walker => walker.decision?.choice.reason)
+  expect reasons[41..44] == [:followed, :was_named, :followed]
 }
 
 test "a sign can be read from less than three tiles away" {

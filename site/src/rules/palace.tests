@@ -131,9 +131,9 @@ test "once the gates shut, everyone who came is served, and nobody has gone thro
 
 test "the gates stay shut while the palace is full" {
   var palace = Palace(5)
-  for _ in 0..capacity - 1 { palace.admit_at(0) }
+  for _ in 0..3999 { palace.admit_at(0) }
   for _ in 0..10 { palace.admit_visitors() }
-  expect palace.crowd.arrived == capacity
+  expect palace.crowd.arrived == 4000
 }
 
 test "each habit's wear adds up to the time that its visitors have waited" {
@@ -154,6 +154,71 @@ test "each habit's wear adds up to the time that its visitors have waited" {
 
   expect waits.all(ticks => ticks > 0)
   expect Habit.all.map(habit => palace.wear.of(habit).waited.sum()) == waits
+}
+
+test "a tick wears the tiles that visitors stand on, each in its own habit's record" {
+  var palace = Palace(6)
+  run_for(edit palace, 25)
+  palace.clear_wear()
+  palace.tick()
+  waiters = palace.crowd.lines.flat_map(line => line.map(waiter => waiter.visitor))
+  for habit in Habit.all {
+    expect palace.wear.of(habit).walked == heads_by_tile(palace.crowd.walkers, habit)
+    expect palace.wear.of(habit).waited == heads_by_tile(waiters, habit)
+    expect waiters.any(waiter => waiter.habit == habit)
+  }
+}
+
+fn heads_by_tile(visitors: [Visitor], habit: Habit) -> List<Int> {
+  var heads = List.filled(plan.tile_count, 0)
+  for visitor in visitors.filter(visitor => visitor.habit == habit) {
+    heads[plan.tile_at(visitor.body.at)] += 1
+  }
+
+  heads
+}
+
+test "a habit's average wait is that of its visitors who were served in the last 30 seconds" {
+  set_time_limit(2m)
+  var palace = Palace(6), served = List<Departure>()
+  run_for(edit palace, 20)
+  for _ in 0..30 * ticks_per_second {
+    palace.tick()
+    served.extend(palace.departures.filter(departure => departure.served_at == palace.now))
+  }
+
+  for habit in Habit.all {
+    waits = served.filter(gone => gone.visitor.habit == habit).map(gone => gone.waited)
+    expect palace.chronicle.average_wait(habit) == F64(waits.sum()) / F64(waits.size)
+  }
+}
+
+test "a clerk with a long line works at twice the pace, and no faster" {
+  var palace = palace_of(:trust)
+  palace.settings.arrivals = 0
+  sign = palace.signs[1].at
+  for _ in 0..500 { palace.crowd.admit(:trust, Body { at: sign, was_at: sign }) }
+  palace.crowd.read_signs(edit palace.signs, edit palace.rng)
+  for _ in 0..500 { palace.crowd.join_line(0, 0) }
+
+  // At ease a petition takes from 11 to 23 ticks, and half of that is rounded down.
+  var ticks_taken = Set<Int>()
+  for _ in 0..200 {
+    palace.serve_petitions()
+    free_at = palace.busy_until[palace.signs[1].board.named]
+    ticks_taken.add(free_at - palace.now)
+    palace.now = free_at
+  }
+
+  expect palace.crowd.served == 200 and ticks_taken == Set.of([5, 6, 7, 8, 9, 10, 11])
+}
+
+test "a stroke teaches each gate that it passes over, and no other" {
+  var palace = Palace(7)
+  palace.teach(:follow, plan.porch(0) - vec2(9, 0), plan.porch(0) + vec2(9, 0))
+  expect palace.lessons == [:follow, :trust, :follow]
+  palace.teach_everyone(:compare)
+  expect palace.lessons == [:compare, :compare, :compare]
 }
 
 test "a brush over a gate teaches those who come through it later" {
@@ -198,6 +263,32 @@ test "newcomers pass a blank sign by, and the last sign with news stays up" {
   run_for(edit palace, 25)
   expect not palace.signs[1].board.is_complete()
   expect palace.crowd.walkers.all(walker => walker.id > 300 or walker.counter() is not none)
+}
+
+// Where a visitor gets to, who starts with no decision in a palace whose gates are shut.
+fn lone_walk(edit palace: Palace, from: Vec2, ticks: Int) -> Vec2 {
+  palace.settings.arrivals = 0
+  palace.crowd.admit(:trust, Body { at: from, was_at: from })
+  for _ in 0..ticks { palace.tick() }
+  palace.crowd.walkers[0].body.at
+}
+
+test "a visitor with no decision makes for a new sign once it has news" {
+  var palace = Palace(8)
+  palace.settings = Settings { arrivals: 0, dove_speed: 30 }
+  palace.place_sign(vec2(30, 25))
+  run_for(edit palace, 3)
+  _ = lone_walk(edit palace, vec2(30, 31), 60)
+  expect palace.signs[3].board.last_choice is not none
+}
+
+test "a visitor goes at a third of the speed where a carpet has been lifted" {
+  start = vec2(52.5, 58.5)
+  var carpeted = Palace(8), bare = Palace(8)
+  bare.lift_carpet(vec2(52, 59), vec2(52, 50))
+  on_carpet = (lone_walk(edit carpeted, start, 15) - start).length()
+  on_marble = (lone_walk(edit bare, start, 15) - start).length()
+  expect 2.9 < on_carpet / on_marble < 3.1
 }
 
 test "visitors take to a shortcut soon after it's laid" {
