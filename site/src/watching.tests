@@ -1,8 +1,10 @@
 import test_tabs { css, wait }
 import ./looking { color_at, open_palace, redraw, tap }
-import ./rules/habits { Choice, Reason }
+import ./rules/board { Bulletin }
+import ./rules/habits { Choice, Habit, Pair, Reason }
 import ./rules/palace { run_for }
 import ./rules/plan
+import ./rules/visitors { Body }
 import ./world { World }
 
 fn decided(reason: Reason) -> Decision {
@@ -19,6 +21,38 @@ expect reasoning(decided(:followed), 300) == "followed the person ahead to Pardo
 
 expect reasoning(decided(:beat(Reading { counter: 0, length: 8 })), 300)
   == "compared Pardons 3 (3) with Tolls 1 (8), and took the first."
+
+// Counter k's line is 50 - k long, and wing w was counted at tick 20 * w.
+pub fn sign_with_news(at: Vec2) -> Sign {
+  var sign = Sign(0, at)
+  for wing in 0..counters.wing_count {
+    lengths: List<Size> = List.filled_by(5, k => 50 - wing * 5 - k)
+    sign.send_dove(Bulletin { wing, lengths, counted_at: 20 * wing })
+  }
+
+  sign.fly_doves(1_000_000)
+  sign
+}
+
+test "a story gives the figures that the sign held, and their age" {
+  at = vec2(52, 50)
+  var palace = Palace(1), sign = sign_with_news(at)
+  palace.settings.arrivals = 0
+  run_for(edit palace, 10)
+  truth = "Now it has 0 in line, and 0 on the way."
+  expect sign_story(sign, palace)
+    == "By the doves' news, the shortest line is at Grievances 5: 16 in line 4 s ago. {truth}"
+
+  for (habit, story) in [
+    (Habit.trust, "trusted a sign that named Grievances 5: 16 in line 4 s ago."),
+    (Habit.compare, "compared Pardons 3 (38) with Tolls 2 (49), and took the first."),
+    (Habit.follow, "followed the person ahead to Pardons 3."),
+  ] {
+    var visitor = Visitor(7, habit, Body { at, was_at: at })
+    visitor.read(edit sign, Pair { first: 1, second: 12 })
+    expect visitor_story(visitor, palace) == "Visitor 7 {story} {truth}"
+  }
+}
 
 test "a visitor's story runs from the gate to the desk" {
   var palace = Palace(1), subject = Subject.visitor(0), stories = List<Text>()
