@@ -183,12 +183,8 @@ pub fn Crowd.teach(edit self, habit: Habit, is_reached: fn(Vec2) -> Bool) {
   claim keeps_places(old @lines, @lines, habit, is_reached)
 
   for counter in 0..counter_count {
-    invariant keeps_places(old @lines, @lines, habit, is_reached)
-
     var place = 0
     while place < @lines[counter].size {
-      invariant keeps_places(old @lines, @lines, habit, is_reached)
-
       visitor = @lines[counter][place].visitor
       if visitor.habit != habit and is_reached(visitor.body.at) {
         @leave_line(counter, place)

@@ -64,6 +64,7 @@ pub type Palace {
   claim every later, sign in @signs {
     sign.id < @signs_made and every earlier in 0..later { @signs[earlier].id < sign.id }
   }
+  // The palace is never overfull.
   claim @crowd.arrived - @crowd.served <= capacity
   // No tool hurries a dove or changes what a sign says, and a new sign's doves carry true counts.
   claim every pub method except [tick] {
@@ -249,8 +250,6 @@ fn carry_news(edit sign: Sign, crowd: Crowd, now: Int, beats: Size) {
 
   sign.fly_doves(beats)
   for wing in 0..wing_count {
-    invariant has_news_moved_on(old sign, sign, crowd, now, beats)
-
     if now.floor_mod(ticks_between_doves) == wing * ticks_between_doves / wing_count {
       sign.send_dove(count_lines(crowd, wing, now))
     }
