@@ -54,6 +54,17 @@ test "the palace is drawn again after the GPU is lost" {
   expect is_carpet(color_at(tab, vec2(74, 43.3))) and is_marble(color_at(tab, vec2(76, 52)))
 }
 
+test "the palace is drawn again if the GPU was lost while the tab was hidden" {
+  set_time_limit(2m)
+  tab = open_palace()
+  tab.hide()
+  tab.lose_gpu(missing_for: 1s)
+  wait(5s)
+  tab.show()
+  redraw(tab)
+  expect is_carpet(color_at(tab, vec2(74, 43.3))) and is_marble(color_at(tab, vec2(76, 52)))
+}
+
 test "a browser with no GPU is told so" {
   set_time_limit(2m)
   tab = open_tab("/")
