@@ -1,7 +1,7 @@
 import shading { Vec2, vec2 }
 import test_tabs { TestColor, open_tab, wait }
 import ./looking {
-  color_at, habit_of, is_carpet, is_marble, is_water, open_palace, point_at, redraw,
+  color_at, drag, habit_of, is_carpet, is_marble, is_water, open_palace, point_at, redraw,
 }
 import ./picture/doves
 import ./picture/signposts
@@ -45,24 +45,27 @@ fn hides(other: Visitor, visitor: Visitor) -> Bool {
   other.id != visitor.id and offset.x.abs() < 0.6 and -0.2 < offset.y < 1.3
 }
 
-test "the palace is drawn again after the GPU is lost" {
-  set_time_limit(2m)
+// While the palace is paused, no tick ever has the carpets sent to the GPU again.
+test "whenever the GPU is lost, the palace is drawn again with the paths that were laid" {
+  set_time_limit(4m)
   tab = open_palace()
-  tab.lose_gpu(missing_for: 1s)
-  wait(3s)
-  redraw(tab)
-  expect is_carpet(color_at(tab, vec2(74, 43.3))) and is_marble(color_at(tab, vec2(76, 52)))
-}
+  tab.click("Path")
+  drag(tab, vec2(72, 53), vec2(82, 53))
+  for is_paused in [false, true] {
+    if is_paused { tab.click("Pause") }
 
-test "the palace is drawn again if the GPU was lost while the tab was hidden" {
-  set_time_limit(2m)
-  tab = open_palace()
-  tab.hide()
-  tab.lose_gpu(missing_for: 1s)
-  wait(5s)
-  tab.show()
-  redraw(tab)
-  expect is_carpet(color_at(tab, vec2(74, 43.3))) and is_marble(color_at(tab, vec2(76, 52)))
+    // The tab is hidden for none of the outage, for its start, or for all of it.
+    for hidden_for in [0s, 1s, 3s] {
+      if hidden_for > 0s { tab.hide() }
+      tab.lose_gpu(missing_for: 1s)
+      wait(hidden_for)
+      if hidden_for > 0s { tab.show() }
+      wait(3s - hidden_for)
+      redraw(tab)
+      expect is_carpet(color_at(tab, vec2(76, 52.6))) and is_marble(color_at(tab, vec2(74, 49)))
+      expect is_carpet(color_at(tab, vec2(74, 43.3)))
+    }
+  }
 }
 
 test "a browser with no GPU is told so" {
