@@ -22,6 +22,10 @@ const ms_between_readings = 200.0
 
 var screen: HTMLCanvasElement? = none
 var has_gpu: Bool? = none
+
+// A hidden tab has no frames, so the GPU may be lost and found again between one and the next.
+var is_gpu_new = false
+
 var figures: Ledger? = none
 var captions: List<Label> = []
 var story = ""
@@ -31,6 +35,7 @@ task find_gpu {
   loop {
     @has_gpu = await gpu.start()
     if @has_gpu == true {
+      @is_gpu_new = true
       await gpu.lost()
       @has_gpu = none
     }
@@ -49,10 +54,8 @@ task play {
     now = await Window.next_frame()
     seconds = (now - last_frame) / 1000.0
     last_frame = now
-    if @has_gpu != true {
-      world.forget_gpu()
-      continue
-    }
+    if @has_gpu != true { continue }
+    if replace(edit @is_gpu_new, false) { world.forget_gpu() }
 
     graphics.resize_to_display(canvas)
     hand.resize(F64(canvas.client_width), F64(canvas.client_height))
