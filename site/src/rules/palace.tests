@@ -213,6 +213,24 @@ test "a clerk with a long line works at twice the pace, and no faster" {
   expect palace.crowd.served == 200 and ticks_taken == Set.of([5, 6, 7, 8, 9, 10, 11])
 }
 
+test "when a brush empties the front of a line, the next visitor walks up before it's served" {
+  set_time_limit(2m)
+  var palace = palace_of(:trust)
+  run_for(edit palace, 30)
+  counter = palace.crowd.lines.find_where(line => line.size > 80) else panic("there's no long line")
+  palace.teach(:compare, plan.in_lane(counter, 0), plan.in_lane(counter, 8))
+
+  desk = plan.in_lane(counter, 0)
+  next = palace.crowd.lines[counter][0].visitor
+  expect (next.body.at - desk).length() > 10
+  for _ in 0..10 * ticks_per_second {
+    if palace.crowd.find(next.id) is not none { palace.tick() }
+  }
+
+  gone = palace.departures.first_where(gone => gone.visitor.id == next.id) else panic("not served")
+  expect (gone.visitor.body.at - desk).length() < 2
+}
+
 test "a stroke teaches each gate that it passes over, and no other" {
   var palace = Palace(7)
   palace.teach(:follow, plan.porch(0) - vec2(9, 0), plan.porch(0) + vec2(9, 0))
