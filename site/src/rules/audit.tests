@@ -45,6 +45,7 @@ pub fn Audit.run_for(edit self, seconds: Int) {
     @check_joining()
     @longest_line = max(@longest_line, @palace.crowd.lines.map(line => line.size).max() else 0)
     for gone in @palace.departures.filter(departure => departure.served_at == @palace.now) {
+      expect (gone.visitor.body.at - plan.in_lane(gone.counter, 0)).length() < 2
       waiter = before.lines[gone.counter].first()
       expect gone.waited == if waiter is some(first) { @palace.now - first.joined_at } else { 0 }
       @end_wait(gone.visitor.habit, @palace.now - gone.waited, @palace.now - 1)

@@ -5,6 +5,7 @@ import random { Rng }
 import shading { Vec2 }
 import ./counters { Counter, counter_count }
 import ./habits { Habit, Pair }
+import ./plan
 import ./signs { Sign }
 import ./visitors { Body, Mind, Visitor }
 
@@ -34,6 +35,8 @@ pub type Crowd {
   }
   // Nobody's mind changes as they walk, join a line or are served.
   claim every pub method except [admit, read_signs, teach] { @has_only_minds_of(old self) }
+  // There's only one way to be served.
+  claim every pub method except [serve] { @served == old @served }
 
 pub spec fn Crowd.has(self, mind: Mind) -> Bool {
   (any walker in @walkers { walker.mind() == mind }) or any line in @lines {
@@ -127,6 +130,9 @@ pub fn Crowd.serve(edit self, counter: Counter) -> Waiter? {
   }
 
   claim if line.size > 0 { identical(@lines[counter][..], line[1..]) }
+
+  // Nobody is served from across the palace.
+  claim if result is some(waiter) { plan.is_at_desk(waiter.visitor.body.at, counter) }
 
   if @lines[counter].is_empty() { return none }
   @served += 1

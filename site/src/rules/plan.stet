@@ -54,6 +54,9 @@ pub fn in_lane(counter: Counter, from_desk: F32) -> Vec2 {
   hall_of(counter).point(lane * lane_spacing, desk_depth + from_desk)
 }
 
+// A clerk can reach the front of its own lane, however it's crowded, and no part of the next.
+pub fn is_at_desk(at: Vec2, counter: Counter) -> Bool { (at - in_lane(counter, 0)).length() < 2 }
+
 // A wing's doves set off from here.
 pub fn dovecote(wing: Wing) -> Vec2 { halls[wing].point(0, 0) }
 
