@@ -120,21 +120,24 @@ pub fn Crowd.join_line(edit self, index: Int, now: Int) {
   @lines[chosen].push(Waiter { visitor: @walkers.swap_remove(index), joined_at: now })
 }
 
-// Serves whoever is first in a counter's line.
+// Serves whoever is first in a counter's line. If a brush has taken those ahead of it, the clerk
+// has to wait while it walks up.
 pub fn Crowd.serve(edit self, counter: Counter) -> Waiter? {
   spec line = (old @lines)[counter]
+  spec is_ready = line.size > 0 and plan.is_at_desk(line[0].visitor.body.at, counter)
 
-  claim if line.size == 0 { result is none and identical(self, old self) }
-  claim if line.size > 0 {
+  claim if not is_ready { result is none and identical(self, old self) }
+  claim if is_ready {
     identical(result, some(line[0])) and @served == old @served + 1
   }
 
-  claim if line.size > 0 { identical(@lines[counter][..], line[1..]) }
+  claim if is_ready { identical(@lines[counter][..], line[1..]) }
 
   // Nobody is served from across the palace.
   claim if result is some(waiter) { plan.is_at_desk(waiter.visitor.body.at, counter) }
 
-  if @lines[counter].is_empty() { return none }
+  first = try @lines[counter].first()
+  if not plan.is_at_desk(first.visitor.body.at, counter) { return none }
   @served += 1
   @lines[counter].remove(0)
 }

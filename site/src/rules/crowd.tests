@@ -27,11 +27,25 @@ fn line_of(length: Int, counter: Counter) -> Crowd {
   crowd
 }
 
+// Stands everyone who's in line at their desk, so that they can be served without a tick.
+pub fn bring_to_desks(edit crowd: Crowd) {
+  crowd.each_in_line((counter, _, edit body) => body.at = plan.in_lane(counter, 0.5))
+}
+
 test "a line is served in the order that it was joined" {
   var crowd = line_of(3, 8)
+  bring_to_desks(edit crowd)
   expect crowd.serve(7) is none
   expect crowd.serve(8)?.joined_at == 0 and crowd.serve(8)?.joined_at == 1
   expect crowd.headcount() == Headcount { arrived: 3, walking: 0, waiting: 1, served: 2 }
+}
+
+test "a clerk waits for the first in line, though the second is at the desk" {
+  var crowd = line_of(2, 8)
+  crowd.each_in_line((_, place, edit body) => body.at = plan.in_lane(8, 2 - F32(place)))
+  expect crowd.serve(8) is none
+  crowd.each_in_line((_, _, edit body) => body.at = plan.in_lane(8, 1.9))
+  expect crowd.serve(8)?.joined_at == 0
 }
 
 test "a visitor who hasn't read a sign can't join a line" {

@@ -1,3 +1,5 @@
+import ./crowd { bring_to_desks }
+
 pub fn run_for(edit palace: Palace, seconds: Int) {
   for _ in 0..seconds * ticks_per_second { palace.tick() }
 }
@@ -85,6 +87,7 @@ test "while the doves are grounded, nobody's choice depends on the real lines" {
   // Clerks draw random numbers too, so they're all kept busy for the two palaces to draw alike.
   busy.busy_until.fill(1_000_000)
   var emptied = copy busy
+  bring_to_desks(edit emptied.crowd)
   for counter in 0..counter_count {
     while emptied.crowd.serve(counter) is not none {}
   }
@@ -200,6 +203,7 @@ test "a clerk with a long line works at twice the pace, and no faster" {
   for _ in 0..500 { palace.crowd.admit(:trust, Body { at: sign, was_at: sign }) }
   palace.crowd.read_signs(edit palace.signs, edit palace.rng)
   for _ in 0..500 { palace.crowd.join_line(0, 0) }
+  bring_to_desks(edit palace.crowd)
 
   // At ease a petition takes from 11 to 23 ticks, and half of that is rounded down.
   var ticks_taken = Set<Int>()
