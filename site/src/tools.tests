@@ -1,3 +1,4 @@
+import shading { vec2 }
 import ./rules/plan
 
 test "each brush teaches the habit that it's named for" {
@@ -6,4 +7,13 @@ test "each brush teaches the habit that it's named for" {
     Stroke { tool, from: plan.porch(0), to: plan.porch(2) }.apply(edit palace)
     expect palace.lessons == [habit, habit, habit] and tool.teaches == habit
   }
+}
+
+test "a tap takes down the sign in front, and not a newer one that's hidden behind it" {
+  var palace = Palace(1)
+  for at in [vec2(55, 50.5), vec2(54, 48)] {
+    Stroke { tool: :sign, from: at, to: at }.apply(edit palace)
+  }
+
+  expect palace.signs.map(sign => sign.id) == [0, 2, 3]
 }
