@@ -97,7 +97,10 @@ fn floor_marks(palace: Palace) -> List<Mark> {
 fn raised_marks(palace: Palace, cursor: Cursor, stage: Stage) -> List<Mark> {
   var all = List<Mark>()
   for sign in palace.signs { signposts.add_lights(edit all, sign, stage.seconds) }
-  for sign in palace.signs.sorted_by(sign => sign.at.y) { signposts.add_board(edit all, sign) }
+  for index in signposts.back_to_front(palace.signs) {
+    signposts.add_board(edit all, palace.signs[index])
+  }
+
   pointing.add_gates(edit all, palace, stage.seconds)
   pointing.add_cursor(edit all, cursor, palace)
   all

@@ -12,6 +12,7 @@ const slate = srgb(0x14182b)
 pub const beacon = srgb(0xb9c8ff)
 
 pub const board_half_size = vec2(4.3, 1.3)
+const frame_half_size = board_half_size + 0.24
 const bar_spacing: F32 = 0.195
 const wing_gap: F32 = 0.19
 const tallest_bar: F32 = 2.1
@@ -51,7 +52,7 @@ pub fn add_board(edit all: List<Mark>, sign: Sign) {
   center = board_center(sign.at)
   all.push(marks.round(:disc, sign.at, 0.32, gold * 0.5))
   all.push(marks.box(sign.at - vec2(0, 1), vec2(0.12, 1), gold * 0.8))
-  all.push(marks.box(center, board_half_size + 0.24, ink))
+  all.push(marks.box(center, frame_half_size, ink))
   all.push(marks.box(center, board_half_size + 0.15, gold))
   all.push(marks.box(center, board_half_size, slate))
   for counter, length in sign.board.lengths {
@@ -75,10 +76,18 @@ pub fn bar_foot(foot: Vec2, counter: Counter) -> Vec2 {
   board_center(foot) + vec2(across, board_half_size.y - 0.22)
 }
 
-// Which sign's board or post is drawn at a place.
+// The signs' indexes, in the order that they're drawn.
+pub fn back_to_front(all: [Sign]) -> List<Int> {
+  List.filled_by(all.size, index => index).sorted_by(index => all[index].at.y)
+}
+
+// Which sign's board is drawn at a place, or else which one's post is near it.
 pub fn find(all: [Sign], at: Vec2) -> Int? {
-  all.find_last_where(sign => {
-    plan.outside_box(at, board_center(sign.at), board_half_size) < 0.3
-      or (at - sign.at + vec2(0, 0.7)).length() < 1.5
-  })
+  order = back_to_front(all)
+  on_board = order.last_where(
+    index => plan.outside_box(at, board_center(all[index].at), frame_half_size) < 0
+  )
+
+  if on_board is not none { return on_board }
+  order.last_where(index => (at - all[index].at + vec2(0, 0.7)).length() < 1.5)
 }
