@@ -17,3 +17,10 @@ test "a tap takes down the sign in front, and not a newer one that's hidden behi
 
   expect palace.signs.map(sign => sign.id) == [0, 2, 3]
 }
+
+test "a brush on a gate's lantern teaches that gate" {
+  var palace = Palace(1)
+  lantern = vec2(48.5, 58.4)
+  Stroke { tool: :compare, from: lantern, to: lantern }.apply(edit palace)
+  expect palace.lessons == [:compare, :compare, :follow]
+}
