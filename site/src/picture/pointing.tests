@@ -1,0 +1,28 @@
+import math { tau }
+import shading { direction }
+import ../rules/habits { Habit }
+
+test "a brush on any part of a gate's porch or lanterns teaches that gate, and no other" {
+  palace = Palace(1)
+  var drawn = List<Mark>()
+  add_gates(edit drawn, palace, 0)
+  var spots = List<Vec2>()
+  for disc in drawn.filter(mark => mark.shape == :disc) {
+    for k in 0..12 {
+      spots.push(disc.at + direction(F32(k) * tau / 12) * disc.half_size.x)
+    }
+  }
+
+  spots.extend(List.filled_by(plan.tile_count, plan.center_of).filter(plan.is_in_porch))
+  expect spots.size > 100
+  for at in spots {
+    nearest = [0, 1, 2].min_by(gate => (plan.porch(gate) - at).length())
+    for habit in Habit.all {
+      var brushed = copy palace
+      brushed.teach(habit, at, at)
+      for gate, lesson in brushed.lessons {
+        expect lesson == if gate == nearest { habit } else { palace.lessons[gate] }
+      }
+    }
+  }
+}
