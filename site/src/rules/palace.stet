@@ -192,7 +192,7 @@ pub fn Palace.teach(edit self, habit: Habit, from: Vec2, to: Vec2) {
 
   @crowd.teach(habit, at => distance_to_stroke(at, from, to) < brush_radius)
   for gate, edit lesson in @lessons {
-    if distance_to_stroke(plan.porch(gate), from, to) < brush_radius { lesson = habit }
+    if distance_to_stroke(plan.porch(gate), from, to) < plan.gate_radius { lesson = habit }
   }
 }
 

@@ -81,6 +81,9 @@ pub type Gate = Int where 0 <= it < gate_count
 pub const gate_spacing: F32 = 14
 pub const porch_half_size = vec2(3, 1.5)
 
+// A gate's porch and its lanterns are all within this distance of the porch's middle.
+pub const gate_radius: F32 = 4.6
+
 // The middle of the porch where a gate's visitors appear.
 pub fn porch(gate: Gate) -> Vec2 { vec2(court_center.x + F32(gate - 1) * gate_spacing, 57.5) }
 
