@@ -1,7 +1,8 @@
 import shading { vec2 }
 import test_tabs { BrowserTab, css, wait }
 import ./looking {
-  color_at, drag, habit_of, is_carpet, is_marble, is_water, open_palace, pixel_of, redraw, tap,
+  color_at, drag, habit_of, is_carpet, is_marble, is_water, open_palace, pixel_of, point_at, redraw,
+  tap,
 }
 
 with test_tabs
@@ -34,6 +35,18 @@ test "a brush changes a gate's lanterns, and the coats that it passes over" {
   expect lanterns.filter_map(at => habit_of(color_at(tab, at))) == [:compare, :compare, :follow]
   coats = stream.filter_map(at => habit_of(color_at(tab, at)))
   expect coats.has(:compare) and not coats.has(:trust)
+}
+
+test "a finger doesn't brush the place where the mouse was left" {
+  set_time_limit(2m)
+  tab = open_palace()
+  point_at(tab, vec2(52, 57))
+  (x, y) = pixel_of(tab, vec2(78, 52))
+  tab.finger_down(css("canvas"), x, y)
+  wait(100ms)
+  tab.finger_up()
+  redraw(tab)
+  expect habit_of(color_at(tab, vec2(55.9, 58.8))) == :trust
 }
 
 test "a tap puts up a sign or takes one down, and a refusal is explained" {
