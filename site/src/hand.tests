@@ -37,16 +37,28 @@ test "a brush changes a gate's lanterns, and the coats that it passes over" {
   expect coats.has(:compare) and not coats.has(:trust)
 }
 
-test "a finger doesn't brush the place where the mouse was left" {
-  set_time_limit(2m)
+test "a held brush works under the pointer that's down, and never under another" {
+  set_time_limit(3m)
   tab = open_palace()
-  point_at(tab, vec2(52, 57))
+  (gate, lantern) = (vec2(52, 57), vec2(55.9, 58.8))
   (x, y) = pixel_of(tab, vec2(78, 52))
-  tab.finger_down(css("canvas"), x, y)
-  wait(100ms)
-  tab.finger_up()
+  for does_finger_slide in [false, true] {
+    for does_mouse_stir in [false, true] {
+      point_at(tab, gate)
+      tab.finger_down(css("canvas"), x, y)
+      if does_finger_slide { tab.finger_move(css("canvas"), x + 30.0, y) }
+      if does_mouse_stir { point_at(tab, gate + vec2(0.5, 0)) }
+      wait(50ms)
+      tab.finger_up()
+      redraw(tab)
+      expect habit_of(color_at(tab, lantern)) == :trust
+    }
+  }
+
+  point_at(tab, gate)
+  tab.pointer_down()
   redraw(tab)
-  expect habit_of(color_at(tab, vec2(55.9, 58.8))) == :trust
+  expect habit_of(color_at(tab, lantern)) == :compare
 }
 
 test "a tap puts up a sign or takes one down, and a refusal is explained" {
