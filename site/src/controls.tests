@@ -76,6 +76,15 @@ test "reading the carpets shows the wear under a line, until they're mended" {
   expect in_line.all(at => color_at(tab, at).b > color_at(tab, at).r)
 }
 
+test "holding P down pauses once" {
+  set_time_limit(2m)
+  tab = open_tab("/")
+  tab.key_down("p")
+  tab.key_repeat("p")
+  tab.key_up("p")
+  expect tab.attribute("Pause", "aria-pressed") == "true"
+}
+
 test "the About box opens and closes" {
   set_time_limit(2m)
   tab = open_tab("/")
