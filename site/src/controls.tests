@@ -76,13 +76,22 @@ test "reading the carpets shows the wear under a line, until they're mended" {
   expect in_line.all(at => color_at(tab, at).b > color_at(tab, at).r)
 }
 
-test "holding P down pauses once" {
+test "each shortcut acts once, however long its key is held" {
   set_time_limit(2m)
   tab = open_tab("/")
-  tab.key_down("p")
-  tab.key_repeat("p")
-  tab.key_up("p")
-  expect tab.attribute("Pause", "aria-pressed") == "true"
+  wait(50ms)
+  for command in commands {
+    before = tab.screen()
+    tab.key_down(command.keys)
+    pressed = tab.screen()
+    expect pressed != before
+    for _ in 0..2 {
+      tab.key_repeat(command.keys)
+      expect tab.screen() == pressed
+    }
+
+    tab.key_up(command.keys)
+  }
 }
 
 test "the About box opens and closes" {
