@@ -89,7 +89,7 @@ view Page() {
 
   <main
     class="dark"
-    on.keydown={if @keys.press(event, controls.commands) is some(id) { controls.run(id) }}
+    on.keydown={if @keys.press(event, controls.commands) is some(id) and not event.repeat { controls.run(id) }}
   >
     <div class="palace">
       <Picture/>
