@@ -118,3 +118,12 @@ test "on a phone the page fits, and two fingers zoom without using the tool" {
   tab.press_in(css("canvas"), "0")
   expect 0.99 < between_wings(tab) / before < 1.01
 }
+
+test "a sign can be put up with the keyboard alone" {
+  set_time_limit(2m)
+  tab = open_palace()
+  tab.focus(css("canvas"))
+  for key in ["4", "up", "up", "enter"] { tab.press(key) }
+  wait(300ms)
+  expect tab.count(css(".label-sign")) == 4
+}
