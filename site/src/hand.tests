@@ -119,11 +119,54 @@ test "on a phone the page fits, and two fingers zoom without using the tool" {
   expect 0.99 < between_wings(tab) / before < 1.01
 }
 
-test "a sign can be put up with the keyboard alone" {
-  set_time_limit(2m)
+fn press_times(tab: BrowserTab, key: Str, times: Int) {
+  for _ in 0..times { tab.press(key) }
+}
+
+// The cross starts at (52, 30), and each arrow moves it by a tile. The match has no `else`, so a
+// new tool has to be given its keys here.
+test "every tool can be used with the keyboard alone" {
+  set_time_limit(4m)
   tab = open_palace()
   tab.focus(css("canvas"))
-  for key in ["4", "up", "up", "enter"] { tab.press(key) }
-  wait(300ms)
-  expect tab.count(css(".label-sign")) == 4
+  tab.press("p")
+  press_times(tab, "down", 23)
+  for chosen in Tool.all {
+    tab.press(chosen.key)
+    match chosen {
+      :look => {
+        tab.press("enter")
+        wait(250ms)
+        expect tab.has_text(css(".story"), "Visitor ")
+        press_times(tab, "right", 20)
+      }
+      :path => {
+        press_times(tab, "shift+right", 6)
+        redraw(tab)
+        expect is_carpet(color_at(tab, vec2(75, 52.6))) and is_marble(color_at(tab, vec2(74, 49)))
+      }
+      :lift => {
+        press_times(tab, "shift+left", 6)
+        redraw(tab)
+        expect is_marble(color_at(tab, vec2(75, 52.6)))
+      }
+      :sign => {
+        for count in [4, 3] {
+          tab.key_down("space")
+          tab.key_repeat("space")
+          tab.key_up("space")
+          wait(250ms)
+          expect tab.count(css(".label-sign")) == count
+        }
+
+        press_times(tab, "down", 4)
+        press_times(tab, "left", 6)
+      }
+      :trust | :compare | :follow => {
+        tab.press("enter")
+        redraw(tab)
+        expect habit_of(color_at(tab, vec2(69.9, 58.7))) == chosen.teaches
+      }
+    }
+  }
 }
