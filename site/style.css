@@ -19,6 +19,16 @@ main {
 .palace canvas { position: absolute; inset: 0; width: 100%; height: 100%; touch-action: none }
 .palace .alert { position: absolute; top: 50%; left: 50%; translate: -50% -50% }
 
+/* For someone who's using the keyboard. */
+.palace canvas:focus-visible { outline: 2px solid var(--gold); outline-offset: -2px }
+.keyboard-aids { display: none; position: absolute; inset: 0; pointer-events: none }
+.palace canvas:focus-visible ~ .keyboard-aids { display: block }
+.keyboard-aids p { position: absolute; left: 6px; bottom: 6px; margin: 0; padding: 0.1em 0.6em; border-radius: 4px; font-size: 12px; background: var(--panel) }
+.cross {
+  position: absolute; width: 22px; height: 22px; translate: -50% -50%; filter: drop-shadow(0 0 1.5px #000) drop-shadow(0 0 1px #000);
+  background: linear-gradient(#fff 0 0) center / 100% 2px no-repeat, linear-gradient(#fff 0 0) center / 2px 100% no-repeat;
+}
+
 /* The words over the picture. */
 .labels { position: absolute; inset: 0; pointer-events: none; user-select: none }
 .labels p {

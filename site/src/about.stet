@@ -27,6 +27,9 @@ pub view About() {
       "Try taking down all but one sign, so that followers have comparers to follow. Or put one up beside the fountain, and watch the crowd change its mind."
     </p>
     <shortcuts.Sheet commands={controls.commands}/>
+    <p>
+      "While the palace has the focus, the arrows move a cross, Enter or Space uses the tool there, and Shift with an arrow drags it. + and - zoom, and 0 shows the whole palace."
+    </p>
     <button autofocus on.click={controls.run(:help)}>"Close"</button>
   </Dialog>
 }

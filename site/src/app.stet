@@ -94,6 +94,7 @@ view Page() {
     <div class="palace">
       <Picture/>
       <Labels labels={@captions} lens={hand.viewpoint}/>
+      <KeyboardAids/>
       if @has_gpu == false { <p class="alert">"This page needs WebGPU."</p> }
     </div>
     <header class="title">
@@ -130,4 +131,14 @@ view Picture() {
     on.wheel.prevent={hand.move_lens(gestures.wheel(event, always_zooms: true))}
     on.contextmenu={event.prevent_default()}
   ></canvas>
+}
+
+// These only show while the picture has the keyboard's focus.
+view KeyboardAids() {
+  (x, y) = hand.cross
+
+  <div class="keyboard-aids">
+    <span class="cross" style.left="{x}px" style.top="{y}px"></span>
+    <p>"Arrows aim, Enter taps, and Shift with an arrow drags."</p>
+  </div>
 }

@@ -1,4 +1,4 @@
-// Turns the pointer into strokes of the chosen tool, and into moves of the lens.
+// Turns the pointer and the keys into strokes of the chosen tool, and into moves of the lens.
 import shading { Vec2 }
 import extra/gestures { Motion, Pointers }
 import ./lens { Lens }
@@ -25,10 +25,41 @@ pub fn resize(width: F64, height: F64) { @viewpoint.resize(width, height) }
 
 pub fn move_lens(motion: Motion) { @viewpoint.follow(motion) }
 
-// The arrows move the lens, and + and - zoom it.
+// The keys work at the cursor, or in the middle if there's none. A cross marks the place.
+pub live cross =
+  @viewpoint.keep_in_view(@cursor else (@viewpoint.width / 2.0, @viewpoint.height / 2.0))
+
+// The arrows move the cross, and drag with Shift. Enter or Space taps, and + and - zoom.
 pub fn press_key(event: KeyEvent) {
-  move_lens(gestures.key(event, @viewpoint.width, @viewpoint.height) else return)
+  if event.ctrl or event.alt or event.meta { return }
+  (x, y) = @cross
+  match event.key {
+    "ArrowLeft" => move_cross(-1.0, 0.0, event.shift)
+    "ArrowRight" => move_cross(1.0, 0.0, event.shift)
+    "ArrowUp" => move_cross(0.0, -1.0, event.shift)
+    "ArrowDown" => move_cross(0.0, 1.0, event.shift)
+    "Enter" | " " => if not event.repeat or @tool.teaches is not none { dab(x, y) }
+    else => {
+      motion = gestures.key(event, @viewpoint.width, @viewpoint.height) else return
+      move_lens(Motion { ..motion, x, y })
+    }
+  }
+
   event.prevent_default()
+}
+
+// At the edge of the picture the cross stops, and the lens moves in its place.
+fn move_cross(across: F64, down: F64, is_drag: Bool) {
+  (x, y) = @cross
+  from = @viewpoint.place_at(x, y)
+  (wished_x, wished_y) =
+    (x + across * @viewpoint.fitted_tile(), y + down * @viewpoint.fitted_tile())
+  (new_x, new_y) = @viewpoint.keep_in_view((wished_x, wished_y))
+  @cursor = (new_x, new_y)
+  move_lens(Motion { x, y, dx: new_x - wished_x, dy: new_y - wished_y })
+  if is_drag and @tool.draws() {
+    @strokes.push(Stroke { tool: @tool, from, to: @viewpoint.place_at(new_x, new_y) })
+  }
 }
 
 // Where the pointer is in the palace, if it's over the picture.
@@ -51,7 +82,7 @@ pub fn move(event: PointerEvent) {
   if not event.touch or moved is not none { @cursor = (event.x, event.y) }
   motion = moved else return
   @held_at = (motion.x, motion.y)
-  if @is_panning or @tool is :look | :sign { return move_lens(motion) }
+  if @is_panning or not @tool.draws() { return move_lens(motion) }
 
   from = @viewpoint.place_at(motion.x - motion.dx, motion.y - motion.dy)
   @strokes.push(Stroke { tool: @tool, from, to: @viewpoint.place_at(motion.x, motion.y) })

@@ -170,3 +170,23 @@ test "every tool can be used with the keyboard alone" {
     }
   }
 }
+
+test "the cross shows where the keys work, and at the edge it moves the lens" {
+  set_time_limit(2m)
+  tab = open_palace()
+  expect not tab.is_visible(css(".cross"))
+  tab.press("tab")
+  press_times(tab, "right", 3)
+  box = tab.bounding_box(css(".cross"))
+  (x, y) = pixel_of(tab, vec2(55, 30))
+  expect (box.x + box.width / 2.0 - x).abs() < 1.0
+  expect (box.y + box.height / 2.0 - y).abs() < 1.0
+
+  // The cross is 29 steps from the top, where it stops.
+  press_times(tab, "+", 3)
+  before = tab.bounding_boxes(css(".label-wing"))[3].y
+  press_times(tab, "up", 34)
+  step = tab.bounding_box(css("canvas")).height / 60.0
+  expect (tab.bounding_boxes(css(".label-wing"))[3].y - before - 5.0 * step).abs() < 1.0
+  expect tab.bounding_box(css(".cross")).y > -step
+}

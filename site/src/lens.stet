@@ -14,7 +14,7 @@ pub fn Lens.resize(edit self, width: F64, height: F64) {
 }
 
 // At a zoom of 1, the whole palace just fits.
-fn Lens.fitted_tile(self) -> F64 { min(@width / plan.width, @height / plan.height) }
+pub fn Lens.fitted_tile(self) -> F64 { min(@width / plan.width, @height / plan.height) }
 
 pub fn Lens.tile_pixels(self) -> F64 { @fitted_tile() * @zoom.scale }
 
@@ -24,6 +24,12 @@ fn Lens.down(self) -> Extent { Extent.new(@height, @fitted_tile() * plan.height)
 
 pub fn Lens.follow(edit self, motion: Motion) {
   @zoom.follow(motion, @across(), @down(), closest_zoom)
+}
+
+// The nearest pixel that's a little way inside the canvas.
+pub fn Lens.keep_in_view(self, pixel: (F64, F64)) -> (F64, F64) {
+  margin = @fitted_tile()
+  (pixel.0.clamp(margin, @width - margin), pixel.1.clamp(margin, @height - margin))
 }
 
 // The place in the palace that's shown at a pixel.

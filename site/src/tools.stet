@@ -15,6 +15,9 @@ pub table Tool | label: Str | key: Str | teaches: Habit? {
   follow       | "Follow"   | "7"      | :follow
 }
 
+// Whether a drag makes a stroke. The other tools only tap.
+pub fn Tool.draws(self) -> Bool { self is not :look | :sign }
+
 pub table hint(tool: Tool) -> Str {
   :look    => "Tap a visitor or a sign for its story. Drag to move about, and scroll or pinch to zoom."
   :path    => "Drag to lay a carpet. Bare marble is three times as slow to cross."
