@@ -102,3 +102,14 @@ test "the About box opens and closes" {
   tab.click("Close")
   expect not tab.is_visible("Why is the short line so long?")
 }
+
+test "the About box opens at its heading, in a window of any size" {
+  set_time_limit(2m)
+  tab = open_tab("/")
+  for (width, height) in [(1280, 1000), (390, 600), (844, 390), (1280, 720)] {
+    tab.resize(width, height)
+    tab.click("About")
+    expect tab.bounding_box(css(".about h2")).y > tab.bounding_box(css(".about")).y
+    tab.press("escape")
+  }
+}
