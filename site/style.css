@@ -87,7 +87,7 @@ h1 { margin: 0; font-size: 2em; line-height: 1.05; color: var(--gold) }
 .sliders input { width: 100%; height: 18px; min-height: 0; margin: 0 }
 
 .about { max-width: 34rem }
-.about h2 { color: var(--gold) }
+.about h2 { color: var(--gold); outline: none }
 .about b { color: var(--habit) }
 .about .shortcuts { display: block; columns: 3 8rem }
 

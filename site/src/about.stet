@@ -5,7 +5,7 @@ import ./controls
 
 pub view About() {
   <Dialog class="about" aria-label="About" on.close={controls.run(:help)}>
-    <h2>"Why is the short line so long?"</h2>
+    <h2 tabindex="-1" autofocus>"Why is the short line so long?"</h2>
     <p>
       "A visitor can't see the lines. It only has a sign, whose bars show each line as it was when the last dove left that wing. The blue bars across the lanes are where the glowing sign believes each line ends. Everyone reads the same old news, and they all arrive together."
     </p>
@@ -30,6 +30,6 @@ pub view About() {
     <p>
       "While the palace has the focus, the arrows move a cross, Enter or Space uses the tool there, and Shift with an arrow drags it. + and - zoom, and 0 shows the whole palace."
     </p>
-    <button autofocus on.click={controls.run(:help)}>"Close"</button>
+    <button on.click={controls.run(:help)}>"Close"</button>
   </Dialog>
 }
