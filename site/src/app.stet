@@ -89,7 +89,9 @@ view Page() {
 
   <main
     class="dark"
-    on.keydown={if @keys.press(event, controls.commands) is some(id) and not event.repeat { controls.run(id) }}
+    on.keydown={
+      if @keys.press(event, controls.commands) is some(id) and not event.repeat { controls.run(id) }
+    }
   >
     <div class="palace">
       <Picture/>
