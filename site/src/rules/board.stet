@@ -30,7 +30,11 @@ pub fn Board.new() -> Board {
 }
 
 // Nobody reads a board until it has heard from every wing.
-pub fn Board.is_complete(self) -> Bool { @counted_at.all(tick => tick is not none) }
+pub fn Board.is_complete(self) -> Bool {
+  claim result == every wing in 0..wing_count { @counted_at[wing] is not none }
+
+  @counted_at.all(tick => tick is not none)
+}
 
 // The board has this bulletin's figures, and its date.
 pub spec fn Board.shows(self, bulletin: Bulletin) -> Bool {

@@ -73,7 +73,9 @@ pub type Palace {
         or is_newly_placed(sign, @crowd, @now)
     }
   }
-  // Nor does any tool but a brush touch a visitor.
+  // Only the two tools for signs put one up or take one down.
+  claim every pub method except [tick, place_sign, remove_sign] { identical(@signs, old @signs) }
+  // No tool but a brush touches a visitor.
   claim every pub method except [tick, teach, teach_everyone] { identical(@crowd, old @crowd) }
 
 pub fn Palace.new(seed: Int) -> Palace {
@@ -163,6 +165,14 @@ pub fn Palace.place_sign(edit self, at: Vec2) {
   claim succeeds == (can_stand_sign(at) and old @signs.size < most_signs)
   claim if fails { identical(self, old self) }
 
+  // The new sign stands where it was asked for, and the others are as they were.
+  spec others = old @signs.size
+  claim if succeeds {
+    @signs.size == others + 1
+      and identical(@signs[others].at, at)
+      and every i in 0..others { identical(@signs[i], (old @signs)[i]) }
+  }
+
   if not can_stand_sign(at) { fail Refusal.not_in_court }
   if @signs.size == most_signs { fail Refusal.too_many_signs }
 
@@ -178,6 +188,11 @@ pub fn Palace.remove_sign(edit self, id: Int) {
     identical(self, old self)
   } else {
     every sign in @signs { sign.id != id }
+  }
+
+  // Every other sign stays up, with its news.
+  claim every earlier in old @signs {
+    earlier.id == id or any sign in @signs { identical(sign, earlier) }
   }
 
   index = @signs.find_where(sign => sign.id == id) else return
