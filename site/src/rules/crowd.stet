@@ -35,6 +35,8 @@ pub type Crowd {
   }
   // Nobody's mind changes as they walk, join a line or are served.
   claim every pub method except [admit, read_signs, teach] { @has_only_minds_of(old self) }
+  // Nobody jumps a line by shuffling along it.
+  claim every pub method except [join_line, serve, teach] { @has_lines_of(old self) }
   // There's only one way to be served.
   claim every pub method except [serve] { @served == old @served }
 
@@ -47,6 +49,16 @@ pub spec fn Crowd.has(self, mind: Mind) -> Bool {
 pub spec fn Crowd.has_only_minds_of(self, earlier: Crowd) -> Bool {
   every mind: Mind {
     if @has(mind) { earlier.has(mind) }
+  }
+}
+
+// The same visitors are in each line, in the same order.
+spec fn Crowd.has_lines_of(self, earlier: Crowd) -> Bool {
+  every counter, line in earlier.lines {
+    @lines[counter].size == line.size and every place, waiter in line {
+      @lines[counter][place].visitor.id == waiter.visitor.id
+        and @lines[counter][place].joined_at == waiter.joined_at
+    }
   }
 }
 
@@ -189,11 +201,40 @@ pub fn Crowd.teach(edit self, habit: Habit, is_reached: fn(Vec2) -> Bool) {
     if walker.habit == habit or not is_reached(walker.body.at) { @has(walker.mind()) }
   }
 
-  claim keeps_places(old @lines, @lines, habit, is_reached)
+  // Just those who learn something leave their lines, and the rest keep their order.
+  claim every counter, line in old @lines {
+    identical(@lines[counter][..], line.filter(waiter => stays(waiter, habit, is_reached)))
+  }
+
+  // No walker that's reached is left with another habit.
+  claim every walker in @walkers { walker.habit == habit or not is_reached(walker.body.at) }
 
   for counter in 0..counter_count {
+    invariant every other, line in old @lines {
+      if other < counter {
+        identical(@lines[other][..], line.filter(waiter => stays(waiter, habit, is_reached)))
+      } else {
+        identical(@lines[other], line)
+      }
+    }
+
+    spec before = @lines
     var place = 0
     while place < @lines[counter].size {
+      invariant every other, line in before { other == counter or identical(@lines[other], line) }
+
+      spec seen = before[counter].size - (@lines[counter].size - place)
+
+      invariant 0 <= place <= @lines[counter].size <= before[counter].size
+      invariant every k in place..@lines[counter].size {
+        identical(@lines[counter][k], before[counter][seen + k - place])
+      }
+
+      invariant identical(
+        @lines[counter][..place],
+        before[counter][..seen].filter(waiter => stays(waiter, habit, is_reached)),
+      )
+
       visitor = @lines[counter][place].visitor
       if visitor.habit != habit and is_reached(visitor.body.at) {
         @leave_line(counter, place)
@@ -208,19 +249,8 @@ pub fn Crowd.teach(edit self, habit: Habit, is_reached: fn(Vec2) -> Bool) {
   }
 }
 
-spec fn keeps_places(
-  before: [List<Waiter>],
-  after: [List<Waiter>],
-  habit: Habit,
-  is_reached: fn(Vec2) -> Bool,
-) -> Bool {
-  after.size == before.size and every counter, line in before {
-    every waiter in line {
-      if waiter.visitor.habit == habit or not is_reached(waiter.visitor.body.at) {
-        any stayer in after[counter] { identical(stayer, waiter) }
-      }
-    }
-  }
+spec fn stays(waiter: Waiter, habit: Habit, is_reached: fn(Vec2) -> Bool) -> Bool {
+  waiter.visitor.habit == habit or not is_reached(waiter.visitor.body.at)
 }
 
 fn Crowd.leave_line(edit self, counter: Counter, place: Int) {
