@@ -6,7 +6,7 @@ import ./counters { Counter, Wing, counter_count, counters_per_wing, wing_count 
 // go to one counter for ever.
 pub const longest_procession = 40
 
-// Counters that tie take turns at being named, and each turn lasts for this many bulletins.
+// A wing's counters that tie take turns at being named, and each turn lasts this many bulletins.
 const bulletins_per_turn = 4
 
 // The lengths of one wing's lines, as they were at the tick `counted_at`.
