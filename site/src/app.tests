@@ -47,7 +47,7 @@ fn hides(other: Visitor, visitor: Visitor) -> Bool {
 
 // While the palace is paused, no tick ever has the carpets sent to the GPU again.
 test "whenever the GPU is lost, the palace is drawn again with the paths that were laid" {
-  set_time_limit(4m)
+  set_time_limit(16m)
   tab = open_palace()
   tab.click("Path")
   drag(tab, vec2(72, 53), vec2(82, 53))

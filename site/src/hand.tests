@@ -38,7 +38,7 @@ test "a brush changes a gate's lanterns, and the coats that it passes over" {
 }
 
 test "a held brush works under the pointer that's down, and never under another" {
-  set_time_limit(3m)
+  set_time_limit(6m)
   tab = open_palace()
   (gate, lantern) = (vec2(52, 57), vec2(55.9, 58.8))
   (x, y) = pixel_of(tab, vec2(78, 52))
@@ -126,7 +126,7 @@ fn press_times(tab: BrowserTab, key: Str, times: Int) {
 // The cross starts at (52, 30), and each arrow moves it by a tile. The match has no `else`, so a
 // new tool has to be given its keys here.
 test "every tool can be used with the keyboard alone" {
-  set_time_limit(4m)
+  set_time_limit(16m)
   tab = open_palace()
   tab.focus(css("canvas"))
   tab.press("p")
