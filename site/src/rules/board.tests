@@ -37,3 +37,32 @@ test "empty counters in one wing take turns" {
 
   expect named == Set.of([5, 6, 8, 9])
 }
+
+// Posts one wing's lines, and returns the name of the wing that the board then names.
+fn hear(edit board: Board, wing: Wing, lengths: List<Size>) -> Text {
+  board.post(Bulletin { wing, lengths, counted_at: 0 })
+  counters.wing_name(counters.wing_of(board.named))
+}
+
+test "a board stays with its wing in a tie, and otherwise takes the next one clockwise" {
+  (empty, one): (List<Size>, List<Size>) = ([0, 0, 0, 0, 0], [0, 1, 0, 0, 0])
+  var board = Board()
+  for wing in [0, 1, 2, 4, 6] { _ = hear(edit board, wing, one) }
+  for wing in [3, 5] { expect hear(edit board, wing, empty) == "Titles" }
+  for _ in 0..5 {
+    for wing in 0..wing_count {
+      expect hear(edit board, wing, if wing is 0 | 3 | 5 { empty } else { one }) == "Titles"
+    }
+  }
+
+  expect hear(edit board, 3, one) == "Borders"
+  expect hear(edit board, 5, one) == "Tolls"
+  expect hear(edit board, 3, empty) == "Tolls"
+}
+
+test "a board leaves its wing for a shorter line, however busy that line's wing is" {
+  var board = board_showing(List.filled_by(counter_count, k => (k, if k < 5 { 2 } else { 3 })))
+  expect counters.wing_of(board.named) == 0
+  _ = hear(edit board, 4, [9, 1, 9, 9, 9])
+  expect counters.counter_name(board.named) == "Taxes 2"
+}

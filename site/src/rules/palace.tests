@@ -30,6 +30,32 @@ test "trusters slosh from wing to wing, and leave some wings empty meanwhile" {
   expect seconds_waited(palace, :trust) > 15.0
 }
 
+test "in a quiet palace, trusters reach every wing" {
+  set_time_limit(5m)
+  var palace = palace_of(:trust), served = List.filled(wing_count, 0)
+  palace.settings = Settings { arrivals: 20, dove_speed: 6 }
+  for _ in 0..300 * ticks_per_second {
+    palace.tick()
+    for gone in palace.departures.filter(departure => departure.served_at == palace.now) {
+      served[counters.wing_of(gone.counter)] += 1
+    }
+  }
+
+  expect served.sum() == palace.crowd.served and served.sum() > 4000
+  for count in served { expect count * 20 >= served.sum() }
+}
+
+test "in a busy palace, trusters stampede until one wing has over 600 waiting" {
+  set_time_limit(5m)
+  var palace = palace_of(:trust)
+  palace.settings = Settings { arrivals: 42, dove_speed: 6 }
+  while palace.now < 300 * ticks_per_second and palace.wing_totals().all(total => total <= 600) {
+    palace.tick()
+  }
+
+  expect palace.wing_totals().any(total => total > 600)
+}
+
 test "comparers spread out evenly" {
   set_time_limit(2m)
   var palace = palace_of(:compare)
