@@ -24,6 +24,25 @@ pub type Board {
 } where lengths.size == counter_count and counted_at.size == wing_count
   // A board always names a line that's as short as any it has heard of.
   claim every length in @lengths { @lengths[@named] <= length }
+  // It never leaves a wing for one that's only as good.
+  claim every method {
+    @named_wing() == (old self).named_wing() or not @is_as_good((old self).named_wing())
+  }
+
+spec fn Board.named_wing(self) -> Int { @named / counters_per_wing }
+
+spec fn Board.waiting_in(self, wing: Int) -> Int {
+  @lengths[wing * counters_per_wing..(wing + 1) * counters_per_wing].sum()
+}
+
+spec fn Board.has_shortest_line(self, wing: Int) -> Bool {
+  any k in 0..counters_per_wing { @lengths[wing * counters_per_wing + k] == @lengths[@named] }
+}
+
+// This wing has a line as short as the one that's named, and is as quiet as that line's wing.
+spec fn Board.is_as_good(self, wing: Int) -> Bool {
+  @has_shortest_line(wing) and @waiting_in(wing) <= @waiting_in(@named_wing())
+}
 
 pub fn Board.new() -> Board {
   Board { lengths: List.filled(counter_count, 0), counted_at: List.filled(wing_count, none) }
@@ -64,6 +83,17 @@ pub fn Board.post(edit self, bulletin: Bulletin) {
   claim @shows(bulletin)
   claim every wing in 0..wing_count { wing == bulletin.wing or @agrees_about(wing, old self) }
 
+  // The board names the quietest wing that has a shortest line.
+  claim every wing in 0..wing_count {
+    if @has_shortest_line(wing) { @waiting_in(@named_wing()) <= @waiting_in(wing) }
+  }
+
+  // Going clockwise from the wing that it named before, it passes over none that's as good.
+  spec from = (old self).named_wing()
+  claim every wing in 0..wing_count {
+    if @is_as_good(wing) { not is_passed(wing, from, @named_wing()) }
+  }
+
   // News doesn't change who the person ahead is.
   claim @last_choice == old @last_choice and @procession == old @procession
 
@@ -71,6 +101,11 @@ pub fn Board.post(edit self, bulletin: Bulletin) {
   @counted_at[bulletin.wing] = bulletin.counted_at
   @bulletins_heard += 1
   @named = shortest(@lengths, @bulletins_heard / bulletins_per_turn)
+}
+
+// Someone going clockwise from one wing to another leaves this one behind.
+spec fn is_passed(wing: Int, from: Int, to: Int) -> Bool {
+  if from <= to { from <= wing < to } else { from <= wing or wing < to }
 }
 
 // Of several lines that are equally short, this picks one in the quietest wing.

@@ -66,3 +66,27 @@ test "a board leaves its wing for a shorter line, however busy that line's wing 
   _ = hear(edit board, 4, [9, 1, 9, 9, 9])
   expect counters.counter_name(board.named) == "Taxes 2"
 }
+
+// Lines are this short so that wings often tie.
+type ShortLength = Int where 0 <= it <= 1
+
+test "a board names the line that a walk round the wings would find" (
+  news: List<(Wing, [ShortLength; 5])>,
+) {
+  var board = Board(), wings = List.filled(wing_count, List.filled(5, 0)), named_wing = 0
+  for heard, (wing, lengths) in news {
+    board.post(Bulletin { wing, lengths: lengths.map(length => Size(length)), counted_at: heard })
+    wings[wing] = lengths.map(length => Int(length))
+
+    shortest_line = wings.filter_map(lines => lines.min()).min()
+    quietest = wings.filter(lines => lines.min() == shortest_line).map(lines => lines.sum()).min()
+    while wings[named_wing].min() != shortest_line or wings[named_wing].sum() != quietest {
+      named_wing = (named_wing + 1) % wing_count
+    }
+
+    // Every four bulletins, the line whose turn it is moves back by one.
+    var line = (-((heard + 1) / 4)).floor_mod(5)
+    while wings[named_wing][line] != shortest_line { line = (line + 1) % 5 }
+    expect board.named == named_wing * 5 + line
+  }
+}
