@@ -31,8 +31,8 @@ pub type Board {
 
 spec fn Board.named_wing(self) -> Int { @named / counters_per_wing }
 
-spec fn Board.waiting_in(self, wing: Int) -> Int {
-  @lengths[wing * counters_per_wing..(wing + 1) * counters_per_wing].sum()
+spec fn waiting_in(lengths: [Size], wing: Int) -> Int {
+  lengths[wing * counters_per_wing..(wing + 1) * counters_per_wing].sum()
 }
 
 spec fn Board.has_shortest_line(self, wing: Int) -> Bool {
@@ -41,7 +41,7 @@ spec fn Board.has_shortest_line(self, wing: Int) -> Bool {
 
 // This wing has a line as short as the one that's named, and is as quiet as that line's wing.
 spec fn Board.is_as_good(self, wing: Int) -> Bool {
-  @has_shortest_line(wing) and @waiting_in(wing) <= @waiting_in(@named_wing())
+  @has_shortest_line(wing) and waiting_in(@lengths, wing) <= waiting_in(@lengths, @named_wing())
 }
 
 pub fn Board.new() -> Board {
@@ -85,7 +85,9 @@ pub fn Board.post(edit self, bulletin: Bulletin) {
 
   // The board names the quietest wing that has a shortest line.
   claim every wing in 0..wing_count {
-    if @has_shortest_line(wing) { @waiting_in(@named_wing()) <= @waiting_in(wing) }
+    if @has_shortest_line(wing) {
+      waiting_in(@lengths, @named_wing()) <= waiting_in(@lengths, wing)
+    }
   }
 
   // Going clockwise from the wing that it named before, it passes over none that's as good.
@@ -100,7 +102,7 @@ pub fn Board.post(edit self, bulletin: Bulletin) {
   for k, length in bulletin.lengths { @lengths[counters.first_in(bulletin.wing) + k] = length }
   @counted_at[bulletin.wing] = bulletin.counted_at
   @bulletins_heard += 1
-  @named = shortest(@lengths, @bulletins_heard / bulletins_per_turn)
+  @named = shortest(@lengths, counters.wing_of(@named), @bulletins_heard / bulletins_per_turn)
 }
 
 // Someone going clockwise from one wing to another leaves this one behind.
@@ -108,17 +110,23 @@ spec fn is_passed(wing: Int, from: Int, to: Int) -> Bool {
   if from <= to { from <= wing < to } else { from <= wing or wing < to }
 }
 
-// Of several lines that are equally short, this picks one in the quietest wing.
-fn shortest(lengths: [Size], turn: Int) -> Counter {
+// Of several lines that are equally short, this picks the one with the lowest `tie_rank`.
+fn shortest(lengths: [Size], from: Wing, turn: Int) -> Counter {
   require lengths.size == counter_count
   claim every length in lengths { lengths[result] <= length }
+  claim every other in 0..counter_count {
+    if lengths[other] == lengths[result] {
+      wins_tie(lengths, result / counters_per_wing, other / counters_per_wing, from)
+    }
+  }
 
   var best: Counter = 0
   for counter in 1..counter_count {
     is_shorter = lengths[counter] < lengths[best]
     is_tied = lengths[counter] == lengths[best]
     if is_shorter
-        or (is_tied and tie_rank(lengths, counter, turn) < tie_rank(lengths, best, turn)) {
+        or (is_tied
+          and tie_rank(lengths, counter, from, turn) < tie_rank(lengths, best, from, turn)) {
       best = counter
     }
   }
@@ -126,9 +134,19 @@ fn shortest(lengths: [Size], turn: Int) -> Counter {
   best
 }
 
-fn tie_rank(lengths: [Size], counter: Counter, turn: Int) -> (Int, Int) {
-  first = counters.first_in(counters.wing_of(counter))
-  (lengths[first..first + counters_per_wing].sum(), (counter + turn) % counters_per_wing)
+spec fn wins_tie(lengths: [Size], wing: Int, other: Int, from: Int) -> Bool {
+  waiting_in(lengths, wing) < waiting_in(lengths, other)
+    or (waiting_in(lengths, wing) == waiting_in(lengths, other)
+      and not is_passed(other, from, wing))
+}
+
+// The quietest wing comes first, then the nearest clockwise, starting at `from` itself, and then
+// the line whose turn it is.
+fn tie_rank(lengths: [Size], counter: Counter, from: Wing, turn: Int) -> (Int, Int, Int) {
+  wing = counters.wing_of(counter)
+  first = counters.first_in(wing)
+  waiting = lengths[first..first + counters_per_wing].sum()
+  (waiting, (wing - from).floor_mod(wing_count), (counter + turn) % counters_per_wing)
 }
 
 // Where the person ahead went, if there's anyone to follow.

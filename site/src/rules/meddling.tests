@@ -51,11 +51,11 @@ test "the rules hold when every tool is used in a stampede" {
   expect audit.palace.signs.map(sign => sign.id) == [1, 2, 3, 4]
 }
 
-// A run takes seconds, so this has a few seeds in place of generated inputs. With 19, over a
+// A run takes seconds, so this has a few seeds in place of generated inputs. With 12, over a
 // thousand end up in one line.
 test "the rules hold when the gates are wide open and tools are used at random" {
   set_time_limit(5m)
-  seed = each(0, 1, 2, 3, 4, 19)
+  seed = each(0, 1, 2, 3, 4, 12, 19)
   var audit = Audit(seed), rng = random.new(seed)
   audit.set_arrivals(70)
   audit.run_for(25)
@@ -67,6 +67,7 @@ test "the rules hold when the gates are wide open and tools are used at random" 
   // They might all be in one line, whose hurried clerk takes up to 0.6 s over each.
   audit.serve_everyone(240 + audit.palace.crowd.everyone().size * 6 / 10)
   expect audit.longest_line > 100 and audit.brushed_out_of_line > 0
+  if seed == 12 { expect audit.longest_line > 1000 }
 }
 
 fn draw_meddling(edit rng: Rng) -> Meddling {
