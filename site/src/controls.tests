@@ -1,15 +1,8 @@
 import shading { vec2 }
 import test_tabs { BrowserTab, css, open_tab, wait }
-import ./looking { color_at, habit_of, open_palace, redraw }
+import ./looking { color_at, habit_of, headcount, open_palace, redraw }
 
 with test_tabs
-
-// How many have arrived, are walking, are waiting and have been served.
-fn headcount(tab: BrowserTab) -> List<Int> {
-  figures = tab.texts(css(".sum b")).filter_map(text => text.replace(",", "").to_int())
-  expect figures.size == 4 and figures[0] == figures[1..].sum()
-  figures
-}
 
 fn arrivals_in_two_seconds(tab: BrowserTab) -> Int {
   wait(300ms)

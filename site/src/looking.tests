@@ -22,6 +22,13 @@ pub fn redraw(tab: BrowserTab) {
   tab.set_gpu_drawing(false)
 }
 
+// How many have arrived, are walking, are waiting and have been served.
+pub fn headcount(tab: BrowserTab) -> List<Int> {
+  figures = tab.texts(css(".sum b")).filter_map(text => text.replace(",", "").to_int())
+  expect figures.size == 4 and figures[0] == figures[1..].sum()
+  figures
+}
+
 // Where a place in the palace is on the canvas, before any zooming.
 pub fn pixel_of(tab: BrowserTab, at: Vec2) -> (F64, F64) {
   box = tab.bounding_box(css(canvas))

@@ -9,6 +9,9 @@ import ./plan
 import ./signs { Sign }
 import ./visitors { Body, Mind, Visitor }
 
+// The gates stay shut while this many visitors are inside.
+pub const capacity = 4000
+
 pub data Waiter { visitor: Visitor, joined_at: Int }
 
 // Each counter has a line, whose first visitor is at the desk.
@@ -17,6 +20,7 @@ pub type Crowd {
   pub readonly walkers: List<Visitor> = [],
   pub readonly lines: List<List<Waiter>>,
   pub readonly served: Int = 0,
+  pub readonly is_full: Bool = false,
 } where lines.size == counter_count
   // Arrivals always equal those walking, waiting and served.
   claim @arrived == @walkers.size + @lines.sum(line => line.size) + @served
@@ -39,6 +43,14 @@ pub type Crowd {
   claim every pub method except [join_line, serve, teach] { @has_lines_of(old self) }
   // There's only one way to be served.
   claim every pub method except [serve] { @served == old @served }
+  // The gates never hold anyone back unless the palace counts as full, and it doesn't with room to
+  // spare.
+  claim if @arrived - @served >= 4000 { @is_full }
+  claim if @arrived - @served < 3800 { not @is_full }
+  // Between the two, it stays as it was.
+  claim every pub method {
+    if 3800 <= @arrived - @served < 4000 { @is_full == old @is_full }
+  }
 
 pub spec fn Crowd.has(self, mind: Mind) -> Bool {
   (any walker in @walkers { walker.mind() == mind }) or any line in @lines {

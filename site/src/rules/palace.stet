@@ -5,7 +5,7 @@ import ./board { Bulletin }
 import ./carpets { Carpets, distance_to_stroke }
 import ./chronicle { Chronicle }
 import ./counters { Counter, Wing, counter_count, counters_per_wing, wing_count }
-import ./crowd { Crowd, Waiter }
+import ./crowd { Crowd, Waiter, capacity }
 import ./habits { Habit }
 import ./plan { Gate }
 import ./routes
@@ -15,9 +15,6 @@ import ./visitors { Body, Mind, Visitor }
 import ./wear { Wear }
 
 pub const ticks_per_second = 20
-
-// The gates stay shut while this many visitors are inside.
-pub const capacity = 4000
 
 // A clerk at ease takes from `quickest_service` to `slowest_service` ticks over a petition. A line
 // makes a clerk hurry, and one that's `alarming_line` long or more doubles the pace.

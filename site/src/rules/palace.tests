@@ -165,6 +165,52 @@ test "the gates stay shut while the palace is full" {
   expect palace.crowd.arrived == 4000
 }
 
+fn count_inside(palace: Palace) -> Int { palace.crowd.arrived - palace.crowd.served }
+
+test "a palace is full from the moment that 4,000 are inside, until fewer than 3,800 are" {
+  set_time_limit(5m)
+  var palace = palace_of(:trust), dips = 0
+  palace.settings = Settings { arrivals: 70, dove_speed: 1 }
+  run_for(edit palace, 45)
+  expect not palace.crowd.is_full
+  run_for(edit palace, 45)
+  for _ in 0..300 * ticks_per_second {
+    expect palace.crowd.is_full
+    if count_inside(palace) < 4000 { dips += 1 }
+    palace.tick()
+  }
+
+  expect dips > 100
+  palace.settings.arrivals = 0
+  var last_inside = 0
+  while count_inside(palace) >= 3800 {
+    expect palace.crowd.is_full
+    last_inside = count_inside(palace)
+    palace.tick()
+  }
+
+  expect last_inside == 3800 and not palace.crowd.is_full
+  while count_inside(palace) < 4000 {
+    expect not palace.crowd.is_full
+    palace.admit_at(0)
+  }
+
+  expect palace.crowd.is_full
+}
+
+test "a palace is full though a clerk serves someone in the tick that fills it" {
+  var palace = palace_of(:trust)
+  sign = palace.signs[1].at
+  palace.crowd.admit(:trust, Body { at: sign, was_at: sign })
+  palace.crowd.read_signs(edit palace.signs, edit palace.rng)
+  palace.crowd.join_line(0, 0)
+  bring_to_desks(edit palace.crowd)
+  while count_inside(palace) < 3999 { palace.admit_at(0) }
+  palace.settings.arrivals = 200
+  palace.tick()
+  expect (palace.crowd.arrived, count_inside(palace)) == (4000, 3999) and palace.crowd.is_full
+}
+
 test "each habit's wear adds up to the time that its visitors have waited" {
   set_time_limit(2m)
   var palace = Palace(6), waits = List.filled(3, 0)
