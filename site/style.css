@@ -15,7 +15,7 @@ main {
   color: var(--paper); font-variant-numeric: tabular-nums;
 }
 
-.palace { position: relative; overflow: hidden }
+.palace { position: relative; overflow: hidden; container-type: size }
 .palace canvas { position: absolute; inset: 0; width: 100%; height: 100%; touch-action: none }
 .palace .alert { position: absolute; top: 50%; left: 50%; translate: -50% -50% }
 
@@ -40,6 +40,16 @@ main {
 .label-wing b { color: var(--gold); letter-spacing: 0.05em }
 .label-sign { translate: -50% -100% }
 .label-sign span { display: block; font-size: 0.88em; color: #c5d0ff }
+
+/* The notice hangs over the north of the court, where there are no desks or nameplates. */
+.notice {
+  --tile: min(100cqw / 104, 100cqh / 60);
+  position: absolute; top: calc(50% - 10.5 * var(--tile)); left: 50%; translate: -50%; box-sizing: border-box;
+  width: calc(60 * var(--tile)); margin: 0; padding: 0.4em 0.7em; border: 1px solid var(--gold); border-radius: 0.6em;
+  font-size: clamp(10px, 1.3 * var(--tile), 22px); line-height: 1.3; text-align: center; background: var(--panel);
+  pointer-events: none; user-select: none;
+}
+.notice b { color: var(--gold) }
 
 /* The title and the ledger stand in the two northern gardens, and grow with the palace. */
 .title, .ledger {

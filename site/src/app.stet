@@ -11,6 +11,7 @@ import ./controls
 import ./hand
 import ./labels { Label, Labels }
 import ./ledger { Ledger, Sum, Tides, Waits }
+import ./notice { Fullness, Notice }
 import ./picture/pointing { Cursor }
 import ./picture/scene { Sight }
 import ./toolbar { Toolbar }
@@ -29,6 +30,7 @@ var is_gpu_new = false
 var figures: Ledger? = none
 var captions: List<Label> = []
 var story = ""
+var fullness: Fullness? = none
 
 // A browser may take its GPU away, as after a long sleep, and then have none for a while.
 task find_gpu {
@@ -62,10 +64,14 @@ task play {
     pass_input(edit world)
     world.advance(seconds, controls.pace)
     world.draw(canvas, sight())
-    if now - last_reading >= ms_between_readings {
+
+    // The notice comes and goes at once, and the figures keep step with it.
+    is_notice_stale = world.palace.crowd.is_full != (@fullness is not none)
+    if now - last_reading >= ms_between_readings or is_notice_stale {
       last_reading = now
       (@figures, @captions) = (Ledger(world.palace), labels.in_palace(world.palace))
       @story = world.subject.story(world.palace)
+      @fullness = notice.of_crowd(world.palace.crowd)
     }
   }
 }
@@ -96,6 +102,7 @@ view Page() {
     <div class="palace">
       <Picture/>
       <Labels labels={@captions} lens={hand.viewpoint}/>
+      if @fullness is some(fullness) { <Notice fullness={fullness}/> }
       <KeyboardAids/>
       if @has_gpu == false { <p class="alert">"This page needs WebGPU."</p> }
     </div>

@@ -12,6 +12,10 @@ import ./visitors { Body, Mind, Visitor }
 // The gates stay shut while this many visitors are inside.
 pub const capacity = 4000
 
+// Each visitor who's served lets another in, so a palace that has filled goes on counting as full
+// until fewer than this many are inside.
+const nearly_full = 3800
+
 pub data Waiter { visitor: Visitor, joined_at: Int }
 
 // Each counter has a line, whose first visitor is at the desk.
@@ -101,6 +105,29 @@ pub fn Crowd.headcount(self) -> Headcount {
   Headcount { arrived: @arrived, walking: @walkers.size, waiting, served: @served }
 }
 
+pub data Line { counter: Counter, length: Size }
+
+// Of several that are equally long, this is the first clockwise from Tolls 1.
+pub fn Crowd.longest_line(self) -> Line? {
+  claim (result is none) == every line in @lines { line.size == 0 }
+  claim if result is some(longest) {
+    longest.length == @lines[longest.counter].size and every counter, line in @lines {
+      if counter < longest.counter {
+        line.size < longest.length
+      } else {
+        line.size <= longest.length
+      }
+    }
+  }
+
+  var longest = Line { counter: 0, length: 0 }
+  for counter, line in @lines {
+    if line.size > longest.length { longest = Line { counter, length: line.size } }
+  }
+
+  if longest.length == 0 { none } else { longest }
+}
+
 // Everyone who's still inside.
 pub fn Crowd.everyone(self) -> List<Visitor> {
   @walkers + @lines.flat_map(line => line.map(waiter => waiter.visitor))
@@ -124,6 +151,7 @@ pub fn Crowd.admit(edit self, habit: Habit, body: Body) {
 
   @walkers.push(Visitor(@arrived, habit, body))
   @arrived += 1
+  if @arrived - @served >= capacity { @is_full = true }
 }
 
 // A walker goes to the back of the line that it chose. The last walker takes over its index.
@@ -163,6 +191,7 @@ pub fn Crowd.serve(edit self, counter: Counter) -> Waiter? {
   first = try @lines[counter].first()
   if not plan.is_at_desk(first.visitor.body.at, counter) { return none }
   @served += 1
+  if @arrived - @served < nearly_full { @is_full = false }
   @lines[counter].remove(0)
 }
 

@@ -48,6 +48,18 @@ test "a clerk waits for the first in line, though the second is at the desk" {
   expect crowd.serve(8)?.joined_at == 0
 }
 
+test "the longest line is the first clockwise in a tie, and there's none if nobody is in line" {
+  var crowd = Crowd(), rng = random.new(1)
+  expect crowd.longest_line() is none
+  for (counter, longest, length) in [(20, 20, 1), (34, 20, 1), (3, 3, 1), (34, 34, 2)] {
+    var signs: List<Sign> = [sign_naming(counter)]
+    crowd.admit(:trust, body_at(0))
+    crowd.read_signs(edit signs, edit rng)
+    crowd.join_line(0, 0)
+    expect crowd.longest_line() == Line { counter: longest, length }
+  }
+}
+
 test "a visitor who hasn't read a sign can't join a line" {
   var crowd = Crowd()
   crowd.admit(:trust, body_at(0))

@@ -182,14 +182,20 @@ test "a palace is full from the moment that 4,000 are inside, until fewer than 3
 
   expect dips > 100
   palace.settings.arrivals = 0
-  var last_inside = 0
-  while count_inside(palace) >= 3800 {
-    expect palace.crowd.is_full
-    last_inside = count_inside(palace)
+  while count_inside(palace) > 3810 {
     palace.tick()
+    expect palace.crowd.is_full
   }
 
-  expect last_inside == 3800 and not palace.crowd.is_full
+  // A tick may serve several, so the last few are served one at a time.
+  longest = palace.crowd.longest_line() else panic("nobody is in line")
+  bring_to_desks(edit palace.crowd)
+  while count_inside(palace) >= 3800 {
+    expect palace.crowd.is_full
+    expect palace.crowd.serve(longest.counter) is not none
+  }
+
+  expect count_inside(palace) == 3799
   while count_inside(palace) < 4000 {
     expect not palace.crowd.is_full
     palace.admit_at(0)
