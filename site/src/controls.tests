@@ -1,6 +1,6 @@
 import shading { vec2 }
 import test_tabs { BrowserTab, css, open_tab, wait }
-import ./looking { color_at, habit_of, headcount, open_palace, redraw }
+import ./looking { color_at, drag, habit_of, headcount, open_palace, redraw, tap }
 
 with test_tabs
 
@@ -53,6 +53,50 @@ test "teaching everyone changes every gate, and starting over undoes it" {
   redraw(tab)
   expect lanterns.filter_map(at => habit_of(color_at(tab, at))) == [:compare, :trust, :follow]
   expect headcount(tab)[0] < 40 and tab.texts(css(".waits b")) == ["–", "–", "–"]
+}
+
+// Presses "Start over", and returns whether the page asks first.
+fn asks_to_start_over(tab: BrowserTab) -> Bool {
+  tab.click("Start over")
+  wait(300ms)
+  tab.is_visible(css("dialog"))
+}
+
+fn agree(tab: BrowserTab) {
+  tab.click(css("dialog button", text: "Start over"))
+  wait(300ms)
+}
+
+test "starting over asks first if a sign or a path would be lost" {
+  set_time_limit(4m)
+  tab = open_palace()
+  tab.set_frame_rate(10)
+  tab.click("Pause")
+  tab.click("Sign")
+  tap(tab, vec2(76, 52))
+  wait(300ms)
+  before = headcount(tab)
+  for is_escaped in [true, false] {
+    expect asks_to_start_over(tab) and tab.is_focused("Cancel")
+    if is_escaped { tab.press("escape") } else { tab.click("Cancel") }
+    wait(300ms)
+    expect not tab.is_visible(css("dialog"))
+    expect tab.count(css(".label-sign")) == 4 and headcount(tab) == before
+  }
+
+  expect asks_to_start_over(tab)
+  agree(tab)
+  expect tab.count(css(".label-sign")) == 3 and headcount(tab) == [0, 0, 0, 0]
+
+  tap(tab, vec2(52, 35))
+  wait(300ms)
+  expect tab.is_visible("A sign has to stand on the floor of the court.")
+  expect not asks_to_start_over(tab)
+
+  tab.click("Lift")
+  drag(tab, vec2(52, 54), vec2(52, 46))
+  wait(300ms)
+  expect asks_to_start_over(tab)
 }
 
 test "reading the carpets shows the wear under a line, until they're mended" {
