@@ -99,6 +99,37 @@ test "starting over asks first if a sign or a path would be lost" {
   expect asks_to_start_over(tab)
 }
 
+// No frame comes between the stroke and the press. The match has no `else`, so a new tool has to
+// say here whether it makes anything to lose.
+test "starting over asks after just the tools that change paths or signs, however soon" {
+  set_time_limit(4m)
+  tab = open_palace()
+  tab.set_frame_rate(10)
+  tab.click("Pause")
+  tab.type("Arrivals", "10")
+  tab.type("Dove speed", "10")
+  tab.click("Mend the carpets")
+  for tool in Tool.all {
+    tab.press(tool.key)
+    tap(tab, vec2(54, 55))
+    is_something_to_lose = match tool {
+      :path | :lift | :sign => true
+      :look | :trust | :compare | :follow => false
+    }
+
+    expect asks_to_start_over(tab) == is_something_to_lose
+    if is_something_to_lose { agree(tab) }
+    expect tab.count(css(".label-sign")) == 3 and headcount(tab)[0] == 0
+  }
+
+  // A sign that's put up just after the press belongs to the new palace.
+  tab.click("Sign")
+  tab.click("Start over")
+  tap(tab, vec2(76, 52))
+  wait(300ms)
+  expect tab.count(css(".label-sign")) == 4 and not tab.is_visible(css("dialog"))
+}
+
 test "reading the carpets shows the wear under a line, until they're mended" {
   set_time_limit(2m)
   tab = open_palace()

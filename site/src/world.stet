@@ -52,14 +52,22 @@ pub fn World.apply(edit self, stroke: Stroke) {
   if stroke.tool is :path | :lift { @rugs = none }
 }
 
-pub type Request = teach_everyone(Habit) | clear_wear | start_over
+pub type Request = teach_everyone(Habit) | clear_wear | start_over | discard_and_start_over
 
 // A palace that starts over is empty, so that its first stampede can be watched from the gates.
 pub fn World.grant(edit self, request: Request) {
+  // Paths and signs go only when that's what was asked for.
+  claim if old @palace.is_rearranged and request != :discard_and_start_over {
+    @seed == old @seed and @palace.is_rearranged
+  }
+
   match request {
     :teach_everyone(habit) => @palace.teach_everyone(habit)
     :clear_wear => @palace.clear_wear()
-    :start_over => self = World { seed: @seed + 1, palace: Palace(@seed + 1) }
+    :start_over | :discard_and_start_over => self = World {
+      seed: @seed + 1,
+      palace: Palace(@seed + 1),
+    }
   }
 
   @rugs = none

@@ -37,7 +37,7 @@ pub data Departure { visitor: Visitor, counter: Counter, waited: Int, served_at:
 pub const departure_ticks = 24
 
 // Newcomers take the habit of their gate, in `lessons`. Each clerk is free from the tick in
-// `busy_until`.
+// `busy_until`. `is_rearranged` is whether a person has ever changed its paths or its signs.
 pub type Palace {
   pub settings: Settings = Settings {},
   pub readonly now: Int,
@@ -48,6 +48,7 @@ pub type Palace {
   pub readonly signs: List<Sign>,
   pub readonly lessons: List<Habit> = [:compare, :trust, :follow],
   pub readonly departures: List<Departure> = [],
+  pub readonly is_rearranged: Bool = false,
   busy_until: List<Int>,
   traffic: Traffic,
   signs_made: Int = plan.gate_count,
@@ -74,6 +75,13 @@ pub type Palace {
   claim every pub method except [tick, place_sign, remove_sign] { identical(@signs, old @signs) }
   // No tool but a brush touches a visitor.
   claim every pub method except [tick, teach, teach_everyone] { identical(@crowd, old @crowd) }
+  // Every change to the signs or to the floor that visitors walk on is noted, and nothing else is.
+  claim every pub method {
+    @is_rearranged
+      == (old @is_rearranged
+        or @signs.size != old @signs.size
+        or routes.survey(@carpets) != routes.survey(old @carpets))
+  }
 
 pub fn Palace.new(seed: Int) -> Palace {
   carpets = Carpets.star()

@@ -365,6 +365,28 @@ test "newcomers pass a blank sign by, and the last sign with news stays up" {
   expect palace.crowd.walkers.all(walker => walker.id > 300 or walker.counter() is not none)
 }
 
+test "a stroke that changes no path, or a sign that's refused, doesn't rearrange a palace" {
+  var palace = Palace(8)
+  (lawn, marble, carpet) = (vec2(8, 8), vec2(78, 53), plan.porch(1) - vec2(0, 4))
+  palace.lay_carpet(lawn, lawn)
+  palace.lay_carpet(carpet, carpet)
+  palace.lift_carpet(marble, marble)
+  palace.lift_carpet(plan.in_lane(3, 2), plan.in_lane(3, 8))
+  expect palace.place_sign(plan.fountain) fails Refusal.not_in_court
+  expect not palace.is_rearranged
+}
+
+test "a palace stays rearranged when a path or a sign is taken away again" {
+  marble = vec2(78, 53)
+  var with_path = Palace(8), with_sign = Palace(8), without_sign = Palace(8)
+  with_path.lay_carpet(marble, marble)
+  with_path.lift_carpet(marble, marble)
+  with_sign.place_sign(marble)
+  with_sign.remove_sign(3)
+  without_sign.remove_sign(0)
+  expect with_path.is_rearranged and with_sign.is_rearranged and without_sign.is_rearranged
+}
+
 // Where a visitor gets to, who starts with no decision in a palace whose gates are shut.
 fn lone_walk(edit palace: Palace, from: Vec2, ticks: Int) -> Vec2 {
   palace.settings.arrivals = 0
