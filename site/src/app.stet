@@ -3,6 +3,7 @@ import browser
 import gpu
 import graphics
 import extra/gestures
+import widgets/dialog
 import widgets/shortcuts
 import widgets/toasts
 import widgets/tooltips { Tooltips }
@@ -14,9 +15,15 @@ import ./ledger { Ledger, Sum, Tides, Waits }
 import ./notice { Fullness, Notice }
 import ./picture/pointing { Cursor }
 import ./picture/scene { Sight }
+import ./rules/palace { Refusal }
 import ./toolbar { Toolbar }
 import ./tools
-import ./world { World }
+import ./world { World, WouldDiscard }
+
+// Nothing on the page asks to discard a person's paths and signs, unless they've just agreed to it.
+claim before controls.ask(request) {
+  request is not :discard_and_start_over or dialog.confirm returned true
+}
 
 // Figures that changed at every frame couldn't be read.
 const ms_between_readings = 200.0
@@ -77,9 +84,13 @@ task play {
 }
 
 fn pass_input(edit world: World) {
-  for request in controls.take_requests() { world.grant(request) }
-  for stroke in hand.take_strokes() {
-    world.apply(stroke) catch refusal { toasts.show(tools.explain(refusal)) }
+  for request in controls.take_requests() {
+    world.grant(request) catch e {
+      match e {
+        Refusal(refusal) => toasts.show(tools.explain(refusal))
+        WouldDiscard(_) => controls.offer_to_discard()
+      }
+    }
   }
 
   world.palace.settings = controls.settings
@@ -119,6 +130,7 @@ view Page() {
     }
     <Toolbar/>
     if controls.shows_help { <About/> }
+    <dialog.ConfirmDialog/>
     <toasts.ToastList/>
     <Tooltips/>
   </main>

@@ -1,4 +1,5 @@
 // What the buttons, the sliders and the keys have asked for.
+import widgets/dialog
 import widgets/shortcuts { Command }
 import ./hand
 import ./rules/palace { Settings }
@@ -46,6 +47,30 @@ pub fn set_arrivals(per_second: Size) { @settings.arrivals = per_second }
 
 pub fn set_dove_speed(tiles_per_second: Size) { @settings.dove_speed = tiles_per_second }
 
-pub fn ask(request: Request) { @requests.push(request) }
+pub fn ask(request: Request) {
+  gather_strokes()
+  @requests.push(request)
+}
 
-pub fn take_requests() -> List<Request> { replace(edit @requests, []) }
+pub fn take_requests() -> List<Request> {
+  gather_strokes()
+  replace(edit @requests, [])
+}
+
+// Strokes wait their turn with the other requests, so that "Start over" knows of all before it.
+fn gather_strokes() {
+  for stroke in hand.take_strokes() { @requests.push(:stroke(stroke)) }
+}
+
+pub action offer_to_discard() {
+  skip if running
+
+  is_agreed = await dialog.confirm(
+    "Start over?",
+    detail: "Your paths and signs will be lost.",
+    accept: "Start over",
+    is_destructive: true,
+  )
+
+  if is_agreed { ask(:discard_and_start_over) }
+}

@@ -1,5 +1,5 @@
 import shading { vec2 }
-import test_tabs { BrowserTab, css, open_tab, wait }
+import test_tabs { BrowserTab, css, open_tab, role, wait }
 import ./looking { color_at, drag, habit_of, headcount, open_palace, redraw, tap }
 
 with test_tabs
@@ -57,7 +57,7 @@ test "teaching everyone changes every gate, and starting over undoes it" {
 
 // Presses "Start over", and returns whether the page asks first.
 fn asks_to_start_over(tab: BrowserTab) -> Bool {
-  tab.click("Start over")
+  tab.click(role(:button, "Start over"))
   wait(300ms)
   tab.is_visible(css("dialog"))
 }

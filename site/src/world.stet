@@ -43,7 +43,7 @@ pub fn World.advance(edit self, seconds: F64, pace: F64) {
   }
 }
 
-pub fn World.apply(edit self, stroke: Stroke) {
+fn World.apply(edit self, stroke: Stroke) {
   stroke.apply(edit @palace)
   if stroke.tool == :look and watching.subject_at(@palace, stroke.to) is some(seen) {
     @subject = seen
@@ -52,18 +52,31 @@ pub fn World.apply(edit self, stroke: Stroke) {
   if stroke.tool is :path | :lift { @rugs = none }
 }
 
-pub type Request = teach_everyone(Habit) | clear_wear | start_over | discard_and_start_over
+pub type Request =
+  | stroke(Stroke)
+  | teach_everyone(Habit)
+  | clear_wear
+  | start_over
+  | discard_and_start_over
+
+// Starting over would lose paths or signs, so the person has to be asked.
+pub type WouldDiscard {}
 
 // A palace that starts over is empty, so that its first stampede can be watched from the gates.
 pub fn World.grant(edit self, request: Request) {
   // Paths and signs go only when that's what was asked for.
-  claim if old @palace.is_rearranged and request != :discard_and_start_over {
+  claim if old @palace.is_rearranged and request is not :discard_and_start_over {
     @seed == old @seed and @palace.is_rearranged
   }
 
+  claim if request is :start_over { fails == old @palace.is_rearranged }
+  claim if request is :start_over and fails { identical(@palace, old @palace) }
+
   match request {
+    :stroke(stroke) => return @apply(stroke)
     :teach_everyone(habit) => @palace.teach_everyone(habit)
     :clear_wear => @palace.clear_wear()
+    :start_over if @palace.is_rearranged => fail WouldDiscard {}
     :start_over | :discard_and_start_over => self = World {
       seed: @seed + 1,
       palace: Palace(@seed + 1),

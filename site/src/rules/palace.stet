@@ -8,7 +8,7 @@ import ./counters { Counter, Wing, counter_count, counters_per_wing, wing_count 
 import ./crowd { Crowd, Waiter, capacity }
 import ./habits { Habit }
 import ./plan { Gate }
-import ./routes
+import ./routes { Footing }
 import ./signs { Dove, Sign, beats_per_tile }
 import ./traffic { Traffic }
 import ./visitors { Body, Mind, Visitor }
@@ -150,12 +150,20 @@ pub fn Palace.wing_totals(self) -> List<Int> {
 // ## What a person can change
 
 pub fn Palace.lay_carpet(edit self, from: Vec2, to: Vec2) {
+  before = routes.survey(@carpets)
   @carpets.lay(from, to)
-  @traffic.replan(@carpets, @signs)
+  @note_paths(before)
 }
 
 pub fn Palace.lift_carpet(edit self, from: Vec2, to: Vec2) {
+  before = routes.survey(@carpets)
   @carpets.lift(from, to)
+  @note_paths(before)
+}
+
+// A stroke may have changed nothing, as when it lays a carpet in the garden or lifts bare marble.
+fn Palace.note_paths(edit self, floor_before: List<Footing>) {
+  if routes.survey(@carpets) != floor_before { @is_rearranged = true }
   @traffic.replan(@carpets, @signs)
 }
 
@@ -185,6 +193,7 @@ pub fn Palace.place_sign(edit self, at: Vec2) {
   for wing in 0..wing_count { sign.send_dove(count_lines(@crowd, wing, @now)) }
   @signs.push(sign)
   @signs_made += 1
+  @is_rearranged = true
 }
 
 pub fn Palace.remove_sign(edit self, id: Int) {
@@ -203,6 +212,7 @@ pub fn Palace.remove_sign(edit self, id: Int) {
   index = @signs.find_where(sign => sign.id == id) else return
   if not @signs.any(sign => sign.id != id and sign.board.is_complete()) { fail Refusal.last_sign }
   @signs.remove(index)
+  @is_rearranged = true
   @traffic.replan(@carpets, @signs)
 }
 
