@@ -10,7 +10,7 @@ const first_sentence = "The palace is full, and the gates are holding people bac
 
 // Opens an empty palace of trusters, with the most arrivals and the slowest doves. Four of its
 // seconds pass in each of the tab's.
-fn open_stampede() -> BrowserTab {
+pub fn open_stampede() -> BrowserTab {
   tab = open_palace()
   tab.set_frame_rate(10)
   tab.click("Pause")

@@ -1,0 +1,102 @@
+// Where the panels and the controls are, in windows of many sizes.
+import shading { vec2 }
+import test_tabs { BoundingBox, BrowserTab, css, wait }
+import ./looking { canvas, open_palace }
+import ./notice { open_stampede }
+import ./rules/counters { counter_count, wing_count }
+import ./rules/plan
+
+with test_tabs
+
+const panels = ".title, .ledger, .toolbar, .notice"
+
+const usual_sizes = [(640, 360), (800, 390), (1040, 600), (1200, 720), (360, 640), (390, 800)]
+
+fn holds(outer: BoundingBox, inner: BoundingBox) -> Bool {
+  outer.x <= inner.x
+    and inner.x + inner.width <= outer.x + outer.width
+    and outer.y <= inner.y
+    and inner.y + inner.height <= outer.y + outer.height
+}
+
+// Each desk with its clerk, in a canvas that isn't zoomed.
+fn desks_in(picture: BoundingBox) -> List<BoundingBox> {
+  tile = min(picture.width / 104.0, picture.height / 60.0)
+  List.filled_by(counter_count, counter => {
+    corner = plan.in_lane(counter, -1) - 1.1 - vec2(52, 30)
+    BoundingBox {
+      x: picture.x + picture.width / 2.0 + F64(corner.x) * tile,
+      y: picture.y + picture.height / 2.0 + F64(corner.y) * tile,
+      width: 2.2 * tile,
+      height: 2.2 * tile,
+    }
+  })
+}
+
+// Resizes the window, and returns what's then wrong with the page.
+fn faults_at(tab: BrowserTab, width: Int, height: Int) -> List<Text> {
+  tab.resize(width, height)
+  wait(40ms)
+  window = BoundingBox { x: 0.0, y: 0.0, width: F64(width), height: F64(height) }
+  picture = tab.bounding_box(css(canvas))
+  covers = tab.bounding_boxes(css(panels))
+  nameplates = tab.bounding_boxes(css(".label-wing"))
+  expect nameplates.size == wing_count and holds(window, picture)
+
+  var faults = List<Text>()
+  for index, box in nameplates + desks_in(picture) {
+    if holds(picture, box) and not covers.any(cover => cover.overlaps(box)) { continue }
+    name = if index < wing_count {
+      counters.wing_name(index)
+    } else {
+      counters.counter_name(index - wing_count)
+    }
+
+    faults.push("{name} is hidden at {width} by {height}")
+  }
+
+  controls = tab.bounding_boxes(css(".tools button, .sliders input"))
+  if controls.size != 15 or not controls.all(box => holds(window, box)) {
+    faults.push("a control is out of reach at {width} by {height}")
+  }
+
+  faults
+}
+
+// A press on each end of each slider sets it.
+fn try_sliders(tab: BrowserTab) {
+  for (label, least, most) in [("Dove speed", "1", "30"), ("Arrivals", "0", "70")] {
+    box = tab.bounding_box(label)
+    for (x, value) in [(box.width - 2.0, most), (2.0, least)] {
+      tab.point_at(label, x, box.height / 2.0)
+      tab.pointer_down()
+      tab.pointer_up()
+      expect tab.value(label) == value
+    }
+  }
+}
+
+fn open_full_palace() -> BrowserTab {
+  tab = open_stampede()
+  wait(70s / 4)
+  tab.click("Pause")
+  tab.set_frame_rate(60)
+  wait(300ms)
+  expect tab.has_text(css(".notice"), "The longest line")
+  tab
+}
+
+test "in small windows the sliders can be set, and no desk or nameplate is covered" {
+  set_time_limit(10m)
+  is_full = each(false, true)
+  tab = if is_full { open_full_palace() } else { open_palace() }
+  expect usual_sizes.flat_map(((width, height)) => faults_at(tab, width, height)) == []
+  for (width, height) in usual_sizes {
+    tab.resize(width, height)
+    try_sliders(tab)
+  }
+
+  tab.resize(1200, 720)
+  picture = tab.bounding_box(css(canvas))
+  expect picture.width == 1200.0 and picture.height >= 654.0
+}
