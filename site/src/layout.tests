@@ -1,14 +1,14 @@
 // Where the panels and the controls are, in windows of many sizes.
 import shading { vec2 }
 import test_tabs { BoundingBox, BrowserTab, css, wait }
-import ./looking { canvas, open_palace }
+import ./looking { canvas, open_palace, tap }
 import ./notice { open_stampede }
 import ./rules/counters { counter_count, wing_count }
 import ./rules/plan
 
 with test_tabs
 
-const panels = ".title, .ledger, .toolbar, .notice"
+const panels = ".title, .ledger, .toolbar, .notice, .toast, .keyboard-aids p"
 
 const usual_sizes = [(640, 360), (800, 390), (1040, 600), (1200, 720), (360, 640), (390, 800)]
 
@@ -60,6 +60,15 @@ fn faults_at(tab: BrowserTab, width: Int, height: Int) -> List<Text> {
     faults.push("a control is out of reach at {width} by {height}")
   }
 
+  // No panel gets out of the way by cutting off what it says.
+  for (panel, parts) in [(".title", ".title p"), (".ledger", ".ledger section")] {
+    frame = tab.bounding_box(css(panel))
+    if not holds(window, frame)
+        or not tab.bounding_boxes(css(parts)).all(box => holds(frame, box)) {
+      faults.push("{panel} is cut off at {width} by {height}")
+    }
+  }
+
   faults
 }
 
@@ -99,4 +108,30 @@ test "in small windows the sliders can be set, and no desk or nameplate is cover
   tab.resize(1200, 720)
   picture = tab.bounding_box(css(canvas))
   expect picture.width == 1200.0 and picture.height >= 654.0
+}
+
+// These are on both sides of each size where style.css changes the layout, and far from any.
+const widths = [360, 480, 640, 700, 701, 800, 959, 960, 1040, 1120, 1121, 1400, 2560]
+const heights = [360, 420, 480, 481, 599, 600, 640, 700, 801, 1000, 1440]
+
+test "in a window of any size, nothing that the page can show covers a desk or a nameplate" {
+  set_time_limit(20m)
+  tab = open_full_palace()
+  tab.click("Sign")
+  var faults = List<Text>()
+  for width in widths {
+    // The Sign tool is refused three times, and the keyboard's hint comes up.
+    tab.resize(1040, 600)
+    wait(40ms)
+    for _ in 0..3 { tap(tab, plan.fountain) }
+    tab.focus(css(".tools button", text: "Look"))
+    tab.press("shift+tab")
+    wait(40ms)
+    for height in heights.filter(height => width >= 640 or height >= 640) {
+      faults.extend(faults_at(tab, width, height))
+      expect tab.is_visible(css(".toast")) and tab.is_visible(css(".keyboard-aids p"))
+    }
+  }
+
+  expect faults == []
 }
