@@ -11,6 +11,7 @@ html, body { margin: 0; height: 100%; overflow: hidden; background: #0e1a1e }
 
 main {
   --gold: #e6c27a; --paper: #fff6e0; --faint: #b4c2c4; --panel: #0d141fe0;
+  --panel-em: clamp(10px, min(100vw / 104, (100dvh - 66px) / 60), 18px); --panel-width: calc(20.5 * var(--panel-em));
   position: fixed; inset: 0; display: grid; grid-template: minmax(0, 1fr) auto / minmax(0, 1fr);
   color: var(--paper); font-variant-numeric: tabular-nums;
 }
@@ -23,7 +24,7 @@ main {
 .palace canvas:focus-visible { outline: 2px solid var(--gold); outline-offset: -2px }
 .keyboard-aids { display: none; position: absolute; inset: 0; pointer-events: none }
 .palace canvas:focus-visible ~ .keyboard-aids { display: block }
-.keyboard-aids p { position: absolute; left: 6px; bottom: 6px; margin: 0; padding: 0.1em 0.6em; border-radius: 4px; font-size: 12px; background: var(--panel) }
+.keyboard-aids p { position: absolute; left: 3px; bottom: 3px; margin: 0; padding: 0 0.6em; border-radius: 4px; font-size: 12px; line-height: 1.25; background: var(--panel) }
 .cross {
   position: absolute; width: 22px; height: 22px; translate: -50% -50%; filter: drop-shadow(0 0 1.5px #000) drop-shadow(0 0 1px #000);
   background: linear-gradient(#fff 0 0) center / 100% 2px no-repeat, linear-gradient(#fff 0 0) center / 2px 100% no-repeat;
@@ -51,14 +52,21 @@ main {
 }
 .notice b { color: var(--gold) }
 
-/* The title and the ledger stand in the two northern gardens, and grow with the palace. */
+/* A tall picture has room for it above the palace. */
+@container (aspect-ratio <= 1) {
+  .notice { top: 0.6em; width: 94%; font-size: clamp(12px, 1.5 * var(--tile), 22px) }
+}
+
+/* The title and the ledger stand in the two northern gardens, and grow with the palace. However the
+   palace is fitted, a garden has the top 31% of the picture, and from 960px it's wide enough. */
 .title, .ledger {
-  position: absolute; top: 0.8em; box-sizing: border-box; width: 20.5em; padding: 0.8em 1.1em;
-  border-radius: 0.8em; background: var(--panel); line-height: 1.35; pointer-events: none;
-  font-size: clamp(10px, min(100vw / 104, (100dvh - 66px) / 60), 18px);
+  position: absolute; grid-area: 1 / 1 / 2 / 2; top: 0.8em; box-sizing: border-box; width: var(--panel-width);
+  max-height: calc(31% - 0.8em); overflow: hidden; padding: 0.8em 1.1em;
+  border-radius: 0.8em; background: var(--panel); line-height: 1.35; pointer-events: none; font-size: var(--panel-em);
 }
 .title { left: 0.8em }
-.ledger { right: 0.8em; display: grid; gap: 0.6em }
+.ledger { right: 0.8em; display: grid; grid-template-rows: auto minmax(0, 1fr); gap: 0.6em }
+.ledger section { display: flex; flex-direction: column; min-height: 0 }
 h1 { margin: 0; font-size: 2em; line-height: 1.05; color: var(--gold) }
 .title p { margin: 0.7em 0 0 }
 .story { min-height: 5.4em; color: #d5ddff }
@@ -75,9 +83,13 @@ h1 { margin: 0; font-size: 2em; line-height: 1.05; color: var(--gold) }
 .bar { height: 0.5em; border-radius: 1em; background: #ffffff18 }
 .bar span { display: block; height: 100%; border-radius: 1em; background: var(--habit) }
 
-.tides { display: block; width: 100%; overflow: visible }
+.tides { display: block; width: 100%; min-height: 0; overflow: visible }
 .tides text { font-size: 9px; fill: var(--faint) }
 .tides path { fill: #6a5fb0d8; stroke: #d6d0ff; stroke-width: 0.6; stroke-linejoin: round }
+
+/* Toasts lie over whichever panel is in the top right corner, and so never over the palace. */
+.toasts { --toasts-inset: 0 calc(0.8 * var(--panel-em)) auto auto; width: var(--panel-width) }
+.toast { margin-top: 4px; padding: 0.3em 0.2em 0.3em 0.7em; font-size: calc(1.1 * var(--panel-em)); line-height: 1.2 }
 
 /* The bar along the bottom. */
 .toolbar {
@@ -88,7 +100,6 @@ h1 { margin: 0; font-size: 2em; line-height: 1.05; color: var(--gold) }
 .tools { display: flex; gap: 3px }
 .tools button { color: var(--habit, var(--paper)) }
 .tools button[aria-pressed=true] { background: var(--habit, var(--gold)); color: #120d1c }
-.toasts { --toasts-inset: auto 1rem 6rem auto }
 .palace canvas { cursor: crosshair }
 .palace .tool-look { cursor: grab }
 .hint button { margin-left: 0.7em; font-size: inherit; color: var(--habit) }
@@ -101,16 +112,39 @@ h1 { margin: 0; font-size: 2em; line-height: 1.05; color: var(--gold) }
 .about b { color: var(--habit) }
 .about .shortcuts { display: block; columns: 3 8rem }
 
-/* A tall window has no room beside the palace, so the words go above and below it. */
-@media (max-aspect-ratio: 1/1) {
-  main { grid-template: auto minmax(0, 1fr) auto auto / minmax(0, 1fr) }
-  .title, .ledger { position: static; width: auto; border-radius: 0; font-size: clamp(12px, 2vw, 16px); background: #0d141f }
+/* In a tall or a small window the gardens have no room for words, so those stand outside the picture. */
+@media (aspect-ratio <= 1), (width < 960px), (height < 600px) {
+  .title, .ledger { position: static; grid-area: auto; max-height: none; border-radius: 0; background: #0d141f }
+}
+
+/* A tall window has them above and below it. */
+@media (aspect-ratio <= 1) {
+  main { --panel-em: clamp(12px, 2vw, 16px); --panel-width: calc(100vw - 1.6 * var(--panel-em)); grid-template: auto minmax(0, 1fr) auto auto / minmax(0, 1fr) }
+  .title, .ledger { width: auto }
   .title { order: -1 }
-  .ledger { grid-template-columns: 1fr 1fr; gap: 1.2em }
+  .ledger { grid-template: auto / 1fr 1fr; gap: 1.2em }
   .ledger small { display: none }
   h1 { font-size: 1.8em }
   .story { min-height: 2.7em }
   .tides { max-height: 9em }
+}
+
+/* A small, wide one has them down its side. */
+@media (aspect-ratio > 1) and ((width < 960px) or (height < 600px)) {
+  main {
+    --panel-em: clamp(9px, min(1.3vw, 2.5dvh), 13px); --panel-width: calc(19 * var(--panel-em));
+    grid-template: auto minmax(0, 1fr) auto / minmax(0, 1fr) auto;
+  }
+  .palace { grid-row: 1 / 3 }
+  .title, .ledger { padding: 0.5em 0.8em }
+  .toolbar { grid-column: 1 / 3 }
+  .toasts { --toasts-inset: 0 0 auto auto }
+  h1 { font-size: 1.5em }
+}
+
+/* A garden is tightest here, and more so if a touch screen's larger buttons take two rows. */
+@media (aspect-ratio > 1) and (height < 660px) {
+  h1 { font-size: 1.5em }
 }
 
 @media (max-width: 1120px) {
@@ -131,9 +165,11 @@ h1 { margin: 0; font-size: 2em; line-height: 1.05; color: var(--gold) }
 
 /* A phone on its side. */
 @media (max-height: 480px) and (min-aspect-ratio: 1/1) {
-  .title, .ledger { width: 15.5em; padding: 0.5em 0.7em; font-size: 9px }
-  h1 { font-size: 1.5em }
-  .ledger section + section, .sliders { display: none }
-  .toolbar { gap: 0 8px; padding-block: 2px }
-  .tools button { font-size: 12px }
+  .story { min-height: 5.4em }
+  .toolbar { gap: 0 6px; padding: 2px }
+  .hint { min-height: 0; font-size: 12px }
+  .tools { gap: 0 }
+  .tools button:not(.icon) { flex-direction: column; gap: 1px; height: auto; padding: 3px clamp(5px, 1.2vw - 2px, 12px); font-size: 11px }
+  .sliders { gap: 8px }
+  .sliders label { width: clamp(64px, 10vw, 110px) }
 }

@@ -2,7 +2,7 @@
 import shading { vec2 }
 import test_tabs { BoundingBox, BrowserTab, css, wait }
 import ./looking { canvas, open_palace, tap }
-import ./notice { open_stampede }
+import ./notice { start_stampede }
 import ./rules/counters { counter_count, wing_count }
 import ./rules/plan
 
@@ -85,20 +85,20 @@ fn try_sliders(tab: BrowserTab) {
   }
 }
 
-fn open_full_palace() -> BrowserTab {
-  tab = open_stampede()
+fn fill_palace(tab: BrowserTab) {
+  start_stampede(tab)
   wait(70s / 4)
   tab.click("Pause")
   tab.set_frame_rate(60)
   wait(300ms)
   expect tab.has_text(css(".notice"), "The longest line")
-  tab
 }
 
 test "in small windows the sliders can be set, and no desk or nameplate is covered" {
   set_time_limit(10m)
   is_full = each(false, true)
-  tab = if is_full { open_full_palace() } else { open_palace() }
+  tab = open_palace()
+  if is_full { fill_palace(tab) }
   expect usual_sizes.flat_map(((width, height)) => faults_at(tab, width, height)) == []
   for (width, height) in usual_sizes {
     tab.resize(width, height)
@@ -110,13 +110,14 @@ test "in small windows the sliders can be set, and no desk or nameplate is cover
   expect picture.width == 1200.0 and picture.height >= 654.0
 }
 
-// These are on both sides of each size where style.css changes the layout, and far from any.
+// These include the sizes at which style.css changes the layout, where it's tightest.
 const widths = [360, 480, 640, 700, 701, 800, 959, 960, 1040, 1120, 1121, 1400, 2560]
-const heights = [360, 420, 480, 481, 599, 600, 640, 700, 801, 1000, 1440]
+const heights = [360, 420, 480, 481, 599, 600, 640, 660, 700, 801, 1000, 1440]
 
 test "in a window of any size, nothing that the page can show covers a desk or a nameplate" {
   set_time_limit(20m)
-  tab = open_full_palace()
+  tab = open_palace(has_touch_screen: each(false, true))
+  fill_palace(tab)
   tab.click("Sign")
   var faults = List<Text>()
   for width in widths {

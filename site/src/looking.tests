@@ -6,9 +6,10 @@ import ./rules/habits { Habit }
 pub const canvas = "canvas"
 
 // Drawing in software is slow, so it's off except during `redraw`.
-pub fn open_palace() -> BrowserTab {
+pub fn open_palace(has_touch_screen: Bool = false) -> BrowserTab {
   tab = open_blank_tab()
   tab.add_gpu()
+  if has_touch_screen { tab.add_touch_screen() }
   tab.resize(1040, 600)
   tab.set_gpu_drawing(false)
   tab.visit("/")

@@ -8,10 +8,9 @@ with test_tabs
 
 const first_sentence = "The palace is full, and the gates are holding people back."
 
-// Opens an empty palace of trusters, with the most arrivals and the slowest doves. Four of its
-// seconds pass in each of the tab's.
-pub fn open_stampede() -> BrowserTab {
-  tab = open_palace()
+// Starts over with nothing but trusters, the most arrivals and the slowest doves. Four of the
+// palace's seconds then pass in each of the tab's.
+pub fn start_stampede(tab: BrowserTab) {
   tab.set_frame_rate(10)
   tab.click("Pause")
   tab.type("Arrivals", "70")
@@ -20,7 +19,6 @@ pub fn open_stampede() -> BrowserTab {
   tab.click("Trust")
   tab.click("Teach everyone")
   tab.click("Fast forward")
-  tab
 }
 
 fn count_inside(tab: BrowserTab) -> Int { headcount(tab)[1..3].sum() }
@@ -45,7 +43,8 @@ fn true_notice(tab: BrowserTab) -> Text {
 
 test "a full palace says so, with its longest line, until it starts over" {
   set_time_limit(10m)
-  tab = open_stampede()
+  tab = open_palace()
+  start_stampede(tab)
   wait(45s / 4)
   expect not tab.has_text(css("main"), first_sentence)
   wait(45s / 4)
@@ -71,7 +70,8 @@ test "a full palace says so, with its longest line, until it starts over" {
 
 test "the notice is up from 4,000 inside down to 3,800, and a tool works through it" {
   set_time_limit(10m)
-  tab = open_stampede()
+  tab = open_palace()
+  start_stampede(tab)
   wait(55s / 4)
   while tab.count(css(".notice")) == 0 {
     expect count_inside(tab) < 4000 and headcount(tab)[0] < 5000
