@@ -1,5 +1,6 @@
 import shading { vec2 }
 import ./board { Bulletin }
+import ./habits { Reason }
 
 // A sign at x = 2 that gives every line as 9 long, apart from one that's empty.
 fn sign_naming(counter: Counter) -> Sign {
@@ -96,6 +97,16 @@ test "followers go where the last reader went, and the one after forty of them t
   // The one who broke the procession leads the next.
   reasons = crowd.walkers.filter_map(walker => walker.decision?.choice.reason)
   expect reasons[41..44] == [:followed, :was_named, :followed]
+}
+
+test "every procession breaks after forty followers, and not just the first" {
+  var crowd = Crowd(), signs: List<Sign> = [sign_naming(8)], rng = random.new(1)
+  for _ in 0..83 { crowd.admit(:follow, body_at(0)) }
+  crowd.read_signs(edit signs, edit rng)
+
+  procession = [Reason.was_named] + List.filled(40, Reason.followed)
+  expect crowd.walkers.filter_map(walker => walker.decision?.choice.reason)
+    == procession + procession + [Reason.was_named]
 }
 
 test "a sign can be read from less than three tiles away" {
