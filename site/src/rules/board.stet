@@ -151,13 +151,16 @@ fn tie_rank(lengths: [Size], counter: Counter, from: Wing, turn: Int) -> (Int, I
 
 // Where the person ahead went, if there's anyone to follow.
 pub fn Board.person_ahead(self) -> Counter? {
-  claim result == @last_choice or (result is none and @procession >= longest_procession)
+  claim result == if @procession < 40 { @last_choice } else { none }
 
   if @procession < longest_procession { @last_choice } else { none }
 }
 
 pub fn Board.see_off(edit self, counter: Counter, is_following: Bool) {
   claim @last_choice == counter
+
+  // Each follower lengthens the procession by one, and anyone else leads a new one.
+  claim if is_following { @procession == old @procession + 1 } else { @procession == 0 }
   claim @lengths == old @lengths and @counted_at == old @counted_at and @named == old @named
 
   @last_choice = counter

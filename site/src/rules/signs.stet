@@ -51,6 +51,10 @@ pub fn Sign.fly_doves(edit self, beats: Size) {
 
   claim if (old @board).is_complete() { @board.is_complete() }
 
+  // News doesn't break a procession, or lengthen one.
+  claim @board.last_choice == (old @board).last_choice
+    and @board.procession == (old @board).procession
+
   for dove in @doves {
     if dove.flown + beats >= dove.distance { @board.post(dove.bulletin) }
   }

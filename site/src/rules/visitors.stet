@@ -78,6 +78,17 @@ pub fn Visitor.read(edit self, edit sign: Sign, pair: Pair) {
   claim sign.board.last_choice == @counter()
   claim sign.board.lengths == (old sign).board.lengths
 
+  // A follower goes where the last reader went, unless forty in a row have just done so. Whoever
+  // doesn't follow leads a new procession, which nobody has joined yet.
+  spec ahead = (old sign).board
+  claim if @habit == :follow and ahead.last_choice is not none and ahead.procession < 40 {
+    @decision?.choice.reason == :followed
+      and @counter() == ahead.last_choice
+      and sign.board.procession == ahead.procession + 1
+  } else {
+    @decision?.choice.reason != :followed and sign.board.procession == 0
+  }
+
   choice = habits.choose(@habit, sign.board, pair)
   counter = choice.picked.counter
   counted_at =
