@@ -134,6 +134,7 @@ fn shortest(lengths: [Size], from: Wing, turn: Int) -> Counter {
   best
 }
 
+// The wing is quieter than the other, or as quiet and reached no later going clockwise.
 spec fn wins_tie(lengths: [Size], wing: Int, other: Int, from: Int) -> Bool {
   waiting_in(lengths, wing) < waiting_in(lengths, other)
     or (waiting_in(lengths, wing) == waiting_in(lengths, other)
@@ -158,10 +159,10 @@ pub fn Board.person_ahead(self) -> Counter? {
 
 pub fn Board.see_off(edit self, counter: Counter, is_following: Bool) {
   claim @last_choice == counter
+  claim @lengths == old @lengths and @counted_at == old @counted_at and @named == old @named
 
   // Each follower lengthens the procession by one, and anyone else leads a new one.
   claim if is_following { @procession == old @procession + 1 } else { @procession == 0 }
-  claim @lengths == old @lengths and @counted_at == old @counted_at and @named == old @named
 
   @last_choice = counter
   @procession = if is_following { @procession + 1 } else { 0 }
