@@ -6,6 +6,7 @@ import ./carpets { Carpets, distance_to_stroke }
 import ./chronicle { Chronicle }
 import ./counters { Counter, Wing, counter_count, counters_per_wing, wing_count }
 import ./crowd { Crowd, Waiter, capacity }
+import ./design { Design, Layout }
 import ./habits { Habit }
 import ./plan { Gate }
 import ./routes { Footing }
@@ -37,7 +38,7 @@ pub data Departure { visitor: Visitor, counter: Counter, waited: Int, served_at:
 pub const departure_ticks = 24
 
 // Newcomers take the habit of their gate, in `lessons`. Each clerk is free from the tick in
-// `busy_until`. `is_rearranged` is whether a person has ever changed its paths or its signs.
+// `busy_until`. `is_rearranged` is whether it has ever had other paths or signs than the usual ones.
 pub type Palace {
   pub settings: Settings = Settings {},
   pub readonly now: Int,
@@ -102,12 +103,64 @@ const first_signs: List<Sign> = signs_at_opening()
 
 // The doves are already going round when the gates open, at tick 0.
 fn signs_at_opening() -> List<Sign> {
-  var signs = List.filled_by(plan.gate_count, gate => Sign(gate, plan.porch(gate) - vec2(0, 6)))
+  var signs = List.filled_by(plan.gate_count, gate => Sign(gate, usual_place(gate)))
   for now in 1 - 15 * ticks_per_second..=0 {
     for edit sign in signs { carry_news(edit sign, Crowd(), now, Settings {}.wingbeats()) }
   }
 
   signs
+}
+
+fn usual_place(gate: Gate) -> Vec2 { plan.porch(gate) - vec2(0, 6) }
+
+pub fn usual_layout() -> Layout {
+  Layout(Carpets.star(), List.filled_by(plan.gate_count, gate => usual_place(gate)))
+}
+
+// An empty palace of this design, whose doves have gone round until every sign can be read.
+pub fn Palace.of(design: Design, seed: Int) -> Palace {
+  claim result.crowd.arrived == 0 and result.crowd.served == 0
+  claim identical(result.carpets, design.layout.carpets)
+  claim result.lessons == design.lessons and result.settings == design.settings
+  claim result.signs.size == design.layout.places.size and every i, sign in result.signs {
+    identical(sign.at, design.layout.places[i]) and sign.board.is_complete()
+  }
+
+  claim result.is_rearranged == not design.layout.is_same_as(usual_layout())
+
+  (layout, crowd) = (design.layout, Crowd())
+  var signs = List.filled_by(layout.places.size, id => Sign(id, layout.places[id])), now = 0
+  while not signs.all(sign => sign.board.is_complete()) {
+    now += 1
+    for edit sign in signs { carry_news(edit sign, crowd, now, design.settings.wingbeats()) }
+  }
+
+  Palace {
+    settings: design.settings,
+    now,
+    crowd,
+    carpets: layout.carpets,
+    wear: Wear(),
+    chronicle: Chronicle(),
+    signs,
+    lessons: design.lessons,
+    is_rearranged: not layout.is_same_as(usual_layout()),
+    busy_until: List.filled(counter_count, 0),
+    traffic: Traffic(layout.carpets, signs),
+    signs_made: signs.size,
+    rng: random.new(seed),
+  }
+}
+
+pub fn Palace.layout(self) -> Layout {
+  claim identical(result.carpets, @carpets)
+  claim is_permutation(result.places, @signs.map(sign => sign.at))
+
+  Layout(@carpets, @signs.map(sign => sign.at))
+}
+
+pub fn Palace.design(self) -> Design {
+  Design { layout: @layout(), lessons: @lessons, settings: @settings }
 }
 
 pub fn Palace.tick(edit self) {
