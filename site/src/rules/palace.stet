@@ -1,6 +1,7 @@
 // The whole palace, and what happens in it at each tick.
 import random { Rng }
 import shading { Vec2, vec2 }
+import ./arrivals { Guest }
 import ./board { Bulletin }
 import ./carpets { Carpets, distance_to_stroke }
 import ./chronicle { Chronicle }
@@ -38,7 +39,8 @@ pub data Departure { visitor: Visitor, counter: Counter, waited: Int, served_at:
 pub const departure_ticks = 24
 
 // Newcomers take the habit of their gate, in `lessons`. Each clerk is free from the tick in
-// `busy_until`. `is_rearranged` is whether it has ever had other paths or signs than the usual ones.
+// `busy_until`. `is_rearranged` is whether it has ever had other paths or signs than the usual
+// ones.
 pub type Palace {
   pub settings: Settings = Settings {},
   pub readonly now: Int,
@@ -132,7 +134,9 @@ pub fn Palace.of(design: Design, seed: Int) -> Palace {
   var signs = List.filled_by(layout.places.size, id => Sign(id, layout.places[id])), now = 0
   while not signs.all(sign => sign.board.is_complete()) {
     now += 1
-    for edit sign in signs { carry_news(edit sign, crowd, now, design.settings.wingbeats()) }
+    for edit sign in signs {
+      carry_news(edit sign, crowd, now, design.settings.wingbeats())
+    }
   }
 
   Palace {
@@ -163,7 +167,9 @@ pub fn Palace.design(self) -> Design {
   Design { layout: @layout(), lessons: @lessons, settings: @settings }
 }
 
-pub fn Palace.tick(edit self) {
+// Visitors come by chance, unless there's a `queue` at the gates. Then it's only those who come in,
+// from its front, for as long as there's room.
+pub fn Palace.tick(edit self, queue: [Guest]? = none) {
   spec beats = old @settings.dove_speed * beats_per_tile / ticks_per_second
 
   claim @now == old @now + 1
@@ -186,9 +192,13 @@ pub fn Palace.tick(edit self) {
     }
   }
 
+  claim if queue is some(guests) {
+    @crowd.arrived == min(old @crowd.arrived + guests.size, old @crowd.served + capacity)
+  }
+
   @now += 1
   @spread_news()
-  @admit_visitors()
+  if queue is some(guests) { @admit_guests(guests) } else { @admit_visitors() }
   @crowd.read_signs(edit @signs, edit @rng)
   @traffic.tick(edit @crowd, @now)
   @serve_petitions()
@@ -347,10 +357,6 @@ fn count_lines(crowd: Crowd, wing: Wing, now: Int) -> Bulletin {
 
 // ## Visitors
 
-// The middle gate is the grand one, and lets in more than the other two together.
-const gate_shares: List<F64> = [0.2, 0.6, 0.2]
-const tries_per_tick = 4
-
 fn Palace.admit_visitors(edit self) {
   claim identical(@crowd.lines, old @crowd.lines)
   claim every i, walker in @crowd.walkers {
@@ -361,11 +367,11 @@ fn Palace.admit_visitors(edit self) {
     }
   }
 
-  chance = F64(@settings.arrivals) / ticks_per_second / tries_per_tick
-  for gate, share in gate_shares {
-    for _ in 0..tries_per_tick {
+  for gate in 0..plan.gate_count {
+    chance = arrivals.chance_at(gate, @settings.arrivals)
+    for _ in 0..arrivals.tries_per_tick {
       has_room = @crowd.arrived - @crowd.served < capacity
-      if has_room and @rng.chance(chance * share) { @admit_at(gate) }
+      if has_room and @rng.chance(chance) { @admit_at(gate) }
     }
   }
 }
@@ -373,9 +379,30 @@ fn Palace.admit_visitors(edit self) {
 fn Palace.admit_at(edit self, gate: Gate) {
   proved require @crowd.arrived - @crowd.served < capacity
 
-  (across, haste) = @rng.float32_pair()
-  at = plan.porch(gate) + vec2(across * 3.6 - 1.8, 1.1)
-  @crowd.admit(@lessons[gate], Body { at, was_at: at, pace: 0.85 + haste * 0.3 })
+  @crowd.admit(@lessons[gate], arrivals.draw_body(gate, edit @rng))
+}
+
+fn Palace.admit_guests(edit self, queue: [Guest]) {
+  spec admitted = min(queue.size, old @crowd.served + capacity - old @crowd.arrived)
+
+  claim identical(@crowd.lines, old @crowd.lines) and @crowd.served == old @crowd.served
+  claim @crowd.arrived == old @crowd.arrived + admitted
+
+  // They come in the order of the queue, each with the habit of its own gate.
+  claim every i, walker in @crowd.walkers {
+    place = i - old @crowd.walkers.size
+    if place < 0 {
+      identical(walker, (old @crowd.walkers)[i])
+    } else {
+      walker.id == old @crowd.arrived + place
+        and walker.habit == @lessons[queue[place].gate]
+        and identical(walker.body, queue[place].body)
+        and walker.decision is none
+    }
+  }
+
+  room = capacity - (@crowd.arrived - @crowd.served)
+  for guest in queue[..min(queue.size, room)] { @crowd.admit(@lessons[guest.gate], guest.body) }
 }
 
 // ## Clerks

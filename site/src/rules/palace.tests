@@ -165,6 +165,23 @@ test "the gates stay shut while the palace is full" {
   expect palace.crowd.arrived == 4000
 }
 
+test "a queue comes in from its front as far as there's room, and nobody comes by chance" {
+  var palace = Palace(5)
+  for _ in 0..20 { palace.tick(queue: []) }
+  expect palace.crowd.arrived == 0
+
+  for _ in 0..3997 { palace.admit_at(0) }
+  queue = [2, 1, 0, 1].map(gate => Guest {
+    due: 1,
+    gate,
+    body: Body { at: plan.porch(gate), was_at: plan.porch(gate) },
+  })
+
+  palace.tick(queue: queue)
+  expect palace.crowd.walkers[3997..].map(walker => (walker.id, walker.habit))
+    == [(3997, :follow), (3998, :trust), (3999, :compare)]
+}
+
 fn count_inside(palace: Palace) -> Int { palace.crowd.arrived - palace.crowd.served }
 
 test "a palace is full from the moment that 4,000 are inside, until fewer than 3,800 are" {
