@@ -105,6 +105,8 @@ h1 { margin: 0; font-size: 2em; line-height: 1.05; color: var(--gold) }
 .hint button { margin-left: 0.7em; font-size: inherit; color: var(--habit) }
 .sliders { display: flex; gap: 16px }
 .sliders label { width: 110px; gap: 0; font-size: 11px; font-weight: normal; line-height: 1.1; color: var(--faint) }
+.sliders span { display: flex; justify-content: space-between; white-space: nowrap }
+.sliders b { color: var(--paper) }
 .sliders input { width: 100%; height: 18px; min-height: 0; margin: 0 }
 
 .about { max-width: 34rem }
@@ -160,7 +162,7 @@ h1 { margin: 0; font-size: 2em; line-height: 1.05; color: var(--gold) }
   .tools { gap: 0 }
   .tools button:not(.icon) { flex-direction: column; gap: 1px; height: auto; padding: 4px 9px; font-size: 11px }
   .sliders { gap: 8px }
-  .sliders label { width: 64px }
+  .sliders label { width: 80px }
 }
 
 /* A phone on its side. */
@@ -171,5 +173,5 @@ h1 { margin: 0; font-size: 2em; line-height: 1.05; color: var(--gold) }
   .tools { gap: 0 }
   .tools button:not(.icon) { flex-direction: column; gap: 1px; height: auto; padding: 3px clamp(5px, 1.2vw - 2px, 12px); font-size: 11px }
   .sliders { gap: 8px }
-  .sliders label { width: clamp(64px, 10vw, 110px) }
+  .sliders label { width: clamp(80px, 10vw, 110px) }
 }

@@ -24,6 +24,15 @@ test "the palace can be paused and hurried, and its gates shut" {
   expect arrivals_in_two_seconds(tab) == 0
 }
 
+test "each slider shows its value" {
+  set_time_limit(2m)
+  tab = open_tab("/")
+  expect tab.texts(css(".sliders b")) == ["6", "42"]
+  tab.type("Dove speed", "30")
+  tab.type("Arrivals", "0")
+  expect tab.texts(css(".sliders b")) == ["30", "0"]
+}
+
 test "faster doves bring fresher news" {
   set_time_limit(2m)
   tab = open_palace()

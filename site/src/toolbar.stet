@@ -38,7 +38,7 @@ view Tools() {
 view Sliders() {
   <div class="sliders">
     <label>
-      "Dove speed"
+      <span>"Dove speed" <b aria-hidden="true">{controls.settings.dove_speed}</b></span>
       <input
         type="range"
         min="1"
@@ -48,7 +48,7 @@ view Sliders() {
       />
     </label>
     <label>
-      "Arrivals"
+      <span>"Arrivals" <b aria-hidden="true">{controls.settings.arrivals}</b></span>
       <input
         type="range"
         min="0"
