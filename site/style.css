@@ -93,7 +93,7 @@ h1 { margin: 0; font-size: 2em; line-height: 1.05; color: var(--gold) }
 
 /* The bar along the bottom. */
 .toolbar {
-  display: flex; flex-wrap: wrap; justify-content: center; align-items: center; gap: 2px 22px;
+  display: flex; flex-wrap: wrap; justify-content: center; align-items: center; gap: 2px 14px;
   padding: 5px 10px 7px; border-top: 1px solid #e6c27a50; background: #0d141f;
 }
 .hint { flex: 100%; margin: 0; font-size: 13px; text-align: center; color: var(--faint) }
@@ -104,10 +104,28 @@ h1 { margin: 0; font-size: 2em; line-height: 1.05; color: var(--gold) }
 .palace .tool-look { cursor: grab }
 .hint button { margin-left: 0.7em; font-size: inherit; color: var(--habit) }
 .sliders { display: flex; gap: 16px }
-.sliders label { width: 110px; gap: 0; font-size: 11px; font-weight: normal; line-height: 1.1; color: var(--faint) }
+.sliders label { width: 100px; gap: 0; font-size: 11px; font-weight: normal; line-height: 1.1; color: var(--faint) }
 .sliders span { display: flex; justify-content: space-between; white-space: nowrap }
 .sliders b { color: var(--paper) }
 .sliders input { width: 100%; height: 18px; min-height: 0; margin: 0 }
+
+.run { position: relative; display: flex; align-items: center }
+.run button { width: 6.6em; padding-inline: 0 }
+.run progress { position: absolute; inset: auto 4px 2px; width: auto; height: 3px; pointer-events: none }
+
+/* The table of trials. Only its rows scroll, and its buttons are at the bottom, clear of the toasts. */
+.trials {
+  display: flex; flex-direction: column; gap: 8px; box-sizing: border-box; width: min(100vw - 12px, 76rem);
+  max-width: none; max-height: calc(100dvh - 12px); padding: clamp(10px, 3vmin, 22px);
+}
+.trials > * { margin: 0 }
+.trials h2 { color: var(--gold); outline: none }
+.trials h2 small { font: 12px var(--font-sans); color: var(--faint) }
+.trials footer { display: flex; justify-content: end; gap: 8px }
+.trial-rows { min-height: 0; overflow: auto }
+.gates { margin: 0; padding: 0; list-style: none; font-size: 12px; line-height: 1.3; color: var(--faint) }
+.gates li { margin: 0 }
+.gates b { color: var(--habit) }
 
 .about { max-width: 34rem }
 .about h2 { color: var(--gold); outline: none }
@@ -149,10 +167,15 @@ h1 { margin: 0; font-size: 2em; line-height: 1.05; color: var(--gold) }
   h1 { font-size: 1.5em }
 }
 
-@media (max-width: 1120px) {
+@media (max-width: 1199px) {
   .toolbar { column-gap: 12px }
-  .tools button:not(.icon) { padding-inline: 7px }
+  .tools > button:not(.icon) { padding-inline: 7px }
   .sliders label { width: 84px }
+}
+
+@media (max-width: 1079px) {
+  .tools > button:not(.icon) { flex-direction: column; gap: 1px; height: auto; padding: 1px 9px; font-size: 11px }
+  .tools .run button { font-size: 11px }
 }
 
 @media (max-width: 700px) {
@@ -160,7 +183,7 @@ h1 { margin: 0; font-size: 2em; line-height: 1.05; color: var(--gold) }
   .toolbar { gap: 4px 8px; padding-inline: 4px }
   .hint { min-height: 2.8em; font-size: 12px; line-height: 1.4 }
   .tools { gap: 0 }
-  .tools button:not(.icon) { flex-direction: column; gap: 1px; height: auto; padding: 4px 9px; font-size: 11px }
+  .tools > button:not(.icon) { padding-block: 4px }
   .sliders { gap: 8px }
   .sliders label { width: 80px }
 }
@@ -171,7 +194,7 @@ h1 { margin: 0; font-size: 2em; line-height: 1.05; color: var(--gold) }
   .toolbar { gap: 0 6px; padding: 2px }
   .hint { min-height: 0; font-size: 12px }
   .tools { gap: 0 }
-  .tools button:not(.icon) { flex-direction: column; gap: 1px; height: auto; padding: 3px clamp(5px, 1.2vw - 2px, 12px); font-size: 11px }
+  .tools > button:not(.icon) { flex-direction: column; gap: 1px; height: auto; padding: 3px clamp(5px, 1.2vw - 2px, 12px); font-size: 11px }
   .sliders { gap: 8px }
   .sliders label { width: clamp(80px, 10vw, 110px) }
 }

@@ -18,6 +18,8 @@ import ./picture/scene { Sight }
 import ./rules/palace { Refusal }
 import ./toolbar { Toolbar }
 import ./tools
+import ./trial_table { TrialTable }
+import ./trials
 import ./world { World, WouldDiscard }
 
 // Nothing on the page asks to discard a person's paths and signs, unless they've just agreed to it.
@@ -85,6 +87,7 @@ task play {
 
 fn pass_input(edit world: World) {
   for request in controls.take_requests() {
+    if request is :run_trial { trials.run(world.palace.design()) }
     world.grant(request) catch e {
       match e {
         Refusal(refusal) => toasts.show(tools.explain(refusal))
@@ -92,8 +95,6 @@ fn pass_input(edit world: World) {
       }
     }
   }
-
-  world.palace.settings = controls.settings
 }
 
 fn sight() -> Sight {
@@ -130,6 +131,7 @@ view Page() {
     }
     <Toolbar/>
     if controls.shows_help { <About/> }
+    if trials.shows_table { <TrialTable/> }
     <dialog.ConfirmDialog/>
     <toasts.ToastList/>
     <Tooltips/>

@@ -43,9 +43,16 @@ pub fn run(action: Action) {
   }
 }
 
-pub fn set_arrivals(per_second: Size) { @settings.arrivals = per_second }
+// A slider's move waits its turn too, so that a trial gets the values that it had at the press.
+pub fn set_arrivals(per_second: Size) {
+  @settings.arrivals = per_second
+  ask(:set_arrivals(per_second))
+}
 
-pub fn set_dove_speed(tiles_per_second: Size) { @settings.dove_speed = tiles_per_second }
+pub fn set_dove_speed(tiles_per_second: Size) {
+  @settings.dove_speed = tiles_per_second
+  ask(:set_dove_speed(tiles_per_second))
+}
 
 pub fn ask(request: Request) {
   gather_strokes()

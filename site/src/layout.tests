@@ -56,7 +56,7 @@ fn faults_at(tab: BrowserTab, width: Int, height: Int) -> List<Text> {
   }
 
   controls = tab.bounding_boxes(css(".tools button, .sliders input"))
-  if controls.size != 15 or not controls.all(box => holds(window, box)) {
+  if controls.size != 17 or not controls.all(box => holds(window, box)) {
     faults.push("a control is out of reach at {width} by {height}")
   }
 

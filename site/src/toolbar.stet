@@ -3,6 +3,8 @@ import icons { Icon }
 import ./controls
 import ./hand
 import ./tools { Tool }
+import ./trial_table { RunButton }
+import ./trials
 
 pub view Toolbar() {
   <footer class="toolbar">
@@ -16,6 +18,7 @@ pub view Toolbar() {
     </p>
     <Tools/>
     <Sliders/>
+    <TrialButtons/>
     <Buttons/>
   </footer>
 }
@@ -57,6 +60,13 @@ view Sliders() {
         on.input={controls.set_arrivals(value)}
       />
     </label>
+  </div>
+}
+
+view TrialButtons() {
+  <div class="tools">
+    <RunButton/>
+    <IconButton label="Trials" icon={icons.table} on.click={trials.open_table()}/>
   </div>
 }
 

@@ -55,6 +55,9 @@ fn World.apply(edit self, stroke: Stroke) {
 pub type Request =
   | stroke(Stroke)
   | teach_everyone(Habit)
+  | set_arrivals(Size)
+  | set_dove_speed(Size)
+  | run_trial
   | clear_wear
   | start_over
   | discard_and_start_over
@@ -71,15 +74,20 @@ pub fn World.grant(edit self, request: Request) {
 
   claim if request is :start_over { fails == old @palace.is_rearranged }
   claim if request is :start_over and fails { identical(@palace, old @palace) }
+  claim if request is :run_trial { identical(@palace, old @palace) }
 
   match request {
     :stroke(stroke) => return @apply(stroke)
     :teach_everyone(habit) => @palace.teach_everyone(habit)
+    :set_arrivals(per_second) => @palace.settings.arrivals = per_second
+    :set_dove_speed(speed) => @palace.settings.dove_speed = speed
+    :run_trial => {}  // It has a palace of its own, and only waits here for its turn.
     :clear_wear => @palace.clear_wear()
     :start_over if @palace.is_rearranged => fail WouldDiscard {}
-    :start_over | :discard_and_start_over => self = World {
-      seed: @seed + 1,
-      palace: Palace(@seed + 1),
+    :start_over | :discard_and_start_over => {
+      var palace = Palace(@seed + 1)
+      palace.settings = @palace.settings
+      self = World { seed: @seed + 1, palace }
     }
   }
 

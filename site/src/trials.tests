@@ -1,0 +1,205 @@
+import shading { vec2 }
+import test_tabs { BrowserTab, becomes_true, css, role, wait }
+import ./looking { headcount, open_palace, point_at, tap }
+import ./rules/palace { Palace }
+import ./rules/trial { figures_for }
+
+with test_tabs
+
+pub const run_button = ".toolbar .run button"
+
+pub fn open_paused(arrivals: Int = 42, has_touch_screen: Bool = false) -> BrowserTab {
+  tab = open_palace(has_touch_screen: has_touch_screen)
+  tab.set_frame_rate(10)
+  tab.click("Pause")
+  tab.type("Arrivals", "{arrivals}")
+  wait(300ms)
+  tab
+}
+
+pub fn await_table(tab: BrowserTab) {
+  expect becomes_true(20s, () => tab.is_visible(css(".trials")))
+}
+
+// Each row's cells, apart from its buttons.
+pub fn rows(tab: BrowserTab) -> List<List<Text>> {
+  List.filled_by(tab.count(css(".trials tbody tr:has(button)")), k => {
+    tab.texts(css(".trials tbody tr:nth-of-type({k + 1}) > :not(:has(button))"))
+  })
+}
+
+// Runs a trial, and returns its row's figures. The table is left open.
+pub fn run_trial(tab: BrowserTab) -> List<Text> {
+  if tab.is_visible(css(".trials")) { tab.click("Close") }
+  tab.click(css(run_button))
+  await_table(tab)
+  figures_of(rows(tab).last() else panic("there's no row"))
+}
+
+// These go from the visitors to the followers' time.
+pub fn figures_of(row: [Text]) -> List<Text> { row[row.size - 8..] }
+
+pub fn titles(tab: BrowserTab) -> List<Text> { rows(tab).map(row => row[0]) }
+
+fn number_in(text: Str) -> F64 {
+  text.replace(",", "").replace(" s", "").to_float() else panic("{text} isn't a number")
+}
+
+test "trials of one design agree, and the best of those with the same crowd is marked" {
+  set_time_limit(15m)
+  tab = open_paused()
+  counts = headcount(tab)
+  first = run_trial(tab)
+  expect 4750.0 <= number_in(first[0]) <= 5350.0 and 30.0 <= number_in(first[4]) <= 45.0
+  expect titles(tab) == ["Trial 1"] and headcount(tab) == counts
+  expect rows(tab)[0][1..4] == ["West compare Middle trust East follow", "6", "42"]
+
+  // The page prints what the rules give.
+  twin = figures_for(Palace(1))
+  times = [twin.walking, twin.waiting, twin.in_all] + twin.by_habit.filter_map(tenths => tenths)
+  expect first.map(number_in)
+    == [F64(twin.visitors), F64(twin.longest_line)] + times.map(tenths => F64(tenths) / 10.0)
+
+  tab.click("Close")
+  tab.click("Start over")
+  tab.click("Fast forward")
+  wait(60s / 4)
+  tab.click("Run a trial")
+  wait(200ms)
+  expect tab.is_visible("Cancel the trial")
+  tab.click("Teach everyone")
+  await_table(tab)
+  expect figures_of(rows(tab)[1]) == first and titles(tab) == ["Trial 1 Best", "Trial 2"]
+
+  third = run_trial(tab)
+  expect third[0] == first[0] and number_in(third[2]) > number_in(first[2])
+  expect 18.0 <= number_in(third[4]) <= 23.0 and third[5..] == ["–", third[4], "–"]
+  expect titles(tab) == ["Trial 1", "Trial 2", "Trial 3 Best"]
+
+  tab.click("Close")
+  tab.type("Arrivals", "20")
+  _ = run_trial(tab)
+  expect titles(tab) == ["Trial 1", "Trial 2", "Trial 3 Best", "Trial 4"]
+  tab.click("Remove trial 3")
+  expect titles(tab) == ["Trial 1 Best", "Trial 2", "Trial 4"]
+  _ = run_trial(tab)
+  expect titles(tab) == ["Trial 1 Best", "Trial 2", "Trial 4 Best", "Trial 5"]
+}
+
+test "a trial that fills its own palace brings up no notice, and shows its progress" {
+  set_time_limit(20m)
+  tab = open_paused(arrivals: 70)
+  counts = headcount(tab)
+  tab.click("Teach everyone")
+  comparers = run_trial(tab)
+  tab.click("Close")
+  tab.click("Follow")
+  tab.click("Teach everyone")
+  tab.type("Dove speed", "1")
+  tab.click("Run a trial")
+  wait(100ms)
+  var shown = List<F64>()
+  while not tab.is_visible(css(".trials")) {
+    expect tab.count(css(".notice")) == 0 and shown.size < 100
+    value = tab.attribute(role(:progressbar), "value") else panic("it has no value")
+    expect tab.texts(css(run_button)) == ["Cancel {value}%"]
+    shown.push(number_in(value))
+    wait(100ms)
+  }
+
+  expect shown == shown.sorted() and shown[0] < 30.0 and shown[shown.size - 1] > 80.0
+  expect 8000.0 <= number_in(comparers[0]) <= 8800.0
+  expect figures_of(rows(tab)[1])[0] == comparers[0]
+  expect headcount(tab)[0] == counts[0] and tab.count(css(".notice")) == 0
+}
+
+test "a trial is refused with no arrivals or no room, and one that's canceled leaves no row" {
+  set_time_limit(10m)
+  tab = open_paused(arrivals: 0)
+  tab.click("Run a trial")
+  wait(300ms)
+  expect tab.is_visible("A trial needs visitors. Turn up the arrivals.")
+
+  tab.type("Arrivals", "42")
+  tab.click("Run a trial")
+  wait(150ms)
+  tab.click("Cancel the trial")
+  wait(2s)
+  expect not tab.is_visible(css(".trials"))
+  tab.click("Trials")
+  expect rows(tab) == [] and tab.has_text(css(".trials"), "A trial tries your design")
+  tab.click("Close")
+
+  tab.type("Arrivals", "1")
+  for _ in 0..8 { _ = run_trial(tab) }
+  expect titles(tab)[0] == "Trial 1 Best" and titles(tab)[7] == "Trial 8"
+  tab.click(css(".trials .run button"))
+  wait(2s)
+  expect tab.is_visible("There's room for eight trials. Remove one first.") and rows(tab).size == 8
+
+  tab.click("Remove trial 8")
+  tab.click(css(".trials .run button"))
+  wait(2s)
+  expect titles(tab)[6..] == ["Trial 7", "Trial 9"]
+
+  tab.reload()
+  tab.click("Trials")
+  expect rows(tab) == []
+}
+
+// While the GPU is lost, requests pile up, and one frame then gets them all.
+test "a trial has the design as it was at the press, and a second press starts no other" {
+  set_time_limit(5m)
+  tab = open_paused(arrivals: 2)
+  tab.lose_gpu(missing_for: 1s)
+  wait(100ms)
+  tab.type("Dove speed", "9")
+  tab.click("Teach everyone")
+  tab.click("Run a trial")
+  tab.type("Arrivals", "3")
+  tab.click("Follow")
+  tab.click("Teach everyone")
+  tab.click("Run a trial")
+  wait(5s)
+  expect rows(tab).map(row => row[1..4].join(", "))
+    == ["West compare Middle compare East compare, 9, 2"]
+}
+
+test "a double click doesn't cancel the trial that it starts" {
+  set_time_limit(5m)
+  tab = open_paused(arrivals: 1)
+  tab.double_click("Run a trial")
+  wait(3s)
+  expect titles(tab) == ["Trial 1"]
+}
+
+test "the table waits for the answer to a question, and a trial outlasts starting over" {
+  set_time_limit(5m)
+  tab = open_paused(arrivals: 1)
+  tab.click("Sign")
+  tap(tab, vec2(76, 52))
+  tab.click("Run a trial")
+  tab.click("Start over")
+  wait(3s)
+  expect tab.is_focused("Cancel") and not tab.is_visible(css(".trials"))
+  tab.click(css("dialog button", text: "Start over"))
+  wait(300ms)
+  expect titles(tab) == ["Trial 1"] and tab.count(css(".label-sign")) == 3
+}
+
+test "a stroke that the table interrupts doesn't go on once it has closed" {
+  set_time_limit(5m)
+  tab = open_paused(arrivals: 1)
+  tab.click("Run a trial")
+  tab.click("Path")
+  point_at(tab, vec2(8, 8))
+  tab.pointer_down()
+  await_table(tab)
+  tab.pointer_up()
+  tab.press("escape")
+  point_at(tab, vec2(8, 30))
+  point_at(tab, vec2(78, 53))
+  tab.click("Start over")
+  wait(300ms)
+  expect not tab.is_visible(css("dialog")) and headcount(tab)[0] == 0
+}
