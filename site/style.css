@@ -123,6 +123,7 @@ h1 { margin: 0; font-size: 2em; line-height: 1.05; color: var(--gold) }
 .trials h2 small { font: 12px var(--font-sans); color: var(--faint) }
 .trials footer { display: flex; justify-content: end; gap: 8px }
 .trial-rows { min-height: 0; overflow: auto }
+.row-buttons { display: flex; gap: 4px }
 .gates { margin: 0; padding: 0; list-style: none; font-size: 12px; line-height: 1.3; color: var(--faint) }
 .gates li { margin: 0 }
 .gates b { color: var(--habit) }

@@ -24,7 +24,7 @@ import ./world { World, WouldDiscard }
 
 // Nothing on the page asks to discard a person's paths and signs, unless they've just agreed to it.
 claim before controls.ask(request) {
-  request is not :discard_and_start_over or dialog.confirm returned true
+  not request.discards() or dialog.confirm returned true
 }
 
 // Figures that changed at every frame couldn't be read.
@@ -88,13 +88,19 @@ task play {
 fn pass_input(edit world: World) {
   for request in controls.take_requests() {
     if request is :run_trial { trials.run(world.palace.design()) }
-    world.grant(request) catch e {
+    world.grant(request, trials.results) catch e {
       match e {
         Refusal(refusal) => toasts.show(tools.explain(refusal))
-        WouldDiscard(_) => controls.offer_to_discard()
+        WouldDiscard(_) => controls.offer_to_discard(request)
       }
+
+      continue
     }
+
+    if request is :bring_back(_) | :discard_and_bring_back(_) { trials.close_table() }
   }
+
+  controls.show_settings(world.palace.settings)
 }
 
 fn sight() -> Sight {

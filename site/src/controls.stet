@@ -54,6 +54,9 @@ pub fn set_dove_speed(tiles_per_second: Size) {
   ask(:set_dove_speed(tiles_per_second))
 }
 
+// The sliders go where a design that's brought back has put them.
+pub fn show_settings(of_palace: Settings) { @settings = of_palace }
+
 pub fn ask(request: Request) {
   gather_strokes()
   @requests.push(request)
@@ -69,15 +72,20 @@ fn gather_strokes() {
   for stroke in hand.take_strokes() { @requests.push(:stroke(stroke)) }
 }
 
-pub action offer_to_discard() {
+pub action offer_to_discard(refused: Request) {
   skip if running
 
+  (question, accept, request) = match refused {
+    :bring_back(design) => ("Bring back this design?", "Bring back", Request.discard_and_bring_back(design))
+    else => ("Start over?", "Start over", Request.discard_and_start_over)
+  }
+
   is_agreed = await dialog.confirm(
-    "Start over?",
+    question,
     detail: "Your paths and signs will be lost.",
-    accept: "Start over",
+    accept: accept,
     is_destructive: true,
   )
 
-  if is_agreed { ask(:discard_and_start_over) }
+  if is_agreed { ask(request) }
 }

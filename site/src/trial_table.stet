@@ -121,9 +121,14 @@ view RowButtons(number: Int) {
     Window.focus("trials-heading")
   }
 
-  <button class="ghost small" aria-label="Remove trial {number}" on.click={remove()}>
-    "Remove"
-  </button>
+  <div class="row-buttons">
+    <button class="small" aria-label="Bring back trial {number}" on.click={trials.bring_back(number)}>
+      "Bring back"
+    </button>
+    <button class="ghost small" aria-label="Remove trial {number}" on.click={remove()}>
+      "Remove"
+    </button>
+  </div>
 }
 
 // While a trial runs, this shows its progress and cancels it. It stays one button of one size, so

@@ -53,4 +53,9 @@ pub fn open_table() { @shows_table = true }
 
 pub fn close_table() { @shows_table = false }
 
+pub fn bring_back(number: Int) {
+  row = @results.rows.first_where(row => row.number == number) else panic("it has no such row")
+  controls.ask(:bring_back(row.design))
+}
+
 pub fn remove(number: Int) { @results.remove(number) }

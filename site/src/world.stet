@@ -2,8 +2,10 @@
 import browser
 import ./picture/rugs { Rugs }
 import ./picture/scene { Sight }
+import ./rules/design { Design }
 import ./rules/habits { Habit }
 import ./rules/palace { Palace, ticks_per_second }
+import ./rules/results { Results }
 import ./tools { Stroke }
 import ./watching { Subject }
 
@@ -61,19 +63,37 @@ pub type Request =
   | clear_wear
   | start_over
   | discard_and_start_over
+  | bring_back(Design)
+  | discard_and_bring_back(Design)
 
-// Starting over would lose paths or signs, so the person has to be asked.
+pub spec fn Request.discards(self) -> Bool {
+  self is :discard_and_start_over | :discard_and_bring_back(_)
+}
+
+// A new palace would lose paths or signs, so the person has to be asked.
 pub type WouldDiscard {}
 
 // A palace that starts over is empty, so that its first stampede can be watched from the gates.
-pub fn World.grant(edit self, request: Request) {
-  // Paths and signs go only when that's what was asked for.
-  claim if old @palace.is_rearranged and request is not :discard_and_start_over {
+pub fn World.grant(edit self, request: Request, results: Results) {
+  spec is_in_a_row = any row in results.rows {
+    row.design.layout.is_same_as((old @palace).layout())
+  }
+
+  // Paths and signs go only when that's what was asked for, or when a row could bring them back.
+  claim if old @palace.is_rearranged
+      and not request.discards()
+      and not (request is :bring_back(_) and is_in_a_row) {
     @seed == old @seed and @palace.is_rearranged
   }
 
   claim if request is :start_over { fails == old @palace.is_rearranged }
   claim if request is :start_over and fails { identical(@palace, old @palace) }
+  claim if request is :bring_back(_) { fails == (old @palace.is_rearranged and not is_in_a_row) }
+  claim if request is :bring_back(_) and fails { identical(@palace, old @palace) }
+  claim if succeeds and request is :bring_back(design) | :discard_and_bring_back(design) {
+    identical(@palace, Palace.of(design, @seed))
+  }
+
   claim if request is :run_trial { identical(@palace, old @palace) }
 
   match request {
@@ -88,6 +108,12 @@ pub fn World.grant(edit self, request: Request) {
       var palace = Palace(@seed + 1)
       palace.settings = @palace.settings
       self = World { seed: @seed + 1, palace }
+    }
+    :bring_back(_)
+      if @palace.is_rearranged and not results.has_layout(@palace.layout()) => fail WouldDiscard {}
+    :bring_back(design) | :discard_and_bring_back(design) => self = World {
+      seed: @seed + 1,
+      palace: Palace.of(design, @seed + 1),
     }
   }
 
