@@ -124,6 +124,10 @@ h1 { margin: 0; font-size: 2em; line-height: 1.05; color: var(--gold) }
 .trials footer { display: flex; justify-content: end; gap: 8px }
 .trial-rows { min-height: 0; overflow: auto }
 .row-buttons { display: flex; gap: 4px }
+.sketch { display: block; width: 104px; max-width: none; height: 60px }
+.sketch-floor { fill: #33434d }
+.sketch-carpets { fill: #8f82e0 }
+.sketch-signs { stroke: var(--paper); stroke-width: 5; stroke-linecap: round }
 .gates { margin: 0; padding: 0; list-style: none; font-size: 12px; line-height: 1.3; color: var(--faint) }
 .gates li { margin: 0 }
 .gates b { color: var(--habit) }

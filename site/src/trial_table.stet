@@ -6,12 +6,14 @@ import ./controls
 import ./ledger { plural }
 import ./rules/habits { Habit }
 import ./rules/results { Row }
+import ./sketch { Sketch, SketchMap }
 import ./trials
 
 // A row as it's printed.
 data Entry {
   number: Int,
   is_best: Bool,
+  sketch: Sketch,
   gates: List<Habit>,
   doves: Int,
   arrivals: Int,
@@ -32,6 +34,7 @@ fn Entry.new(row: Row, is_best: Bool) -> Entry {
   Entry {
     number: row.number,
     is_best,
+    sketch: Sketch(row.design.layout),
     gates: row.design.lessons,
     doves: settings.dove_speed,
     arrivals: settings.arrivals,
@@ -58,6 +61,7 @@ fn figure_column(field: Str, label: Str) -> data_table.Column {
 fn columns() -> List<data_table.Column> {
   [
     data_table.column("number", "Trial", sortable: false),
+    data_table.column("map", "Map", has_data: false),
     data_table.column("gates", "Gates", has_data: false),
     figure_column("doves", "Dove speed"),
     figure_column("arrivals", "Arrivals"),
@@ -88,6 +92,7 @@ pub view TrialTable() {
         view cell(entry, field) {
           match field {
             "number" => <Number entry={entry}/>
+            "map" => <SketchMap sketch={entry.sketch}/>
             "gates" => <Gates habits={entry.gates}/>
             "buttons" => <RowButtons number={entry.number}/>
             else => "{@table.cell_text(entry, field)}"

@@ -52,7 +52,7 @@ test "trials of one design agree, and the best of those with the same crowd is m
   first = run_trial(tab)
   expect 4750.0 <= number_in(first[0]) <= 5350.0 and 30.0 <= number_in(first[4]) <= 45.0
   expect titles(tab) == ["Trial 1"] and headcount(tab) == counts
-  expect rows(tab)[0][1..4] == ["West compare Middle trust East follow", "6", "42"]
+  expect rows(tab)[0][2..5] == ["West compare Middle trust East follow", "6", "42"]
 
   // The page prints what the rules give.
   twin = figures_for(Palace(1))
@@ -161,7 +161,7 @@ test "a trial has the design as it was at the press, and a second press starts n
   tab.click("Teach everyone")
   tab.click("Run a trial")
   wait(5s)
-  expect rows(tab).map(row => row[1..4].join(", "))
+  expect rows(tab).map(row => row[2..5].join(", "))
     == ["West compare Middle compare East compare, 9, 2"]
 }
 
