@@ -119,11 +119,16 @@ h1 { margin: 0; font-size: 2em; line-height: 1.05; color: var(--gold) }
   max-width: none; max-height: calc(100dvh - 12px); padding: clamp(10px, 3vmin, 22px);
 }
 .trials > * { margin: 0 }
-.trials h2 { color: var(--gold); outline: none }
-.trials h2 small { font: 12px var(--font-sans); color: var(--faint) }
+.trials header { display: flex; align-items: baseline; gap: 12px; color: var(--faint) }
+.trials h2 { margin: 0; color: var(--gold); outline: none }
 .trials footer { display: flex; justify-content: end; gap: 8px }
-.trial-rows { min-height: 0; overflow: auto }
-.row-buttons { display: flex; gap: 4px }
+.trial-rows { min-height: 0; padding-bottom: 2px; overflow: auto }
+.trial-rows :is(th, td) { padding: 3px 7px; font-size: 14px }
+.trial-rows th, .trial-rows th span { white-space: normal }
+.trial-rows td:first-child { white-space: normal }
+.trial-rows td > b { white-space: nowrap }
+.trial-rows [data-label="In all"] { font-weight: bold; color: var(--gold) }
+.row-buttons { display: flex; flex-direction: column; gap: 2px }
 .sketch { display: block; width: 104px; max-width: none; height: 60px }
 .sketch-floor { fill: #33434d }
 .sketch-carpets { fill: #8f82e0 }
@@ -131,6 +136,26 @@ h1 { margin: 0; font-size: 2em; line-height: 1.05; color: var(--gold) }
 .gates { margin: 0; padding: 0; list-style: none; font-size: 12px; line-height: 1.3; color: var(--faint) }
 .gates li { margin: 0 }
 .gates b { color: var(--habit) }
+
+/* Where the columns don't fit, each row is a card, with its figures in fives. */
+@media (width < 1140px) {
+  .trial-rows :is(table, tbody) { display: block; width: auto; min-width: 0 }
+  .trial-rows thead { position: absolute; overflow: hidden; clip-path: inset(50%); width: 1px; height: 1px }
+  .trial-rows tbody tr { display: grid; grid-template-columns: repeat(5, 1fr); align-items: center; padding: 6px 0; border-top: 1px solid #ffffff20 }
+  .trial-rows td { display: block; height: auto; padding: 2px; border: 0; text-align: left }
+  .trial-rows .numeric::before { content: attr(data-label); display: block; font-size: 11px; font-weight: normal; color: var(--faint) }
+  .trial-rows td:nth-child(2) { grid-column: span 2 }
+  .trial-rows td:last-child { grid-area: 1 / 5 }
+}
+
+@media (width < 560px) {
+  .trial-rows td { font-size: 13px }
+  .trial-rows .numeric::before { font-size: 10px }
+  .trial-rows td:first-child { grid-column: span 2 }
+  .trial-rows td:nth-child(3) { grid-column: span 3 }
+  .trial-rows td:last-child { grid-area: 1 / 3 / 2 / 6 }
+  .row-buttons { flex-direction: row; justify-content: end }
+}
 
 .about { max-width: 34rem }
 .about h2 { color: var(--gold); outline: none }

@@ -23,9 +23,7 @@ import ./trials
 import ./world { World, WouldDiscard }
 
 // Nothing on the page asks to discard a person's paths and signs, unless they've just agreed to it.
-claim before controls.ask(request) {
-  not request.discards() or dialog.confirm returned true
-}
+claim before controls.ask(request) { not request.discards() or dialog.confirm returned true }
 
 // Figures that changed at every frame couldn't be read.
 const ms_between_readings = 200.0

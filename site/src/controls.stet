@@ -76,7 +76,8 @@ pub action offer_to_discard(refused: Request) {
   skip if running
 
   (question, accept, request) = match refused {
-    :bring_back(design) => ("Bring back this design?", "Bring back", Request.discard_and_bring_back(design))
+    :bring_back(design) =>
+      ("Bring back this design?", "Bring back", Request.discard_and_bring_back(design))
     else => ("Start over?", "Start over", Request.discard_and_start_over)
   }
 

@@ -5,6 +5,7 @@ import ./looking { canvas, open_palace, tap }
 import ./notice { start_stampede }
 import ./rules/counters { counter_count, wing_count }
 import ./rules/plan
+import ./trials { open_paused, run_button, run_trial }
 
 with test_tabs
 
@@ -135,4 +136,52 @@ test "in a window of any size, nothing that the page can show covers a desk or a
   }
 
   expect faults == []
+}
+
+// Scrolls through the table, and returns what's wrong with it.
+fn table_faults_at(tab: BrowserTab, width: Int, height: Int) -> List<Text> {
+  tab.resize(width, height)
+  window = BoundingBox { x: 0.0, y: 0.0, width: F64(width), height: F64(height) }
+  frame = tab.bounding_box(css(".trial-rows"))
+  var faults = List<Text>(), seen = Set<Int>()
+  if not (tab.bounding_boxes(css(".trials footer button")) + [frame]).all(
+    box => holds(window, box)
+  ) {
+    faults.push("the table is cut off at {width} by {height}")
+  }
+
+  tab.scroll_by(css(".trial-rows"), 0.0, -10_000.0)
+  for _ in 0..20 {
+    for index, box in tab.bounding_boxes(css(".trial-rows :is(td, td button)")) {
+      if box.height > 0.0 and holds(frame, box) { seen.add(index) }
+    }
+
+    if seen.size == 8 * 16 { return faults }
+    tab.scroll_by(css(".trial-rows"), 0.0, frame.height / 2.0)
+  }
+
+  faults + ["only {seen.size} cells and buttons can be reached at {width} by {height}"]
+}
+
+test "all eight rows can be reached, and a running trial covers no desk or nameplate" {
+  set_time_limit(20m)
+  tab = open_paused(arrivals: 1, has_touch_screen: each(false, true))
+  tab.resize(360, 640)
+  for _ in 0..8 { _ = run_trial(tab) }
+
+  // The table opens at its new row.
+  newest = tab.bounding_box(css("#trial-8 .sketch"))
+  expect holds(tab.bounding_box(css(".trial-rows")), newest)
+
+  sizes = usual_sizes[..] + [(559, 640), (560, 640), (1139, 600), (1140, 600), (2560, 1440)]
+  expect sizes.flat_map(((width, height)) => table_faults_at(tab, width, height)) == []
+
+  tab.click("Remove trial 8")
+  tab.click("Close")
+  tab.set_frame_rate(60)
+  tab.type("Arrivals", "42")
+  tab.click(css(run_button))
+  for (width, height) in usual_sizes {
+    expect faults_at(tab, width, height) == [] and tab.is_visible("Cancel the trial")
+  }
 }

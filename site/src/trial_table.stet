@@ -60,7 +60,7 @@ fn figure_column(field: Str, label: Str) -> data_table.Column {
 
 fn columns() -> List<data_table.Column> {
   [
-    data_table.column("number", "Trial", sortable: false),
+    data_table.column("title", "Trial", has_data: false),
     data_table.column("map", "Map", has_data: false),
     data_table.column("gates", "Gates", has_data: false),
     figure_column("doves", "Dove speed"),
@@ -80,23 +80,33 @@ pub view TrialTable() {
   live table = data_table.table(@entries, entry => "{entry.number}", columns())
 
   <Dialog class="trials" aria-label="Trials" on.close={trials.close_table()}>
-    <h2 id="trials-heading" tabindex="-1" autofocus>
-      "Trials " <small>"Times are averages, from reaching the gate to being served."</small>
-    </h2>
+    <header>
+      <h2 id="trials-heading" tabindex="-1" autofocus>"Trials"</h2>
+      if not @entries.is_empty() { <small>"Times are averages, from gate to desk."</small> }
+    </header>
     if @entries.is_empty() {
       <p>
         "A trial tries your design in an empty palace of its own: your paths, your signs, the gates' habits and both sliders. Visitors come for two minutes, and each is timed from the gate to the desk. Trials with the same arrivals get the same crowd, so you can see whether a change helped."
       </p>
     } else {
-      <data_table.Table table={@table} label="Trials" class="in-pane trial-rows">
-        view cell(entry, field) {
-          match field {
-            "number" => <Number entry={entry}/>
-            "map" => <SketchMap sketch={entry.sketch}/>
-            "gates" => <Gates habits={entry.gates}/>
-            "buttons" => <RowButtons number={entry.number}/>
-            else => "{@table.cell_text(entry, field)}"
-          }
+      <data_table.Table table={@table} label="Trials" cards={false} class="trial-rows">
+        view row(index, row) {
+          <data_table.TableRow
+            table={@table}
+            index={index}
+            row={row}
+            id="trial-{row.record.number}"
+          >
+            view cell(entry, field) {
+              match field {
+                "title" => <Title entry={entry}/>
+                "map" => <SketchMap sketch={entry.sketch}/>
+                "gates" => <Gates habits={entry.gates}/>
+                "buttons" => <RowButtons number={entry.number}/>
+                else => "{@table.cell_text(entry, field)}"
+              }
+            }
+          </data_table.TableRow>
         }
       </data_table.Table>
     }
@@ -104,7 +114,7 @@ pub view TrialTable() {
   </Dialog>
 }
 
-view Number(entry: Entry) {
+view Title(entry: Entry) {
   <b>"Trial {entry.number}"</b>
   if entry.is_best { " " <span class="badge primary">"Best"</span> }
 }
@@ -127,7 +137,11 @@ view RowButtons(number: Int) {
   }
 
   <div class="row-buttons">
-    <button class="small" aria-label="Bring back trial {number}" on.click={trials.bring_back(number)}>
+    <button
+      class="small"
+      aria-label="Bring back trial {number}"
+      on.click={trials.bring_back(number)}
+    >
       "Bring back"
     </button>
     <button class="ghost small" aria-label="Remove trial {number}" on.click={remove()}>

@@ -47,6 +47,7 @@ task show_new_row {
 
   @has_new_row = false
   open_table()
+  if @results.rows.last() is some(row) { Window.scroll_into_view("trial-{row.number}") }
 }
 
 pub fn open_table() { @shows_table = true }

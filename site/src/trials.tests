@@ -203,3 +203,60 @@ test "a stroke that the table interrupts doesn't go on once it has closed" {
   wait(300ms)
   expect not tab.is_visible(css("dialog")) and headcount(tab)[0] == 0
 }
+
+// Tabs until the focus is on this control, and presses it.
+fn press_by_keyboard(tab: BrowserTab, target: Str) {
+  for _ in 0..30 {
+    if not tab.is_focused(target) { tab.press("tab") }
+  }
+
+  expect tab.is_focused(target)
+  tab.press("enter")
+  wait(100ms)
+}
+
+test "trials can be run, canceled, brought back and removed with the keyboard alone" {
+  set_time_limit(5m)
+  tab = open_paused(arrivals: 1)
+  press_by_keyboard(tab, "Run a trial")
+  expect tab.is_focused("Cancel the trial")
+  tab.press("space")
+  expect tab.is_focused("Run a trial")
+  tab.press("enter")
+  await_table(tab)
+  expect titles(tab) == ["Trial 1"] and tab.is_focused(css(".trials h2"))
+
+  press_by_keyboard(tab, "Bring back trial 1")
+  wait(300ms)
+  expect headcount(tab)[0] == 0 and tab.is_focused("Run a trial")
+  press_by_keyboard(tab, role(:button, "Trials"))
+  press_by_keyboard(tab, "Remove trial 1")
+  expect rows(tab) == [] and tab.is_focused(css(".trials h2"))
+  tab.press("escape")
+  expect not tab.is_visible(css(".trials"))
+}
+
+test "trials work by touch, even if the table opens under a finger" {
+  set_time_limit(5m)
+  tab = open_paused(arrivals: 1, has_touch_screen: true)
+  tab.resize(360, 640)
+  tab.tap("Run a trial")
+  tab.finger_down(css("canvas"), 100.0, 100.0)
+  tab.finger_move(css("canvas"), 120.0, 100.0)
+  await_table(tab)
+  tab.finger_up()
+  tab.tap("Bring back trial 1")
+  wait(300ms)
+  expect headcount(tab)[0] == 0
+
+  // If the first finger still counted as down, this one would begin a pinch.
+  tab.tap("Sign")
+  tab.finger_down(css("canvas"), 260.0, 130.0, finger: 2)
+  tab.finger_up(finger: 2)
+  wait(300ms)
+  expect tab.count(css(".label-sign")) == 4
+
+  tab.tap(role(:button, "Trials"))
+  tab.tap("Remove trial 1")
+  expect rows(tab) == []
+}
