@@ -36,8 +36,14 @@ pub fn guest_list(per_second: Size) -> List<Guest> {
 
   var guests = List<Guest>(), rng = random.new(guest_seed)
   for due in 1..=guest_seconds * ticks_per_second {
+    invariant is_in_order(guests, due)
+
     for gate in 0..plan.gate_count {
+      invariant is_in_order(guests, due)
+
       for _ in 0..tries_per_tick {
+        invariant is_in_order(guests, due)
+
         if not rng.chance(chance_at(gate, per_second)) { continue }
         guests.push(Guest { due, gate, body: draw_body(gate, edit rng) })
       }
@@ -45,4 +51,11 @@ pub fn guest_list(per_second: Size) -> List<Guest> {
   }
 
   guests
+}
+
+// Nobody is due before the guest ahead, or after `latest`.
+spec fn is_in_order(guests: [Guest], latest: Int) -> Bool {
+  every later, guest in guests {
+    guest.due <= latest and every earlier in 0..later { guests[earlier].due <= guest.due }
+  }
 }

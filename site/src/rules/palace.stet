@@ -330,6 +330,10 @@ spec fn is_newly_placed(sign: Sign, crowd: Crowd, now: Int) -> Bool {
 }
 
 fn Palace.spread_news(edit self) {
+  claim @signs.size == old @signs.size and every i, sign in @signs {
+    has_news_moved_on((old @signs)[i], sign, @crowd, @now, @settings.wingbeats())
+  }
+
   readable_before = @readable_signs()
   for edit sign in @signs { carry_news(edit sign, @crowd, @now, @settings.wingbeats()) }
   if @readable_signs() != readable_before { @traffic.replan(@carpets, @signs) }

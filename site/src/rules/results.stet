@@ -67,6 +67,16 @@ pub fn Results.is_best(self, row: Row) -> Bool {
   is_compared
 }
 
+// Two rows that faced the same crowd are never both marked.
+pub proof fn marks_one_rival(results: Results, first: Int, second: Int) {
+  require 0 <= first < second < results.rows.size
+
+  spec rows = results.rows
+  claim if rows[first].design.settings.arrivals == rows[second].design.settings.arrivals {
+    not (results.is_best(rows[first]) and results.is_best(rows[second]))
+  }
+}
+
 fn Row.arrivals(self) -> Size { @design.settings.arrivals }
 
 spec fn are_rivals(row: Row, other: Row) -> Bool {

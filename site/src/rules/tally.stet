@@ -10,21 +10,30 @@ pub type Tally {
   by_habit: List<Times> = [Times {}, Times {}, Times {}],
   pub readonly longest_line: Int = 0,
 } where by_habit.size == Habit.all.size
+  claim @longest_line >= 0
 
 pub fn Tally.new() -> Tally { Tally {} }
 
 pub fn Tally.of(self, habit: Habit) -> Times { @by_habit[Int(habit)] }
 
-pub fn Tally.total(self) -> Times {
-  (trust, compare, follow) = (@of(:trust), @of(:compare), @of(:follow))
+// The totals, for claims.
+pub spec fn Tally.visitors(self) -> Int { @by_habit.sum(times => times.visitors) }
+
+pub spec fn Tally.walking(self) -> Int { @by_habit.sum(times => times.walking) }
+
+pub spec fn Tally.waiting(self) -> Int { @by_habit.sum(times => times.waiting) }
+
+fn Tally.total(self) -> Times {
   Times {
-    visitors: trust.visitors + compare.visitors + follow.visitors,
-    walking: trust.walking + compare.walking + follow.walking,
-    waiting: trust.waiting + compare.waiting + follow.waiting,
+    visitors: @by_habit.sum(times => times.visitors),
+    walking: @by_habit.sum(times => times.walking),
+    waiting: @by_habit.sum(times => times.waiting),
   }
 }
 
 pub fn Tally.add_visitor(edit self, habit: Habit) {
+  claim @visitors() == old @visitors() + 1
+  claim @walking() == old @walking() and @waiting() == old @waiting()
   claim @longest_line == old @longest_line and every other: Habit {
     before = (old self).of(other)
     @of(other).visitors == before.visitors + (if other == habit { 1 } else { 0 })
@@ -41,28 +50,47 @@ pub fn Tally.add_tick(edit self, crowd: Crowd, outside: [Habit]) {
   claim every habit: Habit {
     before = (old self).of(habit)
     @of(habit).visitors == before.visitors
-      and @of(habit).walking == before.walking + crowd.walkers.count(one => one.habit == habit)
-      and @of(habit).waiting
-        == before.waiting
-          + crowd.lines.sum(line => line.count(waiter => waiter.visitor.habit == habit))
-          + outside.count(held => held == habit)
+      and @of(habit).walking == before.walking + walking_with(habit, crowd)
+      and @of(habit).waiting == before.waiting + waiting_with(habit, crowd, outside)
   }
 
-  claim @total().walking == (old self).total().walking + crowd.walkers.size
-  claim @total().waiting
-    == (old self).total().waiting + crowd.lines.sum(line => line.size) + outside.size
+  claim @visitors() == old @visitors() and @walking() == old @walking() + crowd.walkers.size
+  claim @waiting() == old @waiting() + crowd.lines.sum(line => line.size) + outside.size
 
   claim @longest_line >= old @longest_line
     and every line in crowd.lines { line.size <= @longest_line }
   claim @longest_line == old @longest_line or any line in crowd.lines { line.size == @longest_line }
 
-  for walker in crowd.walkers { @by_habit[Int(walker.habit)].walking += 1 }
-  for line in crowd.lines {
-    for waiter in line { @by_habit[Int(waiter.visitor.habit)].waiting += 1 }
-  }
-
-  for habit in outside { @by_habit[Int(habit)].waiting += 1 }
+  @add_habits_tick(:trust, crowd, outside)
+  @add_habits_tick(:compare, crowd, outside)
+  @add_habits_tick(:follow, crowd, outside)
   if crowd.longest_line() is some(line) { @longest_line = max(@longest_line, line.length) }
+  proof everyone_has_a_habit(crowd, outside)
+}
+
+fn Tally.add_habits_tick(edit self, habit: Habit, crowd: Crowd, outside: [Habit]) {
+  edit times = @by_habit[Int(habit)]
+  times.walking += crowd.walkers.count(walker => walker.habit == habit)
+  times.waiting += crowd.lines.sum(line => line.count(waiter => waiter.visitor.habit == habit))
+  times.waiting += outside.count(held => held == habit)
+}
+
+spec fn walking_with(habit: Habit, crowd: Crowd) -> Int {
+  crowd.walkers.count(walker => walker.habit == habit)
+}
+
+spec fn waiting_with(habit: Habit, crowd: Crowd, outside: [Habit]) -> Int {
+  crowd.lines.sum(line => line.count(waiter => waiter.visitor.habit == habit))
+    + outside.count(held => held == habit)
+}
+
+proof fn everyone_has_a_habit(crowd: Crowd, outside: [Habit]) {
+  claim walking_with(:trust, crowd) + walking_with(:compare, crowd) + walking_with(:follow, crowd)
+    == crowd.walkers.size
+  claim waiting_with(:trust, crowd, outside)
+      + waiting_with(:compare, crowd, outside)
+      + waiting_with(:follow, crowd, outside)
+    == crowd.lines.sum(line => line.size) + outside.size
 }
 
 // The times are averages, in tenths of a second. `by_habit` has each habit's time in all, which is
@@ -79,11 +107,10 @@ pub data Figures {
 pub fn Tally.figures(self) -> Figures {
   require @total().visitors > 0
 
-  spec all = @total()
-  claim result.visitors == all.visitors and result.longest_line == @longest_line
-  claim is_average(result.walking, all.walking, all.visitors)
-  claim is_average(result.waiting, all.waiting, all.visitors)
-  claim is_average(result.in_all, all.walking + all.waiting, all.visitors)
+  claim result.visitors == @visitors() and result.longest_line == @longest_line
+  claim is_average(result.walking, @walking(), @visitors())
+  claim is_average(result.waiting, @waiting(), @visitors())
+  claim is_average(result.in_all, @walking() + @waiting(), @visitors())
   claim every habit: Habit {
     times = @of(habit)
     match result.by_habit[Int(habit)] {

@@ -12,7 +12,7 @@ const seed = 2
 // palace are outside. `ticks` is how long the gates have been open.
 pub type Trial { palace: Palace, guests: List<Guest>, came: Int = 0, ticks: Int = 0, tally: Tally }
   // Nobody is inside but guests, and each guest is counted once, on reaching the gate.
-  claim @palace.crowd.arrived <= @came <= @guests.size and @tally.total().visitors == @came
+  claim @palace.crowd.arrived <= @came <= @guests.size and @tally.visitors() == @came
   // Each guest reaches the gate just when it's due, whatever is happening inside.
   claim every i, guest in @guests { (i < @came) == (guest.due <= @ticks) }
   claim every later, guest in @guests {
@@ -23,6 +23,7 @@ pub type Trial { palace: Palace, guests: List<Guest>, came: Int = 0, ticks: Int 
 pub fn Trial.new(design: Design) -> Trial {
   // Nothing in a design but its arrivals has any say in who comes.
   claim identical(result.guests, arrivals.guest_list(design.settings.arrivals))
+  claim identical(result.palace, Palace.of(design, seed))
   claim result.ticks == 0 and result.tally == Tally()
 
   Trial {
@@ -33,21 +34,21 @@ pub fn Trial.new(design: Design) -> Trial {
 }
 
 fn Trial.tick(edit self) {
-  spec before = old @tally.total()
-
   claim @ticks == old @ticks + 1
 
   // Nobody is kept outside while there's room.
   claim @palace.crowd.arrived == min(@came, old @palace.crowd.served + capacity)
 
   // Everyone who has come and hasn't been served has spent this tick either walking or waiting.
-  claim @tally.total().walking == before.walking + @palace.crowd.walkers.size
-  claim @tally.total().walking + @tally.total().waiting
-    == before.walking + before.waiting + @came - @palace.crowd.served
+  claim @tally.walking() == old @tally.walking() + @palace.crowd.walkers.size
+  claim @tally.walking() + @tally.waiting()
+    == old @tally.walking() + old @tally.waiting() + @came - @palace.crowd.served
 
   ticks = @ticks + 1
   var came = @came
   while came < @guests.size and @guests[came].due <= ticks {
+    invariant @tally.visitors() == came
+
     @tally.add_visitor(@palace.lessons[@guests[came].gate])
     came += 1
   }
