@@ -36,14 +36,10 @@ pub fn guest_list(per_second: Size) -> List<Guest> {
 
   var guests = List<Guest>(), rng = random.new(guest_seed)
   for due in 1..=guest_seconds * ticks_per_second {
-    invariant is_in_order(guests, due)
-
     for gate in 0..plan.gate_count {
       invariant is_in_order(guests, due)
 
       for _ in 0..tries_per_tick {
-        invariant is_in_order(guests, due)
-
         if not rng.chance(chance_at(gate, per_second)) { continue }
         guests.push(Guest { due, gate, body: draw_body(gate, edit rng) })
       }

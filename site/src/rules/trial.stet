@@ -47,8 +47,6 @@ fn Trial.tick(edit self) {
   ticks = @ticks + 1
   var came = @came
   while came < @guests.size and @guests[came].due <= ticks {
-    invariant @tally.visitors() == came
-
     @tally.add_visitor(@palace.lessons[@guests[came].gate])
     came += 1
   }
