@@ -165,12 +165,19 @@ test "a trial has the design as it was at the press, and a second press starts n
     == ["West compare Middle compare East compare, 9, 2"]
 }
 
-test "a double click doesn't cancel the trial that it starts" {
+test "a double click doesn't cancel the trial that it starts, or remove a second row" {
   set_time_limit(5m)
   tab = open_paused(arrivals: 1)
   tab.double_click("Run a trial")
   wait(3s)
   expect titles(tab) == ["Trial 1"]
+
+  // The table fills this window, so the next row takes the very place of one that's removed.
+  tab.resize(640, 360)
+  for _ in 0..3 { _ = run_trial(tab) }
+  tab.scroll_by(css(".trial-rows"), 0.0, -1000.0)
+  tab.double_click("Remove trial 1")
+  expect titles(tab) == ["Trial 2 Best", "Trial 3", "Trial 4"]
 }
 
 test "the table waits for the answer to a question, and a trial outlasts starting over" {
