@@ -15,14 +15,16 @@ import ./visitors { Visitor }
 // then, in thousandths of a tile.
 data Count { wing: Wing, lengths: List<Int>, tick: Int, odometer: Int }
 
-// `sent` has every count that has set off for each sign, and `read` has each visitor's signs since
-// it last changed its habit. `waited` has each habit's ticks in line, in the waits that are over.
+// `sent` has every count that has set off for each sign, and `heard` has the latest that has reached
+// it from each wing. `read` has each visitor's signs since it last changed its habit. `waited` has
+// each habit's ticks in line, in the waits that are over.
 pub type Audit {
   pub readonly palace: Palace,
   pub readonly longest_line: Int = 0,
   pub readonly brushed_out_of_line: Int = 0,
   odometer: Int = 0,
   sent: Map<Int, List<Count>> = Map(),
+  heard: Map<(Int, Int), Count> = Map(),
   read: Map<Int, List<Int>> = Map(),
   waited: List<Int> = [0, 0, 0],
   mended_at: Int = 0,
@@ -31,6 +33,7 @@ pub type Audit {
 pub fn Audit.new(seed: Int) -> Audit {
   var audit = Audit { palace: Palace(seed) }
   for tick in -299..=0 { audit.send_doves(tick) }
+  audit.land_doves()
   audit.check_signs()
   audit
 }
@@ -39,6 +42,7 @@ pub fn Audit.run_for(edit self, seconds: Int) {
   for _ in 0..seconds * ticks_per_second {
     before = copy @palace.crowd
     @send_doves(@palace.now + 1)
+    @land_doves()
     @palace.tick()
     @check_signs()
     @check_visitors(before)
@@ -70,8 +74,8 @@ fn Audit.send_doves(edit self, tick: Int) {
   for sign in @palace.signs { @sent.get_or_insert(sign.id, []).push(count) }
 }
 
-// A sign has the latest count from each wing that has had time to reach it.
-fn Audit.check_signs(self) {
+// A count reaches a sign in the first tick when it has had time to fly to where the sign then stands.
+fn Audit.land_doves(edit self) {
   for sign in @palace.signs {
     for wing in 0..wing_count {
       distance = ((sign.at - plan.dovecote(wing)).length() * 1000).to_int() else panic("too far")
@@ -79,6 +83,18 @@ fn Audit.check_signs(self) {
         count => count.wing == wing and @odometer - count.odometer >= distance
       )
 
+      count = latest else continue
+      if @heard.get((sign.id, wing)) is some(known) and known.tick > count.tick { continue }
+      @heard[(sign.id, wing)] = count
+    }
+  }
+}
+
+// A sign has the latest count from each wing that has reached it.
+fn Audit.check_signs(self) {
+  for sign in @palace.signs {
+    for wing in 0..wing_count {
+      latest = @heard.get((sign.id, wing))
       expect sign.board.counted_at[wing] == latest?.tick
       if latest is some(count) {
         expect count.lengths == List.filled_by(5, k => Int(sign.board.lengths[wing * 5 + k]))
@@ -181,6 +197,7 @@ pub type Meddling =
   | lay(Place, Place)
   | lift(Place, Place)
   | place_sign(Place)
+  | move_sign(u8, Place)
   | remove_sign(u8)
   | teach(Habit, Place, Place)
   | teach_everyone(Habit)
@@ -207,6 +224,13 @@ fn Audit.apply(edit self, meddling: Meddling) {
       id = @palace.signs[@palace.signs.size - 1].id
       expect not @sent.has(id)
       @sent[id] = List.filled_by(wing_count, wing => @count(wing, @palace.now))
+    }
+    :move_sign(index, place) => {
+      var places = @palace.signs.map(sign => (sign.id, sign.at))
+      edit moved = places[Int(index) % places.size]
+      moved.1 = place.at()
+      @palace.move_sign(moved.0, moved.1)
+      expect @palace.signs.map(sign => (sign.id, sign.at)) == places
     }
     :remove_sign(index) => @palace.remove_sign(@palace.signs[Int(index) % @palace.signs.size].id)
     :teach(habit, from, to) => @palace.teach(habit, from.at(), to.at())

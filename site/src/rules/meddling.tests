@@ -70,6 +70,22 @@ test "the rules hold when the gates are wide open and tools are used at random" 
   if seed == 12 { expect audit.longest_line > 1000 }
 }
 
+test "the rules hold when signs are moved about in a crowd, between uses of the other tools" {
+  set_time_limit(5m)
+  seed = each(0, 1, 2)
+  var audit = Audit(seed), rng = random.new(seed)
+  audit.run_for(15)
+  for _ in 0..20 {
+    audit.meddle(draw_meddling(edit rng))
+    for _ in 0..2 {
+      audit.meddle(:move_sign(u8(rng.below(8)), tile(rng.between(17, 87), rng.between(17, 58))))
+      audit.run_for(rng.below(2))
+    }
+  }
+
+  audit.serve_everyone(240 + audit.palace.crowd.everyone().size * 6 / 10)
+}
+
 fn draw_meddling(edit rng: Rng) -> Meddling {
   (from, to) = (tile(rng.below(104), rng.below(60)), tile(rng.below(104), rng.below(60)))
   habit = Habit.all[rng.below(3)]

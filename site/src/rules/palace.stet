@@ -70,12 +70,14 @@ pub type Palace {
   // No tool hurries a dove or changes what a sign says, and a new sign's doves carry true counts.
   claim every pub method except [tick] {
     @now == old @now and every sign in @signs {
-      (any earlier in old @signs { identical(sign, earlier) })
+      (any earlier in old @signs { sign.is_same_sign_as(earlier) })
         or is_newly_placed(sign, @crowd, @now)
     }
   }
-  // Only the two tools for signs put one up or take one down.
-  claim every pub method except [tick, place_sign, remove_sign] { identical(@signs, old @signs) }
+  // Only the three tools for signs put one up, move one or take one down.
+  claim every pub method except [tick, place_sign, move_sign, remove_sign] {
+    identical(@signs, old @signs)
+  }
   // No tool but a brush touches a visitor.
   claim every pub method except [tick, teach, teach_everyone] { identical(@crowd, old @crowd) }
   // Every change to the signs or to the floor that visitors walk on is noted, and nothing else is.
@@ -83,6 +85,7 @@ pub type Palace {
     @is_rearranged
       == (old @is_rearranged
         or @signs.size != old @signs.size
+        or (any i, sign in @signs { sign.at != (old @signs)[i].at })
         or routes.survey(@carpets) != routes.survey(old @carpets))
   }
 
@@ -259,12 +262,39 @@ pub fn Palace.place_sign(edit self, at: Vec2) {
   @is_rearranged = true
 }
 
+pub fn Palace.move_sign(edit self, id: Int, to: Vec2) {
+  claim succeeds == can_stand_sign(to)
+  claim if fails { identical(self, old self) }
+
+  // No sign is added or lost. This one is the same sign in its new place, and the others are as
+  // they were.
+  claim @signs.size == old @signs.size
+  claim every i, earlier in old @signs {
+    if succeeds and earlier.id == id {
+      @signs[i].at == to and @signs[i].is_same_sign_as(earlier)
+    } else {
+      identical(@signs[i], earlier)
+    }
+  }
+
+  if not can_stand_sign(to) { fail Refusal.not_in_court }
+  index = @signs.find_where(sign => sign.id == id) else return
+  if @signs[index].at == to { return }
+  @signs[index].move_to(to)
+  @is_rearranged = true
+  @traffic.replan(@carpets, @signs)
+}
+
 pub fn Palace.remove_sign(edit self, id: Int) {
   claim fails == every sign in old @signs { sign.id == id or not sign.board.is_complete() }
   claim if fails {
     identical(self, old self)
   } else {
     every sign in @signs { sign.id != id }
+  }
+
+  claim every sign in @signs {
+    any earlier in old @signs { identical(sign, earlier) }
   }
 
   // Every other sign stays up, with its news.

@@ -404,6 +404,67 @@ test "a palace stays rearranged when a path or a sign is taken away again" {
   expect with_path.is_rearranged and with_sign.is_rearranged and without_sign.is_rearranged
 }
 
+test "a sign that's moved keeps its news and its procession, and nothing else is touched" {
+  var palace = palace_of(:follow)
+  run_for(edit palace, 10)
+  before = copy palace
+  expect before.signs[1].board.procession > 0
+  palace.move_sign(1, vec2(30, 25))
+  expect palace.signs.map(sign => (sign.id, sign.at))
+    == [(0, vec2(38, 51.5)), (1, vec2(30, 25)), (2, vec2(66, 51.5))]
+  expect palace.signs[1].board == before.signs[1].board and palace.crowd == before.crowd
+  expect palace.signs[0] == before.signs[0] and palace.signs[2] == before.signs[2]
+
+  palace.move_sign(1, before.signs[1].at)
+  expect palace.signs == before.signs and palace.is_rearranged
+}
+
+test "a move that's refused, goes nowhere or is of a sign that has gone changes nothing" {
+  var palace = Palace(8)
+  for at in [plan.fountain, plan.in_lane(3, 5), plan.porch(1), vec2(8, 8), vec2(-40, 900)] {
+    expect palace.move_sign(1, at) fails Refusal.not_in_court
+  }
+
+  palace.move_sign(1, vec2(52, 51.5))
+  palace.move_sign(3, vec2(30, 25))
+  expect palace.signs == Palace(8).signs and not palace.is_rearranged
+}
+
+test "newcomers from every gate find the only sign in its new place, and are served" {
+  set_time_limit(2m)
+  var palace = Palace(8), habits_served = Set<Habit>()
+  for id in [0, 2] { palace.remove_sign(id) }
+  run_for(edit palace, 10)
+  palace.move_sign(1, vec2(46, 35))
+  first_newcomer = palace.crowd.arrived
+  run_for(edit palace, 60)
+
+  // Each gate teaches a habit of its own.
+  for _ in 0..10 {
+    run_for(edit palace, 1)
+    for gone in palace.departures.filter(gone => gone.visitor.id >= first_newcomer) {
+      habits_served.add(gone.visitor.habit)
+    }
+  }
+
+  expect habits_served.size == 3
+  expect palace.crowd.walkers.all(
+    walker => walker.id + 1500 > palace.crowd.arrived or walker.counter() is not none
+  )
+}
+
+test "a visitor doesn't read a sign again that's moved into its way" {
+  var palace = Palace(8)
+  at = lone_walk(edit palace, vec2(52, 52), 60)
+  decision = palace.crowd.walkers[0].decision
+  expect decision is not none and (at - vec2(52, 51.5)).length() > 6
+
+  // By now the sign has later news, which a second reading would show.
+  palace.move_sign(1, at)
+  run_for(edit palace, 1)
+  expect palace.crowd.walkers[0].decision == decision
+}
+
 // Where a visitor gets to, who starts with no decision in a palace whose gates are shut.
 fn lone_walk(edit palace: Palace, from: Vec2, ticks: Int) -> Vec2 {
   palace.settings.arrivals = 0

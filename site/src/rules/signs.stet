@@ -18,13 +18,32 @@ pub type Sign {
 }
   // Every dove has the whole way to fly from its wing.
   claim every dove in @doves { dove.distance == distance_between(dove.bulletin.wing, @at) }
-  // A sign never moves.
-  claim every method { @id == old @id and identical(@at, old @at) }
+  // A sign is always the same one, and stays where it is until it's moved.
+  claim every method { @id == old @id }
+  claim every method except [move_to] { identical(@at, old @at) }
 
 pub fn Sign.new(id: Int, at: Vec2) -> Sign { Sign { id, at, board: Board() } }
 
 fn distance_between(wing: Wing, at: Vec2) -> Int {
   ((at - plan.dovecote(wing)).length() * beats_per_tile).to_int_clamped(0, 1_000_000)
+}
+
+// The doves make for the new place. If they kept their old distances, news could come early, or a
+// later dove could overtake them and have its news replaced by their older news.
+pub fn Sign.move_to(edit self, at: Vec2) {
+  claim identical(@at, at) and @is_same_sign_as(old self)
+
+  @at = at
+  for edit dove in @doves { dove.distance = distance_between(dove.bulletin.wing, at) }
+}
+
+// Wherever the two stand, they have the same news and procession, and the same doves are coming,
+// each with as much of its flight behind it.
+pub spec fn Sign.is_same_sign_as(self, other: Sign) -> Bool {
+  @id == other.id
+    and identical(@board, other.board)
+    and @doves.size == other.doves.size
+    and every i, dove in @doves { dove.is_ahead_of(other.doves[i], 0) }
 }
 
 pub fn Sign.send_dove(edit self, bulletin: Bulletin) {

@@ -37,3 +37,29 @@ test "when two doves land together, the later news stays up" {
   sign.fly_doves(100 * beats_per_tile)
   expect sign.board.lengths[15] == 20 and sign.board.counted_at[3] == 40
 }
+
+test "a dove has the whole way to fly to a sign that's moved farther off" {
+  var sign = test_sign()
+  sign.send_dove(news(3, 12, 0))
+  sign.fly_doves(29 * beats_per_tile)
+  sign.move_to(vec2(52, 52))
+  sign.fly_doves(21 * beats_per_tile - 1)
+  expect sign.board.counted_at[3] is none
+
+  sign.fly_doves(1)
+  expect sign.board.lengths[15] == 12 and sign.doves.is_empty()
+}
+
+test "when a sign is moved nearer, its doves still land in the order that they set off" {
+  var sign = Sign(0, vec2(52, 52))
+  sign.send_dove(news(3, 12, 0))
+  sign.fly_doves(25 * beats_per_tile)
+  sign.move_to(vec2(52, 22))
+  expect sign.board == Board()
+
+  sign.send_dove(news(3, 20, 40))
+  sign.fly_doves(1)
+  expect sign.board.lengths[15] == 12
+  sign.fly_doves(20 * beats_per_tile)
+  expect sign.board.lengths[15] == 20 and sign.doves.is_empty()
+}

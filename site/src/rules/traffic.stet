@@ -34,7 +34,7 @@ fn route_to_signs(floor: [Footing], signs: [Sign]) -> Route {
   Route(floor, signs.filter(sign => sign.board.is_complete()).map(sign => sign.at))
 }
 
-// Call this whenever the carpets have changed, or which signs can be read.
+// Call this whenever the carpets have changed, or which signs can be read, or where they stand.
 pub fn Traffic.replan(edit self, carpets: Carpets, signs: [Sign]) {
   @floor = routes.survey(carpets)
   @to_signs = route_to_signs(@floor, signs)
