@@ -68,13 +68,14 @@ task play {
 
     graphics.resize_to_display(canvas)
     hand.resize(F64(canvas.client_width), F64(canvas.client_height))
+    places = world.palace.places()
     pass_input(edit world)
     world.advance(seconds, controls.pace)
     world.draw(canvas, sight())
 
-    // The notice comes and goes at once, and the figures keep step with it.
-    is_notice_stale = world.palace.crowd.is_full != (@fullness is not none)
-    if now - last_reading >= ms_between_readings or is_notice_stale {
+    // The notice comes and goes at once, and a sign's words move with it. The figures keep step.
+    is_stale = world.palace.crowd.is_full != (@fullness is not none) or world.palace.places() != places
+    if now - last_reading >= ms_between_readings or is_stale {
       last_reading = now
       (@figures, @captions) = (Ledger(world.palace), labels.in_palace(world.palace))
       @story = world.subject.story(world.palace)
@@ -99,10 +100,11 @@ fn pass_input(edit world: World) {
   }
 
   controls.show_settings(world.palace.settings)
+  hand.see_signs(world.palace.signs)
 }
 
 fn sight() -> Sight {
-  cursor = Cursor { tool: hand.tool, at: hand.place() }
+  cursor = Cursor { tool: hand.tool, at: hand.place(), outline: hand.outline() }
   Sight { camera: hand.viewpoint.camera(), cursor, hides_crowd: controls.hides_crowd }
 }
 

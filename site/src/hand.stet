@@ -2,6 +2,9 @@
 import shading { Vec2 }
 import extra/gestures { Motion, Pointers }
 import ./lens { Lens }
+import ./picture/signposts
+import ./rules/palace { can_stand_sign }
+import ./rules/signs { Sign }
 import ./tools { Stroke, Tool }
 
 pub var tool = Tool.compare
@@ -18,6 +21,18 @@ var held_at: (F64, F64)? = none
 
 // A second finger or another button moves the lens, whatever the tool, until all are let go.
 var is_panning = false
+
+// All that the hand needs to know of a sign.
+data Post { id: Int, at: Vec2 }
+
+// The palace only hears of strokes at the next frame. The hand can't wait for that to know what's
+// under it, so it keeps track of the signs.
+var posts: List<Post> = []
+
+// A sign that's being dragged, and the place in the palace where it was taken hold of.
+data Grip { post: Post, from: Vec2 }
+
+var grip: Grip? = none
 
 pub fn pick_up(chosen: Tool) { @tool = chosen }
 
@@ -75,6 +90,9 @@ pub fn press(event: PointerEvent) {
   // A finger that has only just landed may be the start of a pinch, so it doesn't brush yet.
   @held_at = if event.touch { none } else { (event.x, event.y) }
   if not event.touch { @cursor = (event.x, event.y) }
+
+  from = @viewpoint.place_at(event.x, event.y)
+  @grip = if @is_panning { none } else { post_at(from).map(post => Grip { post, from }) }
 }
 
 pub fn move(event: PointerEvent) {
@@ -82,6 +100,7 @@ pub fn move(event: PointerEvent) {
   if not event.touch or moved is not none { @cursor = (event.x, event.y) }
   motion = moved else return
   @held_at = (motion.x, motion.y)
+  if @grip is not none { return }
   if @is_panning or not @tool.draws() { return move_lens(motion) }
 
   from = @viewpoint.place_at(motion.x - motion.dx, motion.y - motion.dy)
@@ -89,7 +108,12 @@ pub fn move(event: PointerEvent) {
 }
 
 pub fn lift(event: PointerEvent) {
-  if @pointers.lift(event) and not @is_panning { dab(event.x, event.y) }
+  is_tap = @pointers.lift(event)
+  if is_tap and not @is_panning { dab(event.x, event.y) }
+  if @grip.take() is some(held) and not is_tap {
+    carry(held.post, destination(held, event.x, event.y))
+  }
+
   if event.touch { leave() }
 }
 
@@ -100,6 +124,7 @@ fn dab(x: F64, y: F64) {
 
 pub fn cancel(event: PointerEvent) {
   @pointers.cancel(event)
+  @grip = none
   leave()
 }
 
@@ -110,4 +135,34 @@ pub fn take_strokes() -> List<Stroke> {
   is_held = @pointers.count() == 1 and not @is_panning and @tool.teaches is not none
   if is_held and @held_at is some((x, y)) { dab(x, y) }
   replace(edit @strokes, [])
+}
+
+// ## Moving a sign
+
+// Call this once the palace has had every stroke.
+pub fn see_signs(signs: [Sign]) {
+  @posts = signs.map(sign => Post { id: sign.id, at: sign.at })
+}
+
+// The sign that the tool would take hold of here.
+fn post_at(at: Vec2) -> Post? {
+  if @tool != :sign { return none }
+  @posts[try signposts.find(@posts.map(post => post.at), at)]
+}
+
+// Where the sign would stand if it were let go at this pixel.
+fn destination(held: Grip, x: F64, y: F64) -> Vec2 { held.post.at + (@viewpoint.place_at(x, y) - held.from) }
+
+pub fn outline() -> Vec2? {
+  (x, y) = try @held_at
+  destination(try @grip, x, y)
+}
+
+// A move that will be refused is still sent, so that the person is told why.
+fn carry(post: Post, to: Vec2) {
+  @strokes.push(Stroke { tool: :sign, from: post.at, to, carries: post.id })
+  if not can_stand_sign(to) { return }
+  for edit known in @posts {
+    if known.id == post.id { known.at = to }
+  }
 }

@@ -15,14 +15,14 @@ pub table Tool | label: Str | key: Str | teaches: Habit? {
   follow       | "Follow"   | "7"      | :follow
 }
 
-// Whether a drag makes a stroke. The other tools only tap.
+// Whether a drag makes strokes as it goes.
 pub fn Tool.draws(self) -> Bool { self is not :look | :sign }
 
 pub table hint(tool: Tool) -> Str {
   :look    => "Tap a visitor or a sign for its story. Drag to move about, and scroll or pinch to zoom."
   :path    => "Drag to lay a carpet. Bare marble is three times as slow to cross."
   :lift    => "Drag to lift a carpet, and send the crowd another way."
-  :sign    => "Tap the court to put up a sign, or a sign to take it down. Passers-by think again at each one."
+  :sign    => "Tap to put up a sign or take one down, or drag one to move it. Passers-by think again at each one."
   :trust   => "Brush visitors or a gate, and they'll go wherever the sign says."
   :compare => "Brush visitors or a gate, and they'll compare two counters at random."
   :follow  => "Brush visitors or a gate, and they'll follow the person ahead."
@@ -36,14 +36,16 @@ pub table icon(tool: Tool) -> icons.Drawing {
   :trust or :compare or :follow => icons.brush
 }
 
-// A tap is a stroke that ends where it began.
-pub data Stroke { tool: Tool, from: Vec2, to: Vec2 }
+// A tap is a stroke that ends where it began. A stroke that `carries` a sign has its id, and ends
+// where that sign is to stand.
+pub data Stroke { tool: Tool, from: Vec2, to: Vec2, carries: Int? = none }
 
 pub fn Stroke.apply(self, edit palace: Palace) {
   match @tool {
     :look => {}
     :path => palace.lay_carpet(@from, @to)
     :lift => palace.lift_carpet(@from, @to)
+    :sign if @carries is some(id) => palace.move_sign(id, @to)
     :sign => toggle_sign(edit palace, @to)
     :trust => palace.teach(:trust, @from, @to)
     :compare => palace.teach(:compare, @from, @to)
@@ -52,7 +54,7 @@ pub fn Stroke.apply(self, edit palace: Palace) {
 }
 
 fn toggle_sign(edit palace: Palace, at: Vec2) {
-  match signposts.find(palace.signs, at) {
+  match signposts.find(palace.places(), at) {
     some(index) => palace.remove_sign(palace.signs[index].id)
     none => palace.place_sign(at)
   }

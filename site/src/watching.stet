@@ -18,7 +18,7 @@ pub const middle_sign = Subject.sign(1)
 const reach: F32 = 2
 
 pub fn subject_at(palace: Palace, at: Vec2) -> Subject? {
-  if signposts.find(palace.signs, at) is some(index) { return :sign(palace.signs[index].id) }
+  if signposts.find(palace.places(), at) is some(index) { return :sign(palace.signs[index].id) }
 
   feet = at + vec2(0, 0.4)
   nearest = try palace.crowd.everyone().min_by(visitor => (visitor.body.at - feet).length())

@@ -4,7 +4,7 @@ import ../rules/plan { outside_box }
 import ./stage { Stage }
 
 // A halo adds light, and a shadow has a soft edge.
-pub type Shape = box | disc | ring | halo | shadow
+pub type Shape = box | frame | disc | ring | halo | shadow
 
 pub data Mark { shape: Shape, at: Vec2, half_size: Vec2, color: Rgba }
 
@@ -27,6 +27,7 @@ pub fn Mark.color_at(self, at: Vec2, stage: Stage) -> Rgba {
   nearness = smoothstep(1, 0, ((at - @at) / @half_size).length())
   match @shape {
     :box => full * stage.inside(outside_box(at, @at, @half_size))
+    :frame => full * stage.line(outside_box(at, @at, @half_size), stage.pixel * 2)
     :disc => full * stage.inside(from_edge)
     :ring => full * stage.line(from_edge, stage.pixel * 2)
     :halo => full.rgb().with_alpha(0) * (nearness * nearness)

@@ -1,6 +1,6 @@
 // The marks that show what a touch would do, what's being watched, and which habit each gate is
 // teaching.
-import shading { Vec2, sin, vec2, white }
+import shading { Vec2, sin, srgb, vec2, white }
 import ../rules/carpets { path_radius }
 import ../rules/palace { Palace, brush_radius, can_stand_sign }
 import ../rules/plan
@@ -14,10 +14,19 @@ import ./marks { Mark }
 import ./signposts { beacon }
 import ./stage { color_of, gold, ink, lamplight }
 
-// `at` is none while the pointer isn't over the picture.
-pub data Cursor { tool: Tool, at: Vec2? }
+const warning = srgb(0xff3030)
+
+// `at` is none while the pointer isn't over the picture. `outline` is where a sign that's being
+// dragged would stand.
+pub data Cursor { tool: Tool, at: Vec2?, outline: Vec2? = none }
 
 pub fn add_cursor(edit all: List<Mark>, cursor: Cursor, palace: Palace) {
+  if cursor.outline is some(foot) {
+    color = if can_stand_sign(foot) { white } else { warning }
+    all.push(marks.round(:ring, foot, reading_distance, color, 0.4))
+    return signposts.add_outline(edit all, foot, color)
+  }
+
   at = cursor.at else return
   if cursor.tool.teaches is some(habit) {
     all.push(marks.round(:halo, at, brush_radius * 1.5, color_of(habit), 0.2))
@@ -25,7 +34,7 @@ pub fn add_cursor(edit all: List<Mark>, cursor: Cursor, palace: Palace) {
   }
 
   if cursor.tool is :path | :lift { all.push(marks.round(:ring, at, path_radius, white, 0.8)) }
-  if cursor.tool == :sign and signposts.find(palace.signs, at) is none and can_stand_sign(at) {
+  if cursor.tool == :sign and signposts.find(palace.places(), at) is none and can_stand_sign(at) {
     all.push(marks.round(:ring, at, reading_distance, lamplight, 0.7))
     all.push(marks.box(signposts.board_center(at), signposts.board_half_size, gold, 0.25))
   }

@@ -97,7 +97,7 @@ fn floor_marks(palace: Palace) -> List<Mark> {
 fn raised_marks(palace: Palace, cursor: Cursor, stage: Stage) -> List<Mark> {
   var all = List<Mark>()
   for sign in palace.signs { signposts.add_lights(edit all, sign, stage.seconds) }
-  for index in signposts.back_to_front(palace.signs) {
+  for index in signposts.back_to_front(palace.places()) {
     signposts.add_board(edit all, palace.signs[index])
   }
 

@@ -20,7 +20,7 @@ test "a tap on a board finds the sign whose board shows there" (seed: Int) {
     at = vec2(19 + x * 20, 20 + y * 9)
     shown =
       boards.last_where(mark => plan.outside_box(at, mark.at, mark.half_size) < 0) else continue
-    found = signposts.find(palace.signs, at) else panic("a tap on a board found no sign")
+    found = signposts.find(palace.places(), at) else panic("a tap on a board found no sign")
     expect signposts.board_center(palace.signs[found].at) == shown.at
   }
 }

@@ -1,6 +1,6 @@
 // A sign is a board on a post. It has a bar for each line that it has heard of, and throws a
 // string of lights to the counter that it names.
-import shading { Vec2, fract, saturate, srgb, vec2, white }
+import shading { Rgb, Vec2, fract, saturate, srgb, vec2, white }
 import ../rules/counters { Counter, counter_count }
 import ../rules/plan
 import ../rules/signs { Sign }
@@ -69,6 +69,17 @@ pub fn add_board(edit all: List<Mark>, sign: Sign) {
   }
 }
 
+pub fn add_outline(edit all: List<Mark>, foot: Vec2, color: Rgb) {
+  all.push(marks.round(:ring, foot, 0.4, color))
+  all.push(marks.box(foot - vec2(0, 1), vec2(0.08, 0.6), color))
+  all.push(Mark {
+    shape: :frame,
+    at: board_center(foot),
+    half_size: frame_half_size,
+    color: color.opaque(),
+  })
+}
+
 pub fn bar_foot(foot: Vec2, counter: Counter) -> Vec2 {
   wing = counters.wing_of(counter)
   across =
@@ -77,17 +88,17 @@ pub fn bar_foot(foot: Vec2, counter: Counter) -> Vec2 {
 }
 
 // The signs' indexes, in the order that they're drawn.
-pub fn back_to_front(all: [Sign]) -> List<Int> {
-  List.filled_by(all.size, index => index).sorted_by(index => all[index].at.y)
+pub fn back_to_front(feet: [Vec2]) -> List<Int> {
+  List.filled_by(feet.size, index => index).sorted_by(index => feet[index].y)
 }
 
 // Which sign's board is drawn at a place, or else which one's post is near it.
-pub fn find(all: [Sign], at: Vec2) -> Int? {
-  order = back_to_front(all)
+pub fn find(feet: [Vec2], at: Vec2) -> Int? {
+  order = back_to_front(feet)
   on_board = order.last_where(
-    index => plan.outside_box(at, board_center(all[index].at), frame_half_size) < 0
+    index => plan.outside_box(at, board_center(feet[index]), frame_half_size) < 0
   )
 
   if on_board is not none { return on_board }
-  order.last_where(index => (at - all[index].at + vec2(0, 0.7)).length() < 1.5)
+  order.last_where(index => (at - feet[index] + vec2(0, 0.7)).length() < 1.5)
 }

@@ -159,11 +159,14 @@ pub fn Palace.of(design: Design, seed: Int) -> Palace {
   }
 }
 
+// Where each sign stands.
+pub fn Palace.places(self) -> List<Vec2> { @signs.map(sign => sign.at) }
+
 pub fn Palace.layout(self) -> Layout {
   claim identical(result.carpets, @carpets)
   claim is_permutation(result.places, @signs.map(sign => sign.at))
 
-  Layout(@carpets, @signs.map(sign => sign.at))
+  Layout(@carpets, @places())
 }
 
 pub fn Palace.design(self) -> Design {

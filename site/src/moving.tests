@@ -1,0 +1,219 @@
+// Moving a sign on the page.
+import shading { Vec2, vec2 }
+import test_tabs { BrowserTab, TestColor, css, role, wait }
+import ./looking { canvas, color_at, drag, headcount, open_palace, pixel_of, point_at, redraw, tap }
+import ./picture/signposts
+import ./trials { figures_of, open_paused, rows, run_trial }
+
+with test_tabs
+
+const west = vec2(38, 51.5)
+const middle = vec2(52, 51.5)
+const east = vec2(66, 51.5)
+
+const refusal = "A sign has to stand on the floor of the court."
+
+// The north-west corner of a sign's board.
+fn corner_of(foot: Vec2) -> Vec2 { foot - vec2(4, 4.2) }
+
+fn drag_sign(tab: BrowserTab, from: Vec2, to: Vec2) { drag(tab, corner_of(from), corner_of(to)) }
+
+fn open_with_sign_tool() -> BrowserTab {
+  tab = open_paused()
+  tab.click("Sign")
+  tab
+}
+
+// The middle of the lower edge of each sign's words, in the canvas's pixels.
+fn label_pixels(tab: BrowserTab) -> List<(F64, F64)> {
+  picture = tab.bounding_box(css(canvas))
+  tab.bounding_boxes(css(".label-sign"))
+    .map(box => (box.x + box.width / 2.0 - picture.x, box.y + box.height - picture.y))
+}
+
+// After the next frame, where the signs' words say that they stand, to a tenth of a tile. The view
+// mustn't be zoomed.
+fn places(tab: BrowserTab) -> List<Vec2> {
+  wait(110ms)
+  ((left, top), (right, _)) = (pixel_of(tab, vec2(0, 0)), pixel_of(tab, vec2(1, 0)))
+  label_pixels(tab).map(((x, y)) => {
+    at = vec2(F32(x - left), F32(y - top)) / F32(right - left) + vec2(0, 4.65)
+    vec2((at.x * 10).round() / 10, (at.y * 10).round() / 10)
+  })
+}
+
+fn draw_a_frame(tab: BrowserTab) {
+  tab.set_frame_rate(60)
+  wait(100ms)
+  redraw(tab)
+  tab.set_frame_rate(10)
+}
+
+// Whether this color runs all down both sides of the board of a sign that stood here.
+fn has_outline(tab: BrowserTab, foot: Vec2, is_color: fn(TestColor) -> Bool) -> Bool {
+  [vec2(-4.54, -4), vec2(-4.54, -2.2), vec2(4.54, -4), vec2(4.54, -2.2)].all(
+    offset => is_color(color_at(tab, foot + offset))
+  )
+}
+
+fn is_white(color: TestColor) -> Bool { min(color.r, min(color.g, color.b)) > 230 }
+
+fn is_red(color: TestColor) -> Bool { color.r > 230 and color.g < 90 }
+
+// For each line, whether its bar reaches half way up the board of a sign that stood here.
+fn tall_bars(tab: BrowserTab, foot: Vec2) -> List<Bool> {
+  List.filled_by(35, counter => {
+    color_at(tab, signposts.bar_foot(foot, counter) - vec2(0, 1.1)).r > 130
+  })
+}
+
+test "a sign stays put behind an outline until it's let go, and then is the same sign" {
+  set_time_limit(5m)
+  tab = open_with_sign_tool()
+  expect tab.has_text(css(".hint"), "drag one to move it")
+  tab.click("Read the carpets")  // Doves would fly across the boards.
+  draw_a_frame(tab)
+  words = tab.texts(css(".label-sign, .story"))
+  (counts, bars) = (headcount(tab), tall_bars(tab, middle))
+  view_before = tab.bounding_boxes(css(".label-wing"))
+  expect bars.has(true) and bars.has(false)
+
+  north = middle - vec2(0, 8)
+  point_at(tab, corner_of(middle))
+  tab.pointer_down()
+  point_at(tab, corner_of(vec2(52, 35)))
+  draw_a_frame(tab)
+  expect has_outline(tab, vec2(52, 35), is_red)
+  point_at(tab, corner_of(north))
+  draw_a_frame(tab)
+  expect places(tab) == [west, middle, east] and tall_bars(tab, middle) == bars
+  expect has_outline(tab, north, is_white)
+
+  tab.pointer_up()
+  expect places(tab) == [west, north, east]
+  draw_a_frame(tab)
+  expect tall_bars(tab, north) == bars and not has_outline(tab, north, is_white)
+  expect tab.texts(css(".label-sign, .story")) == words and headcount(tab) == counts
+  expect tab.bounding_boxes(css(".label-wing")) == view_before and tab.count(css(".toast")) == 0
+}
+
+test "the only sign can be moved, and never loses its news" {
+  set_time_limit(10m)
+  tab = open_palace()
+  tab.set_frame_rate(10)
+  tab.click("Sign")
+  for at in [west, east] { tap(tab, at) }
+  drag_sign(tab, middle, vec2(46, 35))
+  expect places(tab) == [vec2(46, 35)]
+
+  arrived = headcount(tab)[0]
+  tab.click("Fast forward")
+  var served = List<Int>()
+  for _ in 0..100 {
+    expect not tab.is_visible("No news yet")
+    served.push(headcount(tab)[3])
+    wait(200ms)
+  }
+
+  // That was 80 seconds, and more have been served than had come before the move.
+  expect served[99] > served[75] + 200 and served[99] > arrived
+}
+
+test "a sign that would stand in the fountain, a wing or the garden stays where it was" {
+  set_time_limit(5m)
+  tab = open_with_sign_tool()
+  for count, at in [vec2(52, 35), vec2(52, 12), vec2(12, 12)] {
+    drag_sign(tab, middle, at)
+    expect places(tab) == [west, middle, east]
+    expect tab.count(css(".toast"), showing: refusal) == count + 1
+  }
+
+  tab.click("Start over")
+  wait(300ms)
+  expect headcount(tab)[0] == 0
+}
+
+test "one of eight signs can be moved while it's blank, and a tap still takes it down" {
+  set_time_limit(5m)
+  tab = open_with_sign_tool()
+  added = List.filled_by(5, k => vec2(28 + F32(k) * 12, 26))
+  for at in added { tap(tab, at) }
+  expect places(tab).size == 8
+
+  drag_sign(tab, added[4], vec2(76, 42))
+  expect places(tab) == [west, middle, east] + added[..4] + [vec2(76, 42)]
+  expect tab.texts(css(".label-sign b"))[7] == "No news yet" and tab.count(css(".toast")) == 0
+  tap(tab, vec2(76, 42))
+  expect places(tab) == [west, middle, east] + added[..4]
+}
+
+// No frame comes between these drags.
+test "a drag takes the sign in front, wherever it was just put, and may end where it began" {
+  set_time_limit(5m)
+  tab = open_with_sign_tool()
+  drag_sign(tab, east, vec2(53, 50.5))
+  drag(tab, vec2(52, 48), vec2(30, 28))
+  point_at(tab, west)
+  tab.pointer_down()
+  for at in [vec2(30, 40), west] { point_at(tab, at) }
+  tab.pointer_up()
+  expect places(tab) == [west, vec2(30, 31.5), vec2(53, 50.5)]
+}
+
+test "a finger moves a sign too, and then starting over asks first" {
+  set_time_limit(5m)
+  tab = open_with_sign_tool()
+  ((x, y), (new_x, new_y)) = (pixel_of(tab, east), pixel_of(tab, vec2(76, 42)))
+  tab.finger_down(css(canvas), x, y)
+  tab.finger_move(css(canvas), new_x, new_y)
+  draw_a_frame(tab)
+  expect places(tab) == [west, middle, east] and has_outline(tab, vec2(76, 42), is_white)
+  tab.finger_up()
+  expect places(tab) == [west, middle, vec2(76, 42)]
+
+  tab.click(role(:button, "Start over"))
+  wait(300ms)
+  expect tab.is_visible("Start over?")
+}
+
+// Drags 60 pixels north from this far below the middle sign's words. Returns how many pixels north
+// the view has gone, and then each sign.
+fn drag_north(tab: BrowserTab, below_words: F64) -> List<F64> {
+  before = tab.bounding_boxes(css(".label-wing, .label-sign"))
+  (x, y) = label_pixels(tab)[1]
+  tab.point_at(css(canvas), x, y + below_words)
+  tab.pointer_down()
+  tab.point_at(css(canvas), x, y + below_words - 60.0)
+  tab.pointer_up()
+  wait(300ms)
+  after = tab.bounding_boxes(css(".label-wing, .label-sign"))
+  List.filled_by(4, k => (before[6 + k].y - after[6 + k].y).round())
+}
+
+test "zoomed in, a drag moves a sign if it begins on one with the Sign tool, or else the view" {
+  set_time_limit(5m)
+  tab = open_with_sign_tool()
+  point_at(tab, vec2(52, 47))
+  for _ in 0..3 { tab.press_in(css(canvas), "+") }
+  expect drag_north(tab, -200.0) == [60.0, 60.0, 60.0, 60.0]
+  expect drag_north(tab, 15.0) == [0.0, 0.0, 60.0, 0.0]
+  tab.click("Look")
+  expect drag_north(tab, 15.0) == [60.0, 60.0, 60.0, 60.0]
+}
+
+test "a trial's map has a sign where it was moved to, and each row brings back its own" {
+  set_time_limit(15m)
+  tab = open_with_sign_tool()
+  first = run_trial(tab)
+  tab.click("Close")
+  drag_sign(tab, middle, vec2(52, 43.5))
+  expect run_trial(tab)[0] == first[0]
+
+  for (row, y) in [(1, F32(51.5)), (2, F32(43.5))] {
+    expect tab.attribute(css(".trials tbody tr:nth-of-type({row}) .sketch-signs"), "d")
+      == "M38.0 51.5h0M52.0 {F64(y).to_fixed(1)}h0M66.0 51.5h0"
+    tab.click("Bring back trial {row}")
+    expect places(tab) == [west, vec2(52, y), east] and not tab.is_visible(css("dialog"))
+    tab.click("Trials")
+  }
+}
