@@ -84,6 +84,13 @@ task play {
   }
 }
 
+// A dialog hides the outline, and keeps Escape for itself.
+task cancel_drag_under_dialog {
+  run while trials.shows_table or controls.shows_help or controls.offer_to_discard.running
+
+  hand.cancel_drag()
+}
+
 fn pass_input(edit world: World) {
   for request in controls.take_requests() {
     if request is :run_trial { trials.run(world.palace.design()) }
@@ -113,7 +120,9 @@ view Page() {
 
   <main
     class="dark"
+    on.pointerdown={hand.notice_press(event)}
     on.keydown={
+      if event.key == "Escape" { hand.cancel_drag() }
       if @keys.press(event, controls.commands) is some(id) and not event.repeat { controls.run(id) }
     }
   >

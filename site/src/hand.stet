@@ -29,12 +29,16 @@ data Post { id: Int, at: Vec2 }
 // under it, so it keeps track of the signs.
 var posts: List<Post> = []
 
-// A sign that's being dragged, and the place in the palace where it was taken hold of.
-data Grip { post: Post, from: Vec2 }
+// A sign that's being dragged, and the place in the palace where it was taken hold of. A grip that's
+// canceled lasts until its pointer is let go, so that the rest of the drag does nothing.
+data Grip { post: Post, from: Vec2, pointer: Int, is_canceled: Bool = false }
 
 var grip: Grip? = none
 
-pub fn pick_up(chosen: Tool) { @tool = chosen }
+pub fn pick_up(chosen: Tool) {
+  if chosen != @tool { cancel_drag() }
+  @tool = chosen
+}
 
 pub fn resize(width: F64, height: F64) { @viewpoint.resize(width, height) }
 
@@ -77,8 +81,9 @@ fn move_cross(across: F64, down: F64, is_drag: Bool) {
   }
 }
 
-// Where the pointer is in the palace, if it's over the picture.
+// Where the pointer is in the palace, if it's over the picture and free to use the tool there.
 pub fn place() -> Vec2? {
+  if @grip is not none { return none }
   (x, y) = try @cursor
   @viewpoint.place_at(x, y)
 }
@@ -92,7 +97,7 @@ pub fn press(event: PointerEvent) {
   if not event.touch { @cursor = (event.x, event.y) }
 
   from = @viewpoint.place_at(event.x, event.y)
-  @grip = if @is_panning { none } else { post_at(from).map(post => Grip { post, from }) }
+  @grip = if @is_panning { none } else { post_at(from).map(post => Grip { post, from, pointer: event.id }) }
 }
 
 pub fn move(event: PointerEvent) {
@@ -109,9 +114,10 @@ pub fn move(event: PointerEvent) {
 
 pub fn lift(event: PointerEvent) {
   is_tap = @pointers.lift(event)
-  if is_tap and not @is_panning { dab(event.x, event.y) }
-  if @grip.take() is some(held) and not is_tap {
-    carry(held.post, destination(held, event.x, event.y))
+  match @grip.take() {
+    some(held) if held.is_canceled => {}
+    some(held) if not is_tap => carry(held.post, destination(held, event.x, event.y))
+    else => if is_tap and not @is_panning { dab(event.x, event.y) }
   }
 
   if event.touch { leave() }
@@ -133,7 +139,7 @@ pub fn leave() { @cursor = none }
 // The strokes since the last frame. A brush that's held still teaches whoever walks under it.
 pub fn take_strokes() -> List<Stroke> {
   is_held = @pointers.count() == 1 and not @is_panning and @tool.teaches is not none
-  if is_held and @held_at is some((x, y)) { dab(x, y) }
+  if is_held and @grip is none and @held_at is some((x, y)) { dab(x, y) }
   replace(edit @strokes, [])
 }
 
@@ -142,6 +148,7 @@ pub fn take_strokes() -> List<Stroke> {
 // Call this once the palace has had every stroke.
 pub fn see_signs(signs: [Sign]) {
   @posts = signs.map(sign => Post { id: sign.id, at: sign.at })
+  if @grip is some(held) and not @posts.has(held.post) { cancel_drag() }
 }
 
 // The sign that the tool would take hold of here.
@@ -154,8 +161,17 @@ fn post_at(at: Vec2) -> Post? {
 fn destination(held: Grip, x: F64, y: F64) -> Vec2 { held.post.at + (@viewpoint.place_at(x, y) - held.from) }
 
 pub fn outline() -> Vec2? {
-  (x, y) = try @held_at
-  destination(try @grip, x, y)
+  (held, (x, y)) = (try @grip, try @held_at)
+  if held.is_canceled { none } else { destination(held, x, y) }
+}
+
+pub fn cancel_drag() {
+  if edit @grip is some(held) { held.is_canceled = true }
+}
+
+// A second finger cancels a drag wherever on the page it lands.
+pub fn notice_press(event: PointerEvent) {
+  if @grip?.pointer != event.id { cancel_drag() }
 }
 
 // A move that will be refused is still sent, so that the person is told why.

@@ -1,9 +1,12 @@
 // Moving a sign on the page.
 import shading { Vec2, vec2 }
 import test_tabs { BrowserTab, TestColor, css, role, wait }
-import ./looking { canvas, color_at, drag, headcount, open_palace, pixel_of, point_at, redraw, tap }
+import ./looking {
+  canvas, color_at, drag, habit_of, headcount, is_marble, open_palace, pixel_of, point_at, redraw,
+  tap,
+}
 import ./picture/signposts
-import ./trials { figures_of, open_paused, rows, run_trial }
+import ./trials { await_table, figures_of, open_paused, rows, run_trial }
 
 with test_tabs
 
@@ -131,6 +134,119 @@ test "a sign that would stand in the fountain, a wing or the garden stays where 
   tab.click("Start over")
   wait(300ms)
   expect headcount(tab)[0] == 0
+}
+
+// Holds the middle sign 8 tiles north of where it stands.
+fn begin_drag(tab: BrowserTab, is_by_touch: Bool) {
+  (from, to) = (corner_of(middle), corner_of(vec2(52, 43.5)))
+  if is_by_touch {
+    ((x, y), (new_x, new_y)) = (pixel_of(tab, from), pixel_of(tab, to))
+    tab.finger_down(css(canvas), x, y)
+    tab.finger_move(css(canvas), new_x, new_y)
+  } else {
+    point_at(tab, from)
+    tab.pointer_down()
+    point_at(tab, to)
+  }
+}
+
+fn expect_no_change(tab: BrowserTab) {
+  expect places(tab) == [west, middle, east] and tab.count(css(".toast")) == 0
+}
+
+test "Escape cancels a drag, even one that hasn't stirred or that a finger is making" {
+  set_time_limit(5m)
+  tab = open_with_sign_tool()
+  begin_drag(tab, true)
+  tab.press("escape")
+  tab.finger_up()
+  expect_no_change(tab)
+
+  begin_drag(tab, false)
+  tab.press("escape")
+  draw_a_frame(tab)
+  expect not has_outline(tab, vec2(52, 43.5), is_white)
+  point_at(tab, vec2(8, 8))
+  tab.pointer_up()
+  expect_no_change(tab)
+
+  point_at(tab, middle)
+  tab.pointer_down()
+  tab.press("escape")
+  tab.pointer_up()
+  expect_no_change(tab)
+
+  begin_drag(tab, false)
+  tab.pointer_up()
+  expect places(tab) == [west, vec2(52, 43.5), east]
+}
+
+test "a second finger cancels a drag wherever it lands, and so does an interruption" {
+  set_time_limit(5m)
+  tab = open_with_sign_tool()
+  (x, y) = pixel_of(tab, corner_of(east))
+  for first_up in [1, 2] {
+    begin_drag(tab, true)
+    tab.finger_down(css(canvas), x, y, finger: 2)
+    tab.finger_up(finger: first_up)
+    tab.finger_up(finger: 3 - first_up)
+    expect_no_change(tab)
+  }
+
+  begin_drag(tab, true)
+  tab.finger_down(css(".hint"), 5.0, 5.0, finger: 2)
+  tab.finger_up(finger: 2)
+  tab.finger_up()
+  expect_no_change(tab)
+
+  begin_drag(tab, true)
+  tab.cancel_touch()
+  expect_no_change(tab)
+}
+
+test "a drag that another tool cancels doesn't go on to use that tool" {
+  set_time_limit(5m)
+  tab = open_with_sign_tool()
+  for tool in ["2", "6"] {
+    tab.press("4")
+    begin_drag(tab, false)
+    tab.press(tool)
+    for at in [vec2(78, 53), vec2(52, 57)] { point_at(tab, at) }
+    wait(300ms)
+    tab.pointer_up()
+  }
+
+  expect_no_change(tab)
+  draw_a_frame(tab)
+  expect is_marble(color_at(tab, vec2(76, 52.6)))
+    and habit_of(color_at(tab, vec2(48.5, 58.4))) == :trust
+}
+
+test "a drag is canceled when the table opens over it, or its sign is taken down" {
+  set_time_limit(5m)
+  tab = open_paused(arrivals: 1)
+  tab.click("Sign")
+  tab.click("Run a trial")
+  begin_drag(tab, false)
+  await_table(tab)
+  tab.pointer_up()
+  tab.press("escape")
+  expect_no_change(tab)
+
+  // The hand is free again, so a brush has its ring.
+  tab.press("6")
+  point_at(tab, vec2(78, 52))
+  draw_a_frame(tab)
+  expect habit_of(color_at(tab, vec2(81.5, 52))) == :compare
+
+  tab.press("4")
+  point_at(tab, middle)
+  tab.pointer_down()
+  tab.press("enter")
+  expect places(tab) == [west, east]
+  point_at(tab, vec2(52, 35))
+  tab.pointer_up()
+  expect places(tab) == [west, east] and tab.count(css(".toast")) == 0
 }
 
 test "one of eight signs can be moved while it's blank, and a tap still takes it down" {
