@@ -1,5 +1,5 @@
 // Turns the pointer and the keys into strokes of the chosen tool, and into moves of the lens.
-import shading { Vec2 }
+import shading { Vec2, vec2 }
 import extra/gestures { Motion, Pointers }
 import ./lens { Lens }
 import ./picture/signposts
@@ -34,6 +34,9 @@ var posts: List<Post> = []
 data Grip { post: Post, from: Vec2, pointer: Int, is_canceled: Bool = false }
 
 var grip: Grip? = none
+
+// The id of the sign that the cross took along on its last step, unless it has gone on alone since.
+var in_tow: Int? = none
 
 pub fn pick_up(chosen: Tool) {
   if chosen != @tool { cancel_drag() }
@@ -71,6 +74,14 @@ pub fn press_key(event: KeyEvent) {
 fn move_cross(across: F64, down: F64, is_drag: Bool) {
   (x, y) = @cross
   from = @viewpoint.place_at(x, y)
+  towed = if is_drag { post_to_tow(from) } else { none }
+  @in_tow = towed?.id
+  if towed is some(post) {
+    to = post.at + vec2(F32(across), F32(down)) / F32(@viewpoint.zoom.scale)
+    carry(post, to)
+    if not can_stand_sign(to) { return }
+  }
+
   (wished_x, wished_y) =
     (x + across * @viewpoint.fitted_tile(), y + down * @viewpoint.fitted_tile())
   (new_x, new_y) = @viewpoint.keep_in_view((wished_x, wished_y))
@@ -101,6 +112,7 @@ pub fn press(event: PointerEvent) {
 }
 
 pub fn move(event: PointerEvent) {
+  @in_tow = none
   moved = @pointers.move(event)
   if not event.touch or moved is not none { @cursor = (event.x, event.y) }
   motion = moved else return
@@ -155,6 +167,13 @@ pub fn see_signs(signs: [Sign]) {
 fn post_at(at: Vec2) -> Post? {
   if @tool != :sign { return none }
   @posts[try signposts.find(@posts.map(post => post.at), at)]
+}
+
+// The cross keeps its sign, or it would swap it for any other that it passed behind.
+fn post_to_tow(at: Vec2) -> Post? {
+  in_front = try post_at(at)
+  @posts.first_where(post => post.id == @in_tow and signposts.find([post.at], at) is not none)
+    else in_front
 }
 
 // Where the sign would stand if it were let go at this pixel.

@@ -119,7 +119,7 @@ test "on a phone the page fits, and two fingers zoom without using the tool" {
   expect 0.99 < between_wings(tab) / before < 1.01
 }
 
-fn press_times(tab: BrowserTab, key: Str, times: Int) {
+pub fn press_times(tab: BrowserTab, key: Str, times: Int) {
   for _ in 0..times { tab.press(key) }
 }
 

@@ -1,12 +1,13 @@
 // Moving a sign on the page.
 import shading { Vec2, vec2 }
 import test_tabs { BrowserTab, TestColor, css, role, wait }
+import ./hand { press_times }
 import ./looking {
   canvas, color_at, drag, habit_of, headcount, is_marble, open_palace, pixel_of, point_at, redraw,
   tap,
 }
 import ./picture/signposts
-import ./trials { await_table, figures_of, open_paused, rows, run_trial }
+import ./trials { await_table, open_paused, run_trial }
 
 with test_tabs
 
@@ -315,6 +316,69 @@ test "zoomed in, a drag moves a sign if it begins on one with the Sign tool, or 
   expect drag_north(tab, 15.0) == [0.0, 0.0, 60.0, 0.0]
   tab.click("Look")
   expect drag_north(tab, 15.0) == [60.0, 60.0, 60.0, 60.0]
+}
+
+// Where the middle of the cross is, in the canvas's pixels.
+fn cross_pixel(tab: BrowserTab) -> (F64, F64) {
+  (picture, box) = (tab.bounding_box(css(canvas)), tab.bounding_box(css(".cross")))
+  (box.x + box.width / 2.0 - picture.x, box.y + box.height / 2.0 - picture.y)
+}
+
+fn is_cross_at(tab: BrowserTab, at: Vec2) -> Bool {
+  ((x, y), (wanted_x, wanted_y)) = (cross_pixel(tab), pixel_of(tab, at))
+  (x - wanted_x).abs() < 1.0 and (y - wanted_y).abs() < 1.0
+}
+
+// The palace is paused, and the cross is at (52, 48), on the middle sign's board.
+fn open_by_keyboard() -> BrowserTab {
+  tab = open_palace()
+  tab.set_frame_rate(10)
+  for key in ["tab", "p", "4"] { tab.press(key) }
+  press_times(tab, "down", 18)
+  tab
+}
+
+// No frame comes between the presses of a run.
+test "Shift with an arrow moves a sign and the cross together, and a refusal stops both" {
+  set_time_limit(5m)
+  tab = open_by_keyboard()
+  press_times(tab, "shift+up", 3)
+  expect places(tab) == [west, vec2(52, 48.5), east] and is_cross_at(tab, vec2(52, 45))
+  press_times(tab, "shift+up", 8)
+  expect places(tab) == [west, vec2(52, 40.5), east] and tab.count(css(".toast")) == 0
+
+  tab.press("shift+up")
+  expect places(tab) == [west, vec2(52, 40.5), east] and is_cross_at(tab, vec2(52, 37))
+  expect tab.is_visible(refusal)
+
+  // Off a sign, or with another tool, the cross goes alone.
+  tab.press("1")
+  press_times(tab, "shift+up", 2)
+  tab.press("4")
+  tab.press("shift+left")
+  expect places(tab) == [west, vec2(52, 40.5), east] and is_cross_at(tab, vec2(51, 35))
+}
+
+test "the cross keeps its sign as that passes behind another, until it moves alone" {
+  set_time_limit(5m)
+  tab = open_by_keyboard()
+  press_times(tab, "shift+right", 14)
+  expect places(tab) == [west, east, east]
+  for key in ["left", "shift+down"] { tab.press(key) }
+  expect places(tab) == [west, east, vec2(66, 52.5)]
+}
+
+test "zoomed in, a sign keeps step with the cross, even where the lens moves in its place" {
+  set_time_limit(5m)
+  tab = open_by_keyboard()
+  press_times(tab, "+", 3)
+  wait(300ms)
+  (nameplate, gap) =
+    (tab.bounding_boxes(css(".label-wing"))[0], cross_pixel(tab).1 - label_pixels(tab)[1].1)
+  press_times(tab, "shift+down", 13)
+  wait(110ms)
+  expect tab.bounding_boxes(css(".label-wing"))[0].y < nameplate.y - 10.0
+  expect (cross_pixel(tab).1 - label_pixels(tab)[1].1 - gap).abs() < 1.0
 }
 
 test "a trial's map has a sign where it was moved to, and each row brings back its own" {
