@@ -68,9 +68,10 @@ pub type Palace {
   // The palace is never overfull.
   claim @crowd.arrived - @crowd.served <= capacity
   // No tool hurries a dove or changes what a sign says, and a new sign's doves carry true counts.
-  claim every pub method except [tick] {
+  // `move_sign` says so for itself.
+  claim every pub method except [tick, move_sign] {
     @now == old @now and every sign in @signs {
-      (any earlier in old @signs { sign.is_same_sign_as(earlier) })
+      (any earlier in old @signs { identical(sign, earlier) })
         or is_newly_placed(sign, @crowd, @now)
     }
   }
@@ -85,7 +86,7 @@ pub type Palace {
     @is_rearranged
       == (old @is_rearranged
         or @signs.size != old @signs.size
-        or (any i, sign in @signs { sign.at != (old @signs)[i].at })
+        or (any i, sign in @signs { not identical(sign.at, (old @signs)[i].at) })
         or routes.survey(@carpets) != routes.survey(old @carpets))
   }
 
@@ -271,10 +272,10 @@ pub fn Palace.move_sign(edit self, id: Int, to: Vec2) {
 
   // No sign is added or lost. This one is the same sign in its new place, and the others are as
   // they were.
-  claim @signs.size == old @signs.size
+  claim @signs.size == old @signs.size and @now == old @now
   claim every i, earlier in old @signs {
     if succeeds and earlier.id == id {
-      @signs[i].at == to and @signs[i].is_same_sign_as(earlier)
+      identical(@signs[i].at, to) and @signs[i].is_same_sign_as(earlier)
     } else {
       identical(@signs[i], earlier)
     }
@@ -282,10 +283,16 @@ pub fn Palace.move_sign(edit self, id: Int, to: Vec2) {
 
   if not can_stand_sign(to) { fail Refusal.not_in_court }
   index = @signs.find_where(sign => sign.id == id) else return
-  if @signs[index].at == to { return }
+  if is_same_place(@signs[index].at, to) { return }
   @signs[index].move_to(to)
   @is_rearranged = true
   @traffic.replan(@carpets, @signs)
+}
+
+fn is_same_place(a: Vec2, b: Vec2) -> Bool {
+  claim result == identical(a, b)
+
+  a.x.bits() == b.x.bits() and a.y.bits() == b.y.bits()
 }
 
 pub fn Palace.remove_sign(edit self, id: Int) {
@@ -294,10 +301,6 @@ pub fn Palace.remove_sign(edit self, id: Int) {
     identical(self, old self)
   } else {
     every sign in @signs { sign.id != id }
-  }
-
-  claim every sign in @signs {
-    any earlier in old @signs { identical(sign, earlier) }
   }
 
   // Every other sign stays up, with its news.
