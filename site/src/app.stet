@@ -74,7 +74,8 @@ task play {
     world.draw(canvas, sight())
 
     // The notice comes and goes at once, and a sign's words move with it. The figures keep step.
-    is_stale = world.palace.crowd.is_full != (@fullness is not none) or world.palace.places() != places
+    is_stale =
+      world.palace.crowd.is_full != (@fullness is not none) or world.palace.places() != places
     if now - last_reading >= ms_between_readings or is_stale {
       last_reading = now
       (@figures, @captions) = (Ledger(world.palace), labels.in_palace(world.palace))

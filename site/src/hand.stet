@@ -29,8 +29,8 @@ data Post { id: Int, at: Vec2 }
 // under it, so it keeps track of the signs.
 var posts: List<Post> = []
 
-// A sign that's being dragged, and the place in the palace where it was taken hold of. A grip that's
-// canceled lasts until its pointer is let go, so that the rest of the drag does nothing.
+// A sign that's being dragged, and the place in the palace where it was taken hold of. A grip
+// that's canceled lasts until its pointer is let go, so that the rest of the drag does nothing.
 data Grip { post: Post, from: Vec2, pointer: Int, is_canceled: Bool = false }
 
 var grip: Grip? = none
@@ -108,7 +108,8 @@ pub fn press(event: PointerEvent) {
   if not event.touch { @cursor = (event.x, event.y) }
 
   from = @viewpoint.place_at(event.x, event.y)
-  @grip = if @is_panning { none } else { post_at(from).map(post => Grip { post, from, pointer: event.id }) }
+  touched = if @is_panning { none } else { post_at(from) }
+  @grip = touched.map(post => Grip { post, from, pointer: event.id })
 }
 
 pub fn move(event: PointerEvent) {
@@ -177,7 +178,9 @@ fn post_to_tow(at: Vec2) -> Post? {
 }
 
 // Where the sign would stand if it were let go at this pixel.
-fn destination(held: Grip, x: F64, y: F64) -> Vec2 { held.post.at + (@viewpoint.place_at(x, y) - held.from) }
+fn destination(held: Grip, x: F64, y: F64) -> Vec2 {
+  held.post.at + (@viewpoint.place_at(x, y) - held.from)
+}
 
 pub fn outline() -> Vec2? {
   (held, (x, y)) = (try @grip, try @held_at)

@@ -95,9 +95,8 @@ pub fn back_to_front(feet: [Vec2]) -> List<Int> {
 // Which sign's board is drawn at a place, or else which one's post is near it.
 pub fn find(feet: [Vec2], at: Vec2) -> Int? {
   order = back_to_front(feet)
-  on_board = order.last_where(
-    index => plan.outside_box(at, board_center(feet[index]), frame_half_size) < 0
-  )
+  on_board =
+    order.last_where(index => plan.outside_box(at, board_center(feet[index]), frame_half_size) < 0)
 
   if on_board is not none { return on_board }
   order.last_where(index => (at - feet[index] + vec2(0, 0.7)).length() < 1.5)

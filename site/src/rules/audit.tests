@@ -15,9 +15,9 @@ import ./visitors { Visitor }
 // then, in thousandths of a tile.
 data Count { wing: Wing, lengths: List<Int>, tick: Int, odometer: Int }
 
-// `sent` has every count that has set off for each sign, and `heard` has the latest that has reached
-// it from each wing. `read` has each visitor's signs since it last changed its habit. `waited` has
-// each habit's ticks in line, in the waits that are over.
+// `sent` has every count that has set off for each sign, and `heard` has the latest that has
+// reached it from each wing. `read` has each visitor's signs since it last changed its habit.
+// `waited` has each habit's ticks in line, in the waits that are over.
 pub type Audit {
   pub readonly palace: Palace,
   pub readonly longest_line: Int = 0,
@@ -74,7 +74,8 @@ fn Audit.send_doves(edit self, tick: Int) {
   for sign in @palace.signs { @sent.get_or_insert(sign.id, []).push(count) }
 }
 
-// A count reaches a sign in the first tick when it has had time to fly to where the sign then stands.
+// A count reaches a sign in the first tick when it has had time to fly to where the sign then
+// stands.
 fn Audit.land_doves(edit self) {
   for sign in @palace.signs {
     for wing in 0..wing_count {
