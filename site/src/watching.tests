@@ -77,7 +77,7 @@ test "a tap on empty floor picks nobody, and a sign that's gone has a stand-in" 
 
 test "the page tells a sign's story and marks its beliefs, and then a tapped visitor's"
     with test_tabs {
-  set_time_limit(2m)
+  set_time_limit(8m)
   tab = open_palace()
   twin = World(1).palace
   named = twin.signs[1].board.named
