@@ -6,11 +6,11 @@ import ./rules/habits { Habit }
 pub const canvas = "canvas"
 
 // Drawing in software is slow, so it's off except during `redraw`.
-pub fn open_palace(has_touch_screen: Bool = false) -> BrowserTab {
+pub fn open_palace(has_touch_screen: Bool = false, size: (Int, Int) = (1040, 600)) -> BrowserTab {
   tab = open_blank_tab()
   tab.add_gpu()
   if has_touch_screen { tab.add_touch_screen() }
-  tab.resize(1040, 600)
+  tab.resize(size.0, size.1)
   tab.set_gpu_drawing(false)
   tab.visit("/")
   wait(50ms)
@@ -73,3 +73,22 @@ pub fn drag(tab: BrowserTab, from: Vec2, to: Vec2) {
 }
 
 pub fn tap(tab: BrowserTab, at: Vec2) { drag(tab, at, at) }
+
+// Presses at the first of these pixels of the canvas, and lets go at the last.
+pub fn press_along(tab: BrowserTab, pixels: [(F64, F64)], is_by_touch: Bool = false) {
+  for k, (x, y) in pixels {
+    match (is_by_touch, k == 0) {
+      (true, true) => tab.finger_down(css(canvas), x, y)
+      (true, false) => tab.finger_move(css(canvas), x, y)
+      (false, _) => tab.point_at(css(canvas), x, y)
+    }
+
+    if k == 0 and not is_by_touch { tab.pointer_down() }
+  }
+
+  if is_by_touch { tab.finger_up() } else { tab.pointer_up() }
+}
+
+pub fn slide(tab: BrowserTab, from: Vec2, to: Vec2) {
+  press_along(tab, [pixel_of(tab, from), pixel_of(tab, to)], is_by_touch: true)
+}

@@ -11,9 +11,9 @@ import ./trials { await_table, open_paused, run_trial }
 
 with test_tabs
 
-const west = vec2(38, 51.5)
-const middle = vec2(52, 51.5)
-const east = vec2(66, 51.5)
+pub const west = vec2(38, 51.5)
+pub const middle = vec2(52, 51.5)
+pub const east = vec2(66, 51.5)
 
 const refusal = "A sign has to stand on the floor of the court."
 
@@ -22,9 +22,15 @@ fn corner_of(foot: Vec2) -> Vec2 { foot - vec2(4, 4.2) }
 
 fn drag_sign(tab: BrowserTab, from: Vec2, to: Vec2) { drag(tab, corner_of(from), corner_of(to)) }
 
-fn open_with_sign_tool() -> BrowserTab {
-  tab = open_paused()
+pub fn open_with_sign_tool(size: (Int, Int) = (1040, 600)) -> BrowserTab {
+  tab = open_paused(size: size)
   tab.click("Sign")
+  tab
+}
+
+pub fn open_on_phone() -> BrowserTab {
+  tab = open_paused(has_touch_screen: true, size: (390, 800))
+  tab.tap("Sign")
   tab
 }
 
@@ -35,15 +41,18 @@ fn label_pixels(tab: BrowserTab) -> List<(F64, F64)> {
     .map(box => (box.x + box.width / 2.0 - picture.x, box.y + box.height - picture.y))
 }
 
-// After the next frame, where the signs' words say that they stand, to a tenth of a tile. The view
-// mustn't be zoomed.
-fn places(tab: BrowserTab) -> List<Vec2> {
+// After the next frame, where the signs' words say that they stand. The view mustn't be zoomed.
+pub fn measured_places(tab: BrowserTab) -> List<Vec2> {
   wait(110ms)
   ((left, top), (right, _)) = (pixel_of(tab, vec2(0, 0)), pixel_of(tab, vec2(1, 0)))
   label_pixels(tab).map(((x, y)) => {
-    at = vec2(F32(x - left), F32(y - top)) / F32(right - left) + vec2(0, 4.65)
-    vec2((at.x * 10).round() / 10, (at.y * 10).round() / 10)
+    vec2(F32(x - left), F32(y - top)) / F32(right - left) + vec2(0, 4.65)
   })
+}
+
+// The same, to a tenth of a tile.
+pub fn places(tab: BrowserTab) -> List<Vec2> {
+  measured_places(tab).map(at => (at * 10).map(F32.round) / 10)
 }
 
 fn draw_a_frame(tab: BrowserTab) {
