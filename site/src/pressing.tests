@@ -1,8 +1,11 @@
 // Which sign a press is on, and whether it's a tap or a drag.
-import shading { vec2 }
-import test_tabs { css }
-import ./looking { pixel_of, press_along, slide }
-import ./moving { east, middle, open_on_phone, open_with_sign_tool, places, west }
+import math { tau }
+import random { Rng }
+import shading { Vec2, direction, vec2 }
+import test_tabs { BrowserTab, css }
+import ./looking { pixel_of, press_along, slide, tap }
+import ./moving { east, measured_places, middle, open_on_phone, open_with_sign_tool, places, west }
+import ./rules/plan { outside_box }
 
 with test_tabs
 
@@ -41,4 +44,87 @@ test "a tap that begins beside a sign and ends on it doesn't take it down" {
   (x, y) = pixel_of(tab, vec2(56.54, 48.4))
   press_along(tab, [(x + 1.0, y), (x - 2.0, y)])
   expect places(tab).starts_with([west, middle, east])
+}
+
+// ## Any press
+
+// On the phone.
+const tile_pixels: F32 = 3.75
+
+// What's drawn of one sign, in tiles.
+data Part { sign: Int, center: Vec2, half_size: Vec2 }
+
+// From back to front.
+fn parts_of(feet: [Vec2]) -> List<Part> {
+  List
+    .filled_by(feet.size, sign => Part {
+      sign,
+      center: feet[sign] - vec2(0, 3.1),
+      half_size: vec2(4.54, 1.54),
+    })
+    .sorted_by(board => (board.center.y * 20).round())
+}
+
+// A place near the edge of a part of any sign but the first, but not so near that it's in doubt.
+fn draw_start(edit rng: Rng, feet: [Vec2], parts: [Part]) -> Vec2 {
+  loop {
+    (part, (x, y)) = (parts[rng.below(parts.size)], rng.float32_pair())
+    at = part.center + vec2(x * 2 - 1, y * 2 - 1) * (part.half_size + 0.8)
+    is_clear = parts.all(other => outside_box(at, other.center, other.half_size).abs() > 0.1)
+      and feet.all(foot => (at - foot).length() > 2.3)
+    if is_clear and part.sign > 0 { return at }
+  }
+}
+
+fn are_near(a: [Vec2], b: [Vec2]) -> Bool {
+  a.size == b.size and List.filled_by(a.size, k => (a[k] - b[k]).length()).all(gap => gap < 0.125)
+}
+
+// The first sign stays out of it, so that any other may be taken down. The rest overlap.
+test "any press affects only the sign that it began on, and is a drag once it has gone 4 pixels" {
+  set_time_limit(15m)
+  is_by_touch = each(false, true)
+  tab = open_on_phone()
+  var rng = random.new(if is_by_touch { 1 } else { 2 }), seen = Set<Text>()
+  for at in [vec2(66, 34), vec2(70, 36), vec2(73, 33)] { tap(tab, at) }
+  for foot in [middle, east] { tap(tab, foot) }
+  for _ in 0..40 {
+    if measured_places(tab).size < 4 { tap(tab, vec2(70, 44)) }
+    before = measured_places(tab)
+    parts = parts_of(before)
+    start = draw_start(edit rng, before, parts)
+
+    // In pixels. A press may stray and come back.
+    lengths: [F32; 7] = [0, 2, 3, 3.8, 4.2, 7, 12]
+    offsets = List.filled_by(1 + rng.below(2), _ => {
+      direction(F32(rng.float()) * tau) * lengths[rng.below(7)]
+    })
+
+    (x, y) = pixel_of(tab, start)
+    path = offsets.map(offset => (x + F64(offset.x), y + F64(offset.y)))
+    press_along(tab, [(x, y)] + path, is_by_touch: is_by_touch)
+
+    after = measured_places(tab)
+    var expected = copy before
+    match parts.last_where(part => outside_box(start, part.center, part.half_size) < 0) {
+      none => {
+        seen.add("elsewhere")
+        if after.size > before.size {
+          expected.push(start + offsets[offsets.size - 1] / tile_pixels)
+        }
+      }
+      some(part) if offsets.all(offset => offset.length() < 4) => {
+        seen.add("tap")
+        expected.remove(part.sign)
+      }
+      some(part) => {
+        seen.add("drag")
+        expected[part.sign] += offsets[offsets.size - 1] / tile_pixels
+      }
+    }
+
+    expect are_near(after, expected)
+  }
+
+  expect seen.size == 3
 }

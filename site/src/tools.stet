@@ -40,7 +40,20 @@ pub table icon(tool: Tool) -> icons.Drawing {
 // where that sign is to stand.
 pub data Stroke { tool: Tool, from: Vec2, to: Vec2, carries: Int? = none }
 
+// The id of the sign that the stroke began on.
+fn Stroke.sign_in(self, palace: Palace) -> Int? {
+  @carries else palace.signs[try signposts.find(palace.places(), @from)].id
+}
+
 pub fn Stroke.apply(self, edit palace: Palace) {
+  // A stroke that begins on a sign never adds one, and no stroke moves or takes down a sign that it
+  // didn't begin on.
+  spec pressed = @sign_in(old palace)
+  claim if pressed is not none { palace.signs.size <= (old palace).signs.size }
+  claim every earlier in (old palace).signs {
+    earlier.id == pressed or any sign in palace.signs { identical(sign, earlier) }
+  }
+
   match @tool {
     :look => {}
     :path => palace.lay_carpet(@from, @to)

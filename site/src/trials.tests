@@ -8,7 +8,11 @@ with test_tabs
 
 pub const run_button = ".toolbar .run button"
 
-pub fn open_paused(arrivals: Int = 42, has_touch_screen: Bool = false, size: (Int, Int) = (1040, 600)) -> BrowserTab {
+pub fn open_paused(
+  arrivals: Int = 42,
+  has_touch_screen: Bool = false,
+  size: (Int, Int) = (1040, 600),
+) -> BrowserTab {
   tab = open_palace(has_touch_screen: has_touch_screen, size: size)
   tab.set_frame_rate(10)
   tab.click("Pause")
