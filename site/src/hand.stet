@@ -29,11 +29,34 @@ data Post { id: Int, at: Vec2 }
 // under it, so it keeps track of the signs.
 var posts: List<Post> = []
 
-// A sign that's being dragged, and the place in the palace where it was taken hold of. A grip
-// that's canceled lasts until its pointer is let go, so that the rest of the drag does nothing.
-data Grip { post: Post, from: Vec2, pointer: Int, is_canceled: Bool = false }
+// A press that has hold of a sign is a drag once it has been this many pixels from where it began.
+// `Pointers` allows a finger more, which on a phone is nearly three tiles.
+const shortest_drag = 4.0
 
-var grip: Grip? = none
+// A press of the Look or the Sign tool. It began at the pixel `start`, which was the place `from`,
+// and on `post` if there was a sign there. `drag_end` is its pixel now, once it has gone far enough
+// for a drag. One that's canceled lasts until it's let go, so that the rest of it does nothing.
+data Press {
+  tool: Tool,
+  pointer: Int,
+  start: (F64, F64),
+  from: Vec2,
+  post: Post?,
+  drag_end: (F64, F64)? = none,
+  is_canceled: Bool = false,
+}
+
+// The sign that it has hold of.
+fn Press.grip(self) -> Post? { if @tool == :sign { @post } else { none } }
+
+fn Press.follow(edit self, event: PointerEvent) {
+  if event.id != @pointer or @grip() is none { return }
+  is_far = (event.x - @start.0).hypot(event.y - @start.1) >= shortest_drag
+  if is_far or @drag_end is not none { @drag_end = (event.x, event.y) }
+}
+
+var pressed: Press? = none
+live has_grip = @pressed?.grip() is not none
 
 // The id of the sign that the cross took along on its last step, unless it has gone on alone since.
 var in_tow: Int? = none
@@ -60,7 +83,10 @@ pub fn press_key(event: KeyEvent) {
     "ArrowRight" => move_cross(1.0, 0.0, event.shift)
     "ArrowUp" => move_cross(0.0, -1.0, event.shift)
     "ArrowDown" => move_cross(0.0, 1.0, event.shift)
-    "Enter" | " " => if not event.repeat or @tool.teaches is not none { dab(x, y) }
+    "Enter" | " " => if not event.repeat or @tool.teaches is not none {
+      cancel_tap()
+      dab(x, y)
+    }
     else => {
       motion = gestures.key(event, @viewpoint.width, @viewpoint.height) else return
       move_lens(Motion { ..motion, x, y })
@@ -74,10 +100,11 @@ pub fn press_key(event: KeyEvent) {
 fn move_cross(across: F64, down: F64, is_drag: Bool) {
   (x, y) = @cross
   from = @viewpoint.place_at(x, y)
-  towed = if is_drag { post_to_tow(from) } else { none }
+  towed = if is_drag and @tool == :sign { post_to_tow(from) } else { none }
   @in_tow = towed?.id
   if towed is some(post) {
     to = post.at + vec2(F32(across), F32(down)) / F32(@viewpoint.zoom.scale)
+    cancel_tap()
     carry(post, to)
     if not can_stand_sign(to) { return }
   }
@@ -94,7 +121,7 @@ fn move_cross(across: F64, down: F64, is_drag: Bool) {
 
 // Where the pointer is in the palace, if it's over the picture and free to use the tool there.
 pub fn place() -> Vec2? {
-  if @grip is not none { return none }
+  if @has_grip { return none }
   (x, y) = try @cursor
   @viewpoint.place_at(x, y)
 }
@@ -108,17 +135,21 @@ pub fn press(event: PointerEvent) {
   if not event.touch { @cursor = (event.x, event.y) }
 
   from = @viewpoint.place_at(event.x, event.y)
-  touched = if @is_panning { none } else { post_at(from) }
-  @grip = touched.map(post => Grip { post, from, pointer: event.id })
+  @pressed = if @is_panning or @tool.draws() {
+    none
+  } else {
+    Press { tool: @tool, pointer: event.id, start: (event.x, event.y), from, post: post_at(from) }
+  }
 }
 
 pub fn move(event: PointerEvent) {
   @in_tow = none
+  if edit @pressed is some(held) { held.follow(event) }
   moved = @pointers.move(event)
   if not event.touch or moved is not none { @cursor = (event.x, event.y) }
   motion = moved else return
   @held_at = (motion.x, motion.y)
-  if @grip is not none { return }
+  if @has_grip { return }
   if @is_panning or not @tool.draws() { return move_lens(motion) }
 
   from = @viewpoint.place_at(motion.x - motion.dx, motion.y - motion.dy)
@@ -126,11 +157,18 @@ pub fn move(event: PointerEvent) {
 }
 
 pub fn lift(event: PointerEvent) {
-  is_tap = @pointers.lift(event)
-  match @grip.take() {
+  is_tap = @pointers.lift(event) and not @is_panning
+  if edit @pressed is some(held) { held.follow(event) }
+  match @pressed.take() {
+    none => if is_tap and @tool.draws() { dab(event.x, event.y) }
     some(held) if held.is_canceled => {}
-    some(held) if not is_tap => carry(held.post, destination(held, event.x, event.y))
-    else => if is_tap and not @is_panning { dab(event.x, event.y) }
+    some(held) if held.grip() is some(post) and held.drag_end is some(end) =>
+      carry(post, destination(post, held.from, end))
+    some(held) => if is_tap or held.grip() is not none {
+      // A tap on a sign stays on that sign, wherever it's let go.
+      to = if held.post is none { @viewpoint.place_at(event.x, event.y) } else { held.from }
+      @strokes.push(Stroke { tool: held.tool, from: held.from, to })
+    }
   }
 
   if event.touch { leave() }
@@ -143,7 +181,7 @@ fn dab(x: F64, y: F64) {
 
 pub fn cancel(event: PointerEvent) {
   @pointers.cancel(event)
-  @grip = none
+  @pressed = none
   leave()
 }
 
@@ -152,7 +190,7 @@ pub fn leave() { @cursor = none }
 // The strokes since the last frame. A brush that's held still teaches whoever walks under it.
 pub fn take_strokes() -> List<Stroke> {
   is_held = @pointers.count() == 1 and not @is_panning and @tool.teaches is not none
-  if is_held and @grip is none and @held_at is some((x, y)) { dab(x, y) }
+  if is_held and not @has_grip and @held_at is some((x, y)) { dab(x, y) }
   replace(edit @strokes, [])
 }
 
@@ -161,12 +199,10 @@ pub fn take_strokes() -> List<Stroke> {
 // Call this once the palace has had every stroke.
 pub fn see_signs(signs: [Sign]) {
   @posts = signs.map(sign => Post { id: sign.id, at: sign.at })
-  if @grip is some(held) and not @posts.has(held.post) { cancel_drag() }
+  if @pressed?.post is some(post) and not @posts.has(post) { cancel_drag() }
 }
 
-// The sign that the tool would take hold of here.
 fn post_at(at: Vec2) -> Post? {
-  if @tool != :sign { return none }
   @posts[try signposts.find(@posts.map(post => post.at), at)]
 }
 
@@ -178,22 +214,29 @@ fn post_to_tow(at: Vec2) -> Post? {
 }
 
 // Where the sign would stand if it were let go at this pixel.
-fn destination(held: Grip, x: F64, y: F64) -> Vec2 {
-  held.post.at + (@viewpoint.place_at(x, y) - held.from)
+fn destination(post: Post, from: Vec2, end: (F64, F64)) -> Vec2 {
+  post.at + (@viewpoint.place_at(end.0, end.1) - from)
 }
 
 pub fn outline() -> Vec2? {
-  (held, (x, y)) = (try @grip, try @held_at)
-  if held.is_canceled { none } else { destination(held, x, y) }
+  held = try @pressed
+  post = try held.grip()
+  if held.is_canceled { return none }
+  destination(post, held.from, held.drag_end else return post.at)
 }
 
 pub fn cancel_drag() {
-  if edit @grip is some(held) { held.is_canceled = true }
+  if edit @pressed is some(held) { held.is_canceled = true }
+}
+
+// A key may change which sign is at the place where a tap began.
+fn cancel_tap() {
+  if @pressed?.drag_end is none { cancel_drag() }
 }
 
 // A second finger cancels a drag wherever on the page it lands.
 pub fn notice_press(event: PointerEvent) {
-  if @grip?.pointer != event.id { cancel_drag() }
+  if @pressed?.pointer != event.id { cancel_drag() }
 }
 
 // A move that will be refused is still sent, so that the person is told why.

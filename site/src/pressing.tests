@@ -3,7 +3,7 @@ import math { tau }
 import random { Rng }
 import shading { Vec2, direction, vec2 }
 import test_tabs { BrowserTab, css }
-import ./looking { pixel_of, press_along, slide, tap }
+import ./looking { pixel_of, point_at, press_along, slide, tap }
 import ./moving { east, measured_places, middle, open_on_phone, open_with_sign_tool, places, west }
 import ./rules/plan { outside_box }
 
@@ -46,6 +46,28 @@ test "a tap that begins beside a sign and ends on it doesn't take it down" {
   expect places(tab).starts_with([west, middle, east])
 }
 
+// No frame comes between the key and the release.
+test "a tap does nothing if a key changes the signs or the tool while it's held" {
+  set_time_limit(5m)
+  tab = open_with_sign_tool()
+  added = vec2(76, 42)
+  for (tool, at, key) in [
+    ("1", middle, "4"),
+    ("6", middle, "4"),
+    ("4", added, "enter"),
+    ("4", east, "enter"),
+    ("4", west, "shift+up"),
+  ] {
+    tab.press(tool)
+    point_at(tab, at)
+    tab.pointer_down()
+    tab.press(key)
+    tab.pointer_up()
+  }
+
+  expect places(tab) == [vec2(38, 50.5), middle, added]
+}
+
 // ## Any press
 
 // On the phone.
@@ -65,15 +87,21 @@ fn parts_of(feet: [Vec2]) -> List<Part> {
     .sorted_by(board => (board.center.y * 20).round())
 }
 
-// A place near the edge of a part of any sign but the first, but not so near that it's in doubt.
+// Whether a place is clear of the posts, and of the edges of the parts, where it might be in doubt.
+fn is_clear(at: Vec2, feet: [Vec2], parts: [Part]) -> Bool {
+  parts.all(part => outside_box(at, part.center, part.half_size).abs() > 0.1)
+    and feet.all(foot => (at - foot).length() > 2.3)
+}
+
+// A place on or beside a part of any sign but the first.
 fn draw_start(edit rng: Rng, feet: [Vec2], parts: [Part]) -> Vec2 {
-  loop {
+  for _ in 0..1000 {
     (part, (x, y)) = (parts[rng.below(parts.size)], rng.float32_pair())
     at = part.center + vec2(x * 2 - 1, y * 2 - 1) * (part.half_size + 0.8)
-    is_clear = parts.all(other => outside_box(at, other.center, other.half_size).abs() > 0.1)
-      and feet.all(foot => (at - foot).length() > 2.3)
-    if is_clear and part.sign > 0 { return at }
+    if part.sign > 0 and is_clear(at, feet, parts) { return at }
   }
+
+  panic("there's no such place")
 }
 
 fn are_near(a: [Vec2], b: [Vec2]) -> Bool {
@@ -88,9 +116,15 @@ test "any press affects only the sign that it began on, and is a drag once it ha
   var rng = random.new(if is_by_touch { 1 } else { 2 }), seen = Set<Text>()
   for at in [vec2(66, 34), vec2(70, 36), vec2(73, 33)] { tap(tab, at) }
   for foot in [middle, east] { tap(tab, foot) }
+  var before = measured_places(tab)
   for _ in 0..40 {
-    if measured_places(tab).size < 4 { tap(tab, vec2(70, 44)) }
-    before = measured_places(tab)
+    if before.size < 4 {
+      // Nothing is drawn just below the foot of the sign in front.
+      front = before[1..].max_by(foot => foot.y) else panic("two are left")
+      tap(tab, if front.y < 45 { front + vec2(0, 2) } else { vec2(70, 34) })
+      before = measured_places(tab)
+    }
+
     parts = parts_of(before)
     start = draw_start(edit rng, before, parts)
 
@@ -124,6 +158,7 @@ test "any press affects only the sign that it began on, and is a drag once it ha
     }
 
     expect are_near(after, expected)
+    before = after
   }
 
   expect seen.size == 3

@@ -36,8 +36,9 @@ pub table icon(tool: Tool) -> icons.Drawing {
   :trust or :compare or :follow => icons.brush
 }
 
-// A tap is a stroke that ends where it began. A stroke that `carries` a sign has its id, and ends
-// where that sign is to stand.
+// A stroke that `carries` a sign has its id, and ends where that sign is to stand. Any other stroke
+// of the Sign tool is a tap, which takes down the sign that it began on, or else puts one up where
+// it ends.
 pub data Stroke { tool: Tool, from: Vec2, to: Vec2, carries: Int? = none }
 
 // The id of the sign that the stroke began on.
@@ -59,17 +60,11 @@ pub fn Stroke.apply(self, edit palace: Palace) {
     :path => palace.lay_carpet(@from, @to)
     :lift => palace.lift_carpet(@from, @to)
     :sign if @carries is some(id) => palace.move_sign(id, @to)
-    :sign => toggle_sign(edit palace, @to)
+    :sign if @sign_in(palace) is some(id) => palace.remove_sign(id)
+    :sign => palace.place_sign(@to)
     :trust => palace.teach(:trust, @from, @to)
     :compare => palace.teach(:compare, @from, @to)
     :follow => palace.teach(:follow, @from, @to)
-  }
-}
-
-fn toggle_sign(edit palace: Palace, at: Vec2) {
-  match signposts.find(palace.places(), at) {
-    some(index) => palace.remove_sign(palace.signs[index].id)
-    none => palace.place_sign(at)
   }
 }
 
