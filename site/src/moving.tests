@@ -35,7 +35,7 @@ pub fn open_on_phone() -> BrowserTab {
 }
 
 // The middle of the lower edge of each sign's words, in the canvas's pixels.
-fn label_pixels(tab: BrowserTab) -> List<(F64, F64)> {
+pub fn label_pixels(tab: BrowserTab) -> List<(F64, F64)> {
   picture = tab.bounding_box(css(canvas))
   tab.bounding_boxes(css(".label-sign"))
     .map(box => (box.x + box.width / 2.0 - picture.x, box.y + box.height - picture.y))
@@ -328,7 +328,7 @@ test "zoomed in, a drag moves a sign if it begins on one with the Sign tool, or 
 }
 
 // Where the middle of the cross is, in the canvas's pixels.
-fn cross_pixel(tab: BrowserTab) -> (F64, F64) {
+pub fn cross_pixel(tab: BrowserTab) -> (F64, F64) {
   (picture, box) = (tab.bounding_box(css(canvas)), tab.bounding_box(css(".cross")))
   (box.x + box.width / 2.0 - picture.x, box.y + box.height / 2.0 - picture.y)
 }
@@ -339,8 +339,8 @@ fn is_cross_at(tab: BrowserTab, at: Vec2) -> Bool {
 }
 
 // The palace is paused, and the cross is at (52, 48), on the middle sign's board.
-fn open_by_keyboard() -> BrowserTab {
-  tab = open_palace()
+pub fn open_by_keyboard(size: (Int, Int) = (1040, 600)) -> BrowserTab {
+  tab = open_palace(size: size)
   tab.set_frame_rate(10)
   for key in ["tab", "p", "4"] { tab.press(key) }
   press_times(tab, "down", 18)

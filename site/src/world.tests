@@ -33,7 +33,7 @@ test "bringing back asks just when paths or signs would be lost that no row has"
 }
 
 // Returns whether the page asks first.
-fn asks_to_bring_back(tab: BrowserTab, number: Int) -> Bool {
+pub fn asks_to_bring_back(tab: BrowserTab, number: Int) -> Bool {
   if not tab.is_visible(css(".trials")) { tab.click("Trials") }
   tab.click("Bring back trial {number}")
   wait(300ms)
