@@ -1,9 +1,12 @@
 // A design is the same however its signs got to their places.
+import random
 import shading { vec2 }
-import test_tabs { wait }
+import test_tabs { BrowserTab, css, wait }
 import ./hand { press_times }
-import ./looking { press_along }
-import ./moving { east, open_by_keyboard, open_with_sign_tool, places, west }
+import ./looking { canvas, press_along, tap }
+import ./moving {
+  cross_pixel, east, label_pixels, middle, open_by_keyboard, open_with_sign_tool, places, west,
+}
 import ./trials { run_trial, titles }
 import ./world { asks_to_bring_back }
 
@@ -40,4 +43,51 @@ test "by keyboard, a sign that's put up at a place gives the same trial as one t
   }
 
   expect figures[0] == figures[1]
+}
+
+// How far the cross is from the words of the second sign, in pixels.
+fn gap_to_words(tab: BrowserTab) -> (F64, F64) {
+  wait(110ms)
+  ((x, y), (words_x, words_y)) = (cross_pixel(tab), label_pixels(tab)[1])
+  (x - words_x, y - words_y)
+}
+
+// "Bring back" only goes on without asking if every sign stands exactly where the row has it.
+test "any move that's made backward again leaves the design as it was, at any zoom" {
+  set_time_limit(15m)
+  var rng = random.new(1)
+  tab = open_with_sign_tool()
+  tab.type("Arrivals", "1")
+
+  // Floats get coarser at 32 and at 64, so a sum that passes those is the likeliest to be rounded.
+  for at in [vec2(63.5, 31.5), middle, east] { tap(tab, at) }
+  _ = run_trial(tab)
+  tab.click("Close")
+  for (there, back) in [
+    ("down", "up"), ("right", "left"), ("up", "down"), ("left", "right"), ("down", "up"),
+  ] {
+    (x, above) = label_pixels(tab)[1]
+    y = above + 10.0
+    for is_by_touch in [false, true] {
+      (far_x, far_y) = (x + 5.0 + rng.float() * 90.0, y + rng.float() * 90.0)
+      press_along(tab, [(x, y), (far_x, far_y)], is_by_touch: is_by_touch)
+      wait(110ms)
+      expect label_pixels(tab).size == 2 and (label_pixels(tab)[1].0 - far_x).abs() < 5.0
+      press_along(tab, [(far_x, far_y), (x, y)], is_by_touch: is_by_touch)
+    }
+
+    tab.point_at(css(canvas), x, y)
+    tab.press_in(css(canvas), "right")
+    (gap_x, gap_y) = gap_to_words(tab)
+    for key in [there, back] {
+      press_times(tab, "shift+{key}", 8)
+      (new_x, new_y) = gap_to_words(tab)
+      expect (new_x - gap_x).abs() < 0.1 and (new_y - gap_y).abs() < 0.1
+    }
+
+    expect not asks_to_bring_back(tab, 1)
+    tab.press_in(css(canvas), "+")
+    tab.scroll_by(css(canvas), 0.0, -rng.float() * 60.0)
+    wait(1s)
+  }
 }

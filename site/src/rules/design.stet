@@ -9,12 +9,13 @@ import ./routes
 // The paths, and the signs' places.
 pub type Layout { pub readonly carpets: Carpets, pub readonly places: List<Vec2> }
   claim 1 <= @places.size <= most_signs
-  claim every at in @places { can_stand_sign(at) }
+  claim every at in @places { can_stand_sign(at) and plan.is_on_eighths(at) }
 
 // A visitor who's in reach of two signs reads them in order. So the places are sorted, and the
 // order in which the signs were put up is forgotten.
 pub fn Layout.new(carpets: Carpets, places: List<Vec2>) -> Layout {
-  proved require 1 <= places.size <= most_signs and every at in places { can_stand_sign(at) }
+  proved require 1 <= places.size <= most_signs
+  proved require every at in places { can_stand_sign(at) and plan.is_on_eighths(at) }
 
   claim identical(result.carpets, carpets) and is_permutation(result.places, places)
 

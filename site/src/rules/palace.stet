@@ -61,6 +61,8 @@ pub type Palace {
   // There's always a sign for a newcomer to go to, which it can read.
   claim any sign in @signs { sign.board.is_complete() }
   claim every sign in @signs { can_stand_sign(sign.at) }
+  // So two signs that seem to stand in the same place really do, and give the same trial.
+  claim every sign in @signs { plan.is_on_eighths(sign.at) }
   // A visitor remembers a sign by its id, so no two have the same one.
   claim every later, sign in @signs {
     sign.id < @signs_made and every earlier in 0..later { @signs[earlier].id < sign.id }

@@ -15,6 +15,10 @@ pub fn tile_at(at: Vec2) -> Int {
 
 pub fn center_of(tile: Int) -> Vec2 { vec2(F32(tile % width) + 0.5, F32(tile / width) + 0.5) }
 
+pub spec fn is_on_eighths(at: Vec2) -> Bool {
+  (any x: Int { identical(at.x, F32(x) / 8) }) and any y: Int { identical(at.y, F32(y) / 8) }
+}
+
 // ## The wings
 
 pub const wing_half_width: F32 = 8
