@@ -4,6 +4,7 @@ import extra/gestures { Motion, Pointers }
 import ./lens { Lens }
 import ./picture/signposts
 import ./rules/palace { can_stand_sign }
+import ./rules/plan
 import ./rules/signs { Sign }
 import ./tools { Stroke, Tool }
 
@@ -33,13 +34,12 @@ var posts: List<Post> = []
 // `Pointers` allows a finger more, which on a phone is nearly three tiles.
 const shortest_drag = 4.0
 
-// A press of the Look or the Sign tool. It began at the pixel `start`, which was the place `from`,
+// A press of the Look or the Sign tool. It began with the event `start`, at the place `from`,
 // and on `post` if there was a sign there. `drag_end` is its pixel now, once it has gone far enough
 // for a drag. One that's canceled lasts until it's let go, so that the rest of it does nothing.
 data Press {
   tool: Tool,
-  pointer: Int,
-  start: (F64, F64),
+  start: PointerEvent,
   from: Vec2,
   post: Post?,
   drag_end: (F64, F64)? = none,
@@ -47,12 +47,16 @@ data Press {
 }
 
 // The sign that it has hold of.
-fn Press.grip(self) -> Post? { if @tool == :sign { @post } else { none } }
+fn Press.grip(self) -> Post? {
+  if @tool == :sign { @post } else { none }
+}
 
 fn Press.follow(edit self, event: PointerEvent) {
-  if event.id != @pointer or @grip() is none { return }
-  is_far = (event.x - @start.0).hypot(event.y - @start.1) >= shortest_drag
-  if is_far or @drag_end is not none { @drag_end = (event.x, event.y) }
+  if event.id != @start.id or @grip() is none { return }
+
+  // This goes by the window, since the picture may shift under a pointer that's still.
+  gone = (event.client_x - @start.client_x).hypot(event.client_y - @start.client_y)
+  if gone >= shortest_drag or @drag_end is not none { @drag_end = (event.x, event.y) }
 }
 
 var pressed: Press? = none
@@ -102,15 +106,18 @@ fn move_cross(across: F64, down: F64, is_drag: Bool) {
   from = @viewpoint.place_at(x, y)
   towed = if is_drag and @tool == :sign { post_to_tow(from) } else { none }
   @in_tow = towed?.id
+  var step_pixels = @viewpoint.fitted_tile()
   if towed is some(post) {
-    to = post.at + vec2(F32(across), F32(down)) / F32(@viewpoint.zoom.scale)
+    step = plan.nearest_eighth(vec2(F32(across), F32(down)) / F32(@viewpoint.zoom.scale))
     cancel_tap()
-    carry(post, to)
-    if not can_stand_sign(to) { return }
+    carry(post, post.at + step)
+    if not can_stand_sign(post.at + step) { return }
+
+    // The cross takes the sign's step, or it would creep off the sign.
+    step_pixels = F64(step.length()) * @viewpoint.tile_pixels()
   }
 
-  (wished_x, wished_y) =
-    (x + across * @viewpoint.fitted_tile(), y + down * @viewpoint.fitted_tile())
+  (wished_x, wished_y) = (x + across * step_pixels, y + down * step_pixels)
   (new_x, new_y) = @viewpoint.keep_in_view((wished_x, wished_y))
   @cursor = (new_x, new_y)
   move_lens(Motion { x, y, dx: new_x - wished_x, dy: new_y - wished_y })
@@ -138,7 +145,7 @@ pub fn press(event: PointerEvent) {
   @pressed = if @is_panning or @tool.draws() {
     none
   } else {
-    Press { tool: @tool, pointer: event.id, start: (event.x, event.y), from, post: post_at(from) }
+    Press { tool: @tool, start: event, from, post: post_at(from) }
   }
 }
 
@@ -162,8 +169,8 @@ pub fn lift(event: PointerEvent) {
   match @pressed.take() {
     none => if is_tap and @tool.draws() { dab(event.x, event.y) }
     some(held) if held.is_canceled => {}
-    some(held) if held.grip() is some(post) and held.drag_end is some(end) =>
-      carry(post, destination(post, held.from, end))
+    some(held) if held.grip() is some(post) and held.drag_end is not none =>
+      carry(post, destination(held, post))
     some(held) => if is_tap or held.grip() is not none {
       // A tap on a sign stays on that sign, wherever it's let go.
       to = if held.post is none { @viewpoint.place_at(event.x, event.y) } else { held.from }
@@ -202,9 +209,7 @@ pub fn see_signs(signs: [Sign]) {
   if @pressed?.post is some(post) and not @posts.has(post) { cancel_drag() }
 }
 
-fn post_at(at: Vec2) -> Post? {
-  @posts[try signposts.find(@posts.map(post => post.at), at)]
-}
+fn post_at(at: Vec2) -> Post? { @posts[try signposts.find(@posts.map(post => post.at), at)] }
 
 // The cross keeps its sign, or it would swap it for any other that it passed behind.
 fn post_to_tow(at: Vec2) -> Post? {
@@ -213,16 +218,18 @@ fn post_to_tow(at: Vec2) -> Post? {
     else in_front
 }
 
-// Where the sign would stand if it were let go at this pixel.
-fn destination(post: Post, from: Vec2, end: (F64, F64)) -> Vec2 {
-  post.at + (@viewpoint.place_at(end.0, end.1) - from)
+// Where the sign would stand if it were let go now. The drag is measured in pixels and rounded by
+// itself, so that the same drag backward is exactly its opposite.
+fn destination(held: Press, post: Post) -> Vec2 {
+  (x, y) = held.drag_end else return post.at
+  dragged = vec2(F32(x - held.start.x), F32(y - held.start.y)) / F32(@viewpoint.tile_pixels())
+  lens_moved = @viewpoint.place_at(held.start.x, held.start.y) - held.from
+  post.at + plan.nearest_eighth(dragged + lens_moved)
 }
 
 pub fn outline() -> Vec2? {
   held = try @pressed
-  post = try held.grip()
-  if held.is_canceled { return none }
-  destination(post, held.from, held.drag_end else return post.at)
+  if held.is_canceled { none } else { destination(held, try held.grip()) }
 }
 
 pub fn cancel_drag() {
@@ -236,7 +243,7 @@ fn cancel_tap() {
 
 // A second finger cancels a drag wherever on the page it lands.
 pub fn notice_press(event: PointerEvent) {
-  if @pressed?.pointer != event.id { cancel_drag() }
+  if @pressed?.start.id != event.id { cancel_drag() }
 }
 
 // A move that will be refused is still sent, so that the person is told why.

@@ -86,8 +86,25 @@ test "any move that's made backward again leaves the design as it was, at any zo
     }
 
     expect not asks_to_bring_back(tab, 1)
+    tab.point_at(css(canvas), x, y)
     tab.press_in(css(canvas), "+")
-    tab.scroll_by(css(canvas), 0.0, -rng.float() * 60.0)
+    tab.scroll_by(css(canvas), 0.0, -rng.float() * 30.0)
     wait(1s)
   }
+}
+
+test "zoomed in, eight steps up and eight down keep the cross on a sign, and give the usual trial" {
+  set_time_limit(15m)
+  tab = open_by_keyboard(size: (1280, 720))
+  press_times(tab, "+", 3)
+  gap = gap_to_words(tab)
+  for key in ["shift+up", "shift+down"] {
+    for _ in 0..8 {
+      tab.press(key)
+      expect (gap_to_words(tab).1 - gap.1).abs() < 0.1
+    }
+  }
+
+  figures = run_trial(tab)
+  expect (figures[0], figures[1], figures[4]) == ("5,006", "211", "34.6 s")
 }

@@ -34,9 +34,10 @@ pub fn add_cursor(edit all: List<Mark>, cursor: Cursor, palace: Palace) {
   }
 
   if cursor.tool is :path | :lift { all.push(marks.round(:ring, at, path_radius, white, 0.8)) }
-  if cursor.tool == :sign and signposts.find(palace.places(), at) is none and can_stand_sign(at) {
-    all.push(marks.round(:ring, at, reading_distance, lamplight, 0.7))
-    all.push(marks.box(signposts.board_center(at), signposts.board_half_size, gold, 0.25))
+  foot = plan.nearest_eighth(at)
+  if cursor.tool == :sign and signposts.find(palace.places(), at) is none and can_stand_sign(foot) {
+    all.push(marks.round(:ring, foot, reading_distance, lamplight, 0.7))
+    all.push(marks.box(signposts.board_center(foot), signposts.board_half_size, gold, 0.25))
   }
 }
 

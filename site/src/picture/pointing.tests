@@ -1,4 +1,5 @@
 import math { tau }
+import random
 import shading { direction }
 import ../rules/habits { Habit }
 
@@ -24,5 +25,19 @@ test "a brush on any part of a gate's porch or lanterns teaches that gate, and n
         expect lesson == if gate == nearest { habit } else { palace.lessons[gate] }
       }
     }
+  }
+}
+
+test "a sign is put up just where its outline showed, within an eighth of the pointer" (seed: Int) {
+  var rng = random.new(seed), palace = Palace(1)
+  for _ in 0..5 {
+    // Some of these are within an eighth of the court's western wall.
+    (x, y) = rng.float32_pair()
+    at = vec2(18.8 + x * x * 2, 20 + y * 30)
+    var drawn = List<Mark>(), tapped = copy palace
+    add_cursor(edit drawn, Cursor { tool: :sign, at }, palace)
+    tapped.place_sign(at) catch _ {}
+    expect tapped.places()[3..] == drawn.filter(mark => mark.shape == :ring).map(mark => mark.at)
+    expect tapped.places()[3..].all(foot => (foot - at).length() < 0.125)
   }
 }

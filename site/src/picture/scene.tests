@@ -8,7 +8,7 @@ test "a tap on a board finds the sign whose board shows there" (seed: Int) {
   while palace.signs.size < most_signs {
     (x, y) = rng.float32_pair()
     at = vec2(24 + x * 10, 25 + y * 5)
-    if can_stand_sign(at) { palace.place_sign(at) }
+    if can_stand_sign(plan.nearest_eighth(at)) { palace.place_sign(at) }
   }
 
   stage = Stage { pixel: 0.1, seconds: 0, thread_brightness: 0 }

@@ -229,8 +229,8 @@ fn Audit.apply(edit self, meddling: Meddling) {
     :move_sign(index, place) => {
       var places = @palace.signs.map(sign => (sign.id, sign.at))
       edit moved = places[Int(index) % places.size]
-      moved.1 = place.at()
-      @palace.move_sign(moved.0, moved.1)
+      moved.1 = (place.at() * 8).map(F32.round) / 8
+      @palace.move_sign(moved.0, place.at())
       expect @palace.signs.map(sign => (sign.id, sign.at)) == places
     }
     :remove_sign(index) => @palace.remove_sign(@palace.signs[Int(index) % @palace.signs.size].id)

@@ -93,6 +93,8 @@ pub type Palace {
   }
 
 pub fn Palace.new(seed: Int) -> Palace {
+  prove every sign in first_signs { identical(sign.at, plan.nearest_eighth(sign.at)) }
+
   carpets = Carpets.star()
   Palace {
     now: 0,
@@ -119,7 +121,7 @@ fn signs_at_opening() -> List<Sign> {
   signs
 }
 
-fn usual_place(gate: Gate) -> Vec2 { plan.porch(gate) - vec2(0, 6) }
+fn usual_place(gate: Gate) -> Vec2 { plan.nearest_eighth(plan.porch(gate) - vec2(0, 6)) }
 
 pub fn usual_layout() -> Layout {
   Layout(Carpets.star(), List.filled_by(plan.gate_count, gate => usual_place(gate)))
@@ -246,30 +248,32 @@ pub type Refusal = not_in_court | too_many_signs | last_sign
 pub fn can_stand_sign(at: Vec2) -> Bool { plan.is_in_court(at) and routes.is_open(at) }
 
 // A new sign is blank until its first doves have come.
-pub fn Palace.place_sign(edit self, at: Vec2) {
-  claim succeeds == (can_stand_sign(at) and old @signs.size < most_signs)
+pub fn Palace.place_sign(edit self, near: Vec2) {
+  claim succeeds == (can_stand_sign(plan.nearest_eighth(near)) and old @signs.size < most_signs)
   claim if fails { identical(self, old self) }
 
-  // The new sign stands where it was asked for, and the others are as they were.
+  // The new sign stands on the nearest eighth, and the others are as they were.
   spec others = old @signs.size
   claim if succeeds {
     @signs.size == others + 1
-      and identical(@signs[others].at, at)
+      and identical(@signs[others].at, plan.nearest_eighth(near))
       and every i in 0..others { identical(@signs[i], (old @signs)[i]) }
   }
 
+  at = plan.nearest_eighth(near)
   if not can_stand_sign(at) { fail Refusal.not_in_court }
   if @signs.size == most_signs { fail Refusal.too_many_signs }
 
   var sign = Sign(@signs_made, at)
   for wing in 0..wing_count { sign.send_dove(count_lines(@crowd, wing, @now)) }
   @signs.push(sign)
+  prove every standing in @signs { can_stand_sign(standing.at) }
   @signs_made += 1
   @is_rearranged = true
 }
 
-pub fn Palace.move_sign(edit self, id: Int, to: Vec2) {
-  claim succeeds == can_stand_sign(to)
+pub fn Palace.move_sign(edit self, id: Int, near: Vec2) {
+  claim succeeds == can_stand_sign(plan.nearest_eighth(near))
   claim if fails { identical(self, old self) }
 
   // No sign is added or lost. This one is the same sign in its new place, and the others are as
@@ -277,12 +281,13 @@ pub fn Palace.move_sign(edit self, id: Int, to: Vec2) {
   claim @signs.size == old @signs.size and @now == old @now
   claim every i, earlier in old @signs {
     if succeeds and earlier.id == id {
-      identical(@signs[i].at, to) and @signs[i].is_same_sign_as(earlier)
+      identical(@signs[i].at, plan.nearest_eighth(near)) and @signs[i].is_same_sign_as(earlier)
     } else {
       identical(@signs[i], earlier)
     }
   }
 
+  to = plan.nearest_eighth(near)
   if not can_stand_sign(to) { fail Refusal.not_in_court }
   index = @signs.find_where(sign => sign.id == id) else return
   if is_same_place(@signs[index].at, to) { return }

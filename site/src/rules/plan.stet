@@ -15,6 +15,20 @@ pub fn tile_at(at: Vec2) -> Int {
 
 pub fn center_of(tile: Int) -> Vec2 { vec2(F32(tile % width) + 0.5, F32(tile / width) + 0.5) }
 
+// Signs stand on whole eighths of a tile, which add up with no rounding. A half goes away from zero,
+// so opposite offsets stay opposite.
+pub fn nearest_eighth(at: Vec2) -> Vec2 {
+  claim is_on_eighths(result)
+  claim if 0 <= at.x <= width and 0 <= at.y <= height {
+    (result.x - at.x).abs() < 0.063 and (result.y - at.y).abs() < 0.063
+  }
+
+  vec2(F32(eighths_in(at.x)) / 8, F32(eighths_in(at.y)) / 8)
+}
+
+// The limits are far outside the palace.
+fn eighths_in(tiles: F32) -> Int { (tiles * 8).round().to_int_clamped(-1_000_000, 1_000_000) }
+
 pub spec fn is_on_eighths(at: Vec2) -> Bool {
   (any x: Int { identical(at.x, F32(x) / 8) }) and any y: Int { identical(at.y, F32(y) / 8) }
 }
