@@ -9,6 +9,7 @@ import widgets/toasts
 import widgets/tooltips { Tooltips }
 import ./about { About }
 import ./controls
+import ./echoes
 import ./hand
 import ./labels { Label, Labels }
 import ./ledger { Ledger, Sum, Tides, Waits }
@@ -121,6 +122,7 @@ view Page() {
 
   <main
     class="dark"
+    on.mount={echoes.listen(element)}
     on.pointerdown={hand.notice_press(event)}
     on.keydown={
       if event.key == "Escape" { hand.cancel_drag() }
@@ -161,6 +163,7 @@ view Picture() {
     class="tool-{hand.tool.name}"
     tabindex="0"
     on.keydown={hand.press_key(event)}
+    on.blur={hand.lose_focus()}
     on.mount={@screen = element}
     on.pointerdown={hand.press(event)}
     on.pointermove={hand.move(event)}

@@ -1,9 +1,9 @@
 // Answering or closing a dialog does only what its button says.
 import shading { vec2 }
 import test_tabs { BrowserTab, css, role, wait }
-import ./looking { headcount, pixel_of, press_along, tap }
+import ./looking { canvas, headcount, point_at, pixel_of, press_along, tap }
 import ./moving { open_on_phone, open_with_sign_tool, places }
-import ./trials { run_trial }
+import ./trials { await_table, rows, run_trial }
 
 with test_tabs
 
@@ -134,7 +134,7 @@ test "a double click outside a dialog only closes it, whichever tool or control 
     wait(1s)
     before = state_of(tab)
     tab.point_at(css("main"), pixel.0, pixel.1)
-    tab.press("?")
+    tab.press_in(role(:button, "Trials"), "enter")
     tab.pointer_down()
     tab.pointer_up()
     wait(150ms)
@@ -166,4 +166,29 @@ test "a press somewhere else works straight after a dialog has closed" {
     wait(300ms)
     expect tab.count(css(".label-sign, .toast")) == 4 + count
   }
+}
+
+test "Enter that's held on a dialog's button doesn't go on to brush the palace" {
+  set_time_limit(5m)
+  tab = open_with_sign_tool()
+  tab.type("Arrivals", "1")
+  tab.click("Run a trial")
+  point_at(tab, vec2(52, 57))
+  for key in ["1", "enter", "7"] { tab.press_in(css(canvas), key) }
+  await_table(tab)
+  tab.focus("Close")
+  tab.key_down("enter")
+  expect tab.is_focused(css(canvas))
+  point_at(tab, vec2(52, 57))
+  tab.key_repeat("enter")
+  tab.key_up("enter")
+
+  // One that's pressed on the palace still brushes as it repeats.
+  point_at(tab, vec2(30, 30))
+  tab.key_down("enter")
+  point_at(tab, vec2(38, 57))
+  tab.key_repeat("enter")
+  tab.key_up("enter")
+  _ = run_trial(tab)
+  expect rows(tab)[1][2] == "West follow Middle trust East follow"
 }

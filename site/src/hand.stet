@@ -65,6 +65,11 @@ live has_grip = @pressed?.grip() is not none
 // The id of the sign that the cross took along on its last step, unless it has gone on alone since.
 var in_tow: Int? = none
 
+// A key only repeats if it went down on the picture, and not on the button of a dialog over it.
+var may_repeat = false
+
+pub fn lose_focus() { @may_repeat = false }
+
 pub fn pick_up(chosen: Tool) {
   if chosen != @tool { cancel_drag() }
   @tool = chosen
@@ -87,7 +92,8 @@ pub fn press_key(event: KeyEvent) {
     "ArrowRight" => move_cross(1.0, 0.0, event.shift)
     "ArrowUp" => move_cross(0.0, -1.0, event.shift)
     "ArrowDown" => move_cross(0.0, 1.0, event.shift)
-    "Enter" | " " => if not event.repeat or @tool.teaches is not none {
+    "Enter" | " " => if not event.repeat or (@may_repeat and @tool.teaches is not none) {
+      @may_repeat = true
       cancel_tap()
       dab(x, y)
     }
