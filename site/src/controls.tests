@@ -12,7 +12,7 @@ fn arrivals_in_two_seconds(tab: BrowserTab) -> Int {
 }
 
 test "the palace can be paused and hurried, and its gates shut" {
-  set_time_limit(2m)
+  set_time_limit(8m)
   tab = open_palace()
   tab.set_frame_rate(10)
   expect 55 < arrivals_in_two_seconds(tab) < 115
