@@ -2,9 +2,12 @@
 import math { tau }
 import random { Rng }
 import shading { Vec2, direction, vec2 }
-import test_tabs { BrowserTab, css }
-import ./looking { pixel_of, point_at, press_along, slide, tap }
-import ./moving { east, measured_places, middle, open_on_phone, open_with_sign_tool, places, west }
+import test_tabs { BrowserTab, css, wait }
+import ./hand { press_times }
+import ./looking { canvas, pixel_of, point_at, press_along, slide, tap }
+import ./moving {
+  east, measured_places, middle, open_by_keyboard, open_on_phone, open_with_sign_tool, places, west,
+}
 import ./rules/plan { outside_box }
 
 with test_tabs
@@ -66,6 +69,50 @@ test "a tap does nothing if a key changes the signs or the tool while it's held"
   }
 
   expect places(tab) == [vec2(38, 50.5), middle, added]
+}
+
+// ## A sign's words
+
+// The middle of a sign's words, in the canvas's pixels.
+fn words_pixel(tab: BrowserTab, index: Int) -> (F64, F64) {
+  (picture, box) = (tab.bounding_box(css(canvas)), tab.bounding_boxes(css(".label-sign"))[index])
+  (box.x + box.width / 2.0 - picture.x, box.y + box.height / 2.0 - picture.y)
+}
+
+test "on a phone, a sign can be dragged, taken down and looked at by its words" {
+  set_time_limit(5m)
+  tab = open_on_phone()
+  view_before = tab.bounding_boxes(css(".label-wing"))
+  (x, y) = words_pixel(tab, 1)
+  press_along(tab, [(x, y), (x + 30.0, y - 30.0)], is_by_touch: true)
+  expect places(tab) == [west, vec2(60, 43.5), east]
+  expect tab.bounding_boxes(css(".label-wing")) == view_before
+  press_along(tab, [words_pixel(tab, 1)], is_by_touch: true)
+  expect places(tab) == [west, east]
+
+  // A blank sign has a story of its own, whatever the others have heard.
+  tap(tab, vec2(30, 30))
+  tab.tap("Look")
+  for (index, story) in [
+    (2, "This sign is waiting for a dove"),
+    (1, "the shortest line is at Taxes 3: empty 10 s ago"),
+    (0, "the shortest line is at Taxes 3: empty 12 s ago"),
+  ] {
+    wait(110ms)
+    press_along(tab, [words_pixel(tab, index)], is_by_touch: true)
+    wait(300ms)
+    expect tab.has_text(css(".story"), story)
+  }
+}
+
+test "the cross takes hold of a sign by its words, and takes it down by them" {
+  set_time_limit(5m)
+  tab = open_by_keyboard()
+  press_times(tab, "up", 2)
+  press_times(tab, "shift+right", 3)
+  expect places(tab) == [west, vec2(55, 51.5), east]
+  tab.press("enter")
+  expect places(tab) == [west, east]
 }
 
 // ## Any press
