@@ -123,15 +123,23 @@ const tile_pixels: F32 = 3.75
 // What's drawn of one sign, in tiles.
 data Part { sign: Int, center: Vec2, half_size: Vec2 }
 
-// From back to front.
-fn parts_of(feet: [Vec2]) -> List<Part> {
-  List
+// From back to front. The words lie over all the boards, in the page's order.
+fn parts_of(tab: BrowserTab, feet: [Vec2]) -> List<Part> {
+  boxes = tab.bounding_boxes(css(".label-sign"))
+  words = List.filled_by(feet.size, sign => {
+    half_size = vec2(F32(boxes[sign].width), F32(boxes[sign].height)) / tile_pixels / 2
+    Part { sign, center: feet[sign] - vec2(0, 4.65 + half_size.y), half_size }
+  })
+
+  boards = List
     .filled_by(feet.size, sign => Part {
       sign,
       center: feet[sign] - vec2(0, 3.1),
       half_size: vec2(4.54, 1.54),
     })
     .sorted_by(board => (board.center.y * 20).round())
+
+  boards + words
 }
 
 // Whether a place is clear of the posts, and of the edges of the parts, where it might be in doubt.
@@ -161,7 +169,7 @@ test "any press affects only the sign that it began on, and is a drag once it ha
   is_by_touch = each(false, true)
   tab = open_on_phone()
   var rng = random.new(if is_by_touch { 1 } else { 2 }), seen = Set<Text>()
-  for at in [vec2(66, 34), vec2(70, 36), vec2(73, 33)] { tap(tab, at) }
+  for at in [vec2(66, 34), vec2(70, 36), vec2(73, 38)] { tap(tab, at) }
   for foot in [middle, east] { tap(tab, foot) }
   var before = measured_places(tab)
   for _ in 0..40 {
@@ -172,7 +180,7 @@ test "any press affects only the sign that it began on, and is a drag once it ha
       before = measured_places(tab)
     }
 
-    parts = parts_of(before)
+    parts = parts_of(tab, before)
     start = draw_start(edit rng, before, parts)
 
     // In pixels. A press may stray and come back.

@@ -3,7 +3,7 @@ import shading { vec2 }
 import ../rules/palace { can_stand_sign, most_signs }
 
 // The signs are crowded into one corner of the court, so that their boards overlap in every order.
-test "a tap on a board finds the sign whose board shows there" (seed: Int) {
+test "a tap on a board or a post finds the sign that shows there" (seed: Int) {
   var palace = Palace(1), rng = random.new(seed)
   while palace.signs.size < most_signs {
     (x, y) = rng.float32_pair()
@@ -12,8 +12,17 @@ test "a tap on a board finds the sign whose board shows there" (seed: Int) {
   }
 
   stage = Stage { pixel: 0.1, seconds: 0, thread_brightness: 0 }
-  boards = raised_marks(palace, Cursor { tool: :look, at: none }, stage)
-    .filter(mark => mark.shape == :box and mark.half_size.x > 4)
+  drawn = raised_marks(palace, Cursor { tool: :look, at: none }, stage)
+  boards = drawn.filter(mark => mark.shape == :box and mark.half_size.x > 4)
+  posts = drawn.filter(mark => mark.shape == :box and mark.half_size == vec2(0.12, 1))
+  expect posts.size == most_signs
+  for post in posts {
+    at = post.at + vec2(0, rng.float32_pair().0 * 0.6)
+    if boards.any(mark => plan.outside_box(at, mark.at, mark.half_size) < 0) { continue }
+    shown = posts.last_where(mark => plan.outside_box(at, mark.at, mark.half_size) < 0)
+    found = signposts.find(palace.places(), at) else panic("a tap on a post found no sign")
+    expect palace.signs[found].at - vec2(0, 1) == shown?.at
+  }
 
   for _ in 0..200 {
     (x, y) = rng.float32_pair()
