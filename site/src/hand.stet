@@ -1,8 +1,9 @@
 // Turns the pointer and the keys into strokes of the chosen tool, and into moves of the lens.
 import shading { Vec2, vec2 }
 import extra/gestures { Motion, Pointers }
+import ./labels
 import ./lens { Lens }
-import ./picture/signposts
+import ./picture/signposts { Post, WordSizes }
 import ./rules/palace { can_stand_sign }
 import ./rules/plan
 import ./rules/signs { Sign }
@@ -23,9 +24,6 @@ var held_at: (F64, F64)? = none
 // A second finger or another button moves the lens, whatever the tool, until all are let go.
 var is_panning = false
 
-// All that the hand needs to know of a sign.
-data Post { id: Int, at: Vec2 }
-
 // The palace only hears of strokes at the next frame. The hand can't wait for that to know what's
 // under it, so it keeps track of the signs.
 var posts: List<Post> = []
@@ -41,6 +39,7 @@ data Press {
   tool: Tool,
   start: PointerEvent,
   from: Vec2,
+  words: WordSizes,
   post: Post?,
   drag_end: (F64, F64)? = none,
   is_canceled: Bool = false,
@@ -151,7 +150,8 @@ pub fn press(event: PointerEvent) {
   @pressed = if @is_panning or @tool.draws() {
     none
   } else {
-    Press { tool: @tool, start: event, from, post: post_at(from) }
+    words = measure_words()
+    Press { tool: @tool, start: event, from, words, post: signposts.post_at(@posts, words, from) }
   }
 }
 
@@ -180,7 +180,7 @@ pub fn lift(event: PointerEvent) {
     some(held) => if is_tap or held.grip() is not none {
       // A tap on a sign stays on that sign, wherever it's let go.
       to = if held.post is none { @viewpoint.place_at(event.x, event.y) } else { held.from }
-      @strokes.push(Stroke { tool: held.tool, from: held.from, to })
+      @strokes.push(Stroke { tool: held.tool, from: held.from, to, words: held.words })
     }
   }
 
@@ -189,7 +189,8 @@ pub fn lift(event: PointerEvent) {
 
 fn dab(x: F64, y: F64) {
   at = @viewpoint.place_at(x, y)
-  @strokes.push(Stroke { tool: @tool, from: at, to: at })
+  words = if @tool.draws() { WordSizes() } else { measure_words() }
+  @strokes.push(Stroke { tool: @tool, from: at, to: at, words })
 }
 
 pub fn cancel(event: PointerEvent) {
@@ -211,17 +212,24 @@ pub fn take_strokes() -> List<Stroke> {
 
 // Call this once the palace has had every stroke.
 pub fn see_signs(signs: [Sign]) {
-  @posts = signs.map(sign => Post { id: sign.id, at: sign.at })
+  @posts = signposts.posts_of(signs)
   if @pressed?.post is some(post) and not @posts.has(post) { cancel_drag() }
 }
 
-fn post_at(at: Vec2) -> Post? { @posts[try signposts.find(@posts.map(post => post.at), at)] }
+fn measure_words() -> WordSizes { labels.measure(@posts, @viewpoint) }
+
+// Whether a tap of the Sign tool would be on a sign. One that has begun goes by where it began.
+pub fn is_on_sign() -> Bool {
+  if @tool != :sign { return false }
+  if @pressed is some(held) { return held.post is not none }
+  place() is some(at) and signposts.post_at(@posts, measure_words(), at) is not none
+}
 
 // The cross keeps its sign, or it would swap it for any other that it passed behind.
 fn post_to_tow(at: Vec2) -> Post? {
-  in_front = try post_at(at)
-  @posts.first_where(post => post.id == @in_tow and signposts.find([post.at], at) is not none)
-    else in_front
+  words = measure_words()
+  signposts.post_at(@posts.filter(post => post.id == @in_tow), words, at)
+    else signposts.post_at(@posts, words, at)
 }
 
 // Where the sign would stand if it were let go now. The drag is measured in pixels and rounded by

@@ -1,7 +1,8 @@
 // The words that are laid over the picture: each wing's name, and what each sign says.
+import page
 import shading { Vec2, vec2 }
 import ./lens { Lens }
-import ./picture/signposts
+import ./picture/signposts { Post, WordSizes }
 import ./rules/counters
 import ./rules/palace { Palace, ticks_per_second }
 import ./rules/plan
@@ -9,7 +10,8 @@ import ./rules/signs { Sign }
 
 pub type Kind = wing | sign
 
-pub data Label { kind: Kind, at: Vec2, title: Text, detail: Text }
+// A sign's label has that sign's id.
+pub data Label { kind: Kind, at: Vec2, title: Text, detail: Text, sign: Int? = none }
 
 pub fn in_palace(palace: Palace) -> List<Label> {
   var labels = List<Label>()
@@ -33,15 +35,15 @@ fn nameplate(wing: counters.Wing) -> Vec2 {
 }
 
 fn of_sign(sign: Sign, now: Int) -> Label {
-  at = signposts.board_center(sign.at) - vec2(0, signposts.board_half_size.y + 0.25)
+  at = signposts.words_base(sign.at)
   named = sign.board.named
   counted_at = sign.board.counted_at[counters.wing_of(named)]
   if sign.board.is_complete() and counted_at is some(tick) {
     detail = describe_line(sign.board.lengths[named], now - tick)
-    return Label { kind: :sign, at, title: counters.counter_name(named), detail }
+    return Label { kind: :sign, at, title: counters.counter_name(named), detail, sign: sign.id }
   }
 
-  Label { kind: :sign, at, title: "No news yet", detail: "doves are coming" }
+  Label { kind: :sign, at, title: "No news yet", detail: "doves are coming", sign: sign.id }
 }
 
 pub fn describe_line(length: Int, ticks_ago: Int) -> Text {
@@ -56,9 +58,25 @@ pub view Labels(labels: [Label], lens: Lens) {
   <div class="labels" style.font-size="{lens.tile_pixels().clamp(7.0, 16.0)}px">
     for index, label in labels key index {
       (x, y) = lens.pixel_of(label.at)
-      <p class="label-{label.kind.name}" style.left="{x}px" style.top="{y}px">
+      <p
+        class="label-{label.kind.name}"
+        data-sign={label.sign}
+        style.left="{x}px"
+        style.top="{y}px"
+      >
         <b>{label.title}</b> " " <span>{label.detail}</span>
       </p>
     }
   </div>
+}
+
+// The words of these signs, as they're showing now.
+pub fn measure(posts: [Post], lens: Lens) -> WordSizes {
+  var sizes = WordSizes()
+  for post in posts {
+    box = page.rect(".labels [data-sign='{post.id}']") else continue
+    sizes[post.id] = vec2(F32(box.width), F32(box.height)) / F32(lens.tile_pixels())
+  }
+
+  sizes
 }

@@ -55,7 +55,7 @@ pub fn places(tab: BrowserTab) -> List<Vec2> {
   measured_places(tab).map(at => (at * 10).map(F32.round) / 10)
 }
 
-fn draw_a_frame(tab: BrowserTab) {
+pub fn draw_a_frame(tab: BrowserTab) {
   tab.set_frame_rate(60)
   wait(100ms)
   redraw(tab)
@@ -362,10 +362,10 @@ test "Shift with an arrow moves a sign and the cross together, and a refusal sto
 
   // Off a sign, or with another tool, the cross goes alone.
   tab.press("1")
-  press_times(tab, "shift+up", 2)
+  press_times(tab, "shift+up", 4)
   tab.press("4")
   tab.press("shift+left")
-  expect places(tab) == [west, vec2(52, 40.5), east] and is_cross_at(tab, vec2(51, 35))
+  expect places(tab) == [west, vec2(52, 40.5), east] and is_cross_at(tab, vec2(51, 33))
 }
 
 test "the cross keeps its sign as that passes behind another, until it moves alone" {

@@ -2,11 +2,12 @@
 import math { tau }
 import random { Rng }
 import shading { Vec2, direction, vec2 }
-import test_tabs { BrowserTab, css, wait }
+import test_tabs { BrowserTab, TestColor, css, wait }
 import ./hand { press_times }
-import ./looking { canvas, pixel_of, point_at, press_along, slide, tap }
+import ./looking { canvas, color_at, pixel_of, point_at, press_along, slide, tap }
 import ./moving {
-  east, measured_places, middle, open_by_keyboard, open_on_phone, open_with_sign_tool, places, west,
+  draw_a_frame, east, measured_places, middle, open_by_keyboard, open_on_phone, open_with_sign_tool,
+  places, west,
 }
 import ./rules/plan { outside_box }
 
@@ -113,6 +114,22 @@ test "the cross takes hold of a sign by its words, and takes it down by them" {
   expect places(tab) == [west, vec2(55, 51.5), east]
   tab.press("enter")
   expect places(tab) == [west, east]
+}
+
+test "the pointer only has the outline of a new sign where a tap would put one up" {
+  set_time_limit(5m)
+  tab = open_with_sign_tool()
+  tab.click("Read the carpets")
+  var colors = List<TestColor>()
+
+  // The outline's board covers this spot from either of the first two places, but not the third.
+  for at in [vec2(52, 45), vec2(56.5, 45), vec2(76, 52)] {
+    point_at(tab, at)
+    draw_a_frame(tab)
+    colors.push(color_at(tab, vec2(54, 41.9)))
+  }
+
+  expect colors[0] == colors[2] and colors[1].r > colors[2].r + 20
 }
 
 // ## Any press

@@ -1,7 +1,7 @@
 // The tools that a person can pick up, and what each does to the palace.
 import icons
 import shading { Vec2 }
-import ./picture/signposts
+import ./picture/signposts { WordSizes }
 import ./rules/habits { Habit }
 import ./rules/palace { Palace, Refusal, most_signs }
 
@@ -38,12 +38,12 @@ pub table icon(tool: Tool) -> icons.Drawing {
 
 // A stroke that `carries` a sign has its id, and ends where that sign is to stand. Any other stroke
 // of the Sign tool is a tap, which takes down the sign that it began on, or else puts one up where
-// it ends.
-pub data Stroke { tool: Tool, from: Vec2, to: Vec2, carries: Int? = none }
+// it ends. A tap has the signs' `words` as they were when it began.
+pub data Stroke { tool: Tool, from: Vec2, to: Vec2, carries: Int? = none, words: WordSizes = Map() }
 
 // The id of the sign that the stroke began on.
 fn Stroke.sign_in(self, palace: Palace) -> Int? {
-  @carries else palace.signs[try signposts.find(palace.places(), @from)].id
+  @carries else signposts.post_at(signposts.posts_of(palace.signs), @words, @from)?.id
 }
 
 pub fn Stroke.apply(self, edit palace: Palace) {

@@ -1,7 +1,7 @@
 // The one sign or visitor that a person is watching, and its story so far.
 import shading { Vec2, vec2 }
 import ./labels { describe_line }
-import ./picture/signposts
+import ./picture/signposts { WordSizes }
 import ./rules/counters { Counter, counter_name }
 import ./rules/habits { Reading }
 import ./rules/palace { Departure, Palace, ticks_per_second }
@@ -17,8 +17,10 @@ pub const middle_sign = Subject.sign(1)
 // How far from a visitor a tap may be, in tiles.
 const reach: F32 = 2
 
-pub fn subject_at(palace: Palace, at: Vec2) -> Subject? {
-  if signposts.find(palace.places(), at) is some(index) { return :sign(palace.signs[index].id) }
+pub fn subject_at(palace: Palace, at: Vec2, words: WordSizes = Map()) -> Subject? {
+  if signposts.post_at(signposts.posts_of(palace.signs), words, at) is some(post) {
+    return :sign(post.id)
+  }
 
   feet = at + vec2(0, 0.4)
   nearest = try palace.crowd.everyone().min_by(visitor => (visitor.body.at - feet).length())

@@ -17,10 +17,10 @@ import ./stage { color_of, gold, ink, lamplight }
 const warning = srgb(0xff3030)
 
 // `at` is none while the pointer isn't over the picture. `outline` is where a sign that's being
-// dragged would stand.
-pub data Cursor { tool: Tool, at: Vec2?, outline: Vec2? = none }
+// dragged would stand. `is_on_sign` is whether a tap of the Sign tool would take one down.
+pub data Cursor { tool: Tool, at: Vec2?, outline: Vec2? = none, is_on_sign: Bool = false }
 
-pub fn add_cursor(edit all: List<Mark>, cursor: Cursor, palace: Palace) {
+pub fn add_cursor(edit all: List<Mark>, cursor: Cursor) {
   if cursor.outline is some(foot) {
     color = if can_stand_sign(foot) { white } else { warning }
     all.push(marks.round(:ring, foot, reading_distance, color, 0.4))
@@ -35,7 +35,7 @@ pub fn add_cursor(edit all: List<Mark>, cursor: Cursor, palace: Palace) {
 
   if cursor.tool is :path | :lift { all.push(marks.round(:ring, at, path_radius, white, 0.8)) }
   foot = plan.nearest_eighth(at)
-  if cursor.tool == :sign and signposts.find(palace.places(), at) is none and can_stand_sign(foot) {
+  if cursor.tool == :sign and not cursor.is_on_sign and can_stand_sign(foot) {
     all.push(marks.round(:ring, foot, reading_distance, lamplight, 0.7))
     all.push(marks.box(signposts.board_center(foot), signposts.board_half_size, gold, 0.25))
   }

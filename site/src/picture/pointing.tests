@@ -35,7 +35,7 @@ test "a sign is put up just where its outline showed, within an eighth of the po
     (x, y) = rng.float32_pair()
     at = vec2(18.8 + x * x * 2, 20 + y * 30)
     var drawn = List<Mark>(), tapped = copy palace
-    add_cursor(edit drawn, Cursor { tool: :sign, at }, palace)
+    add_cursor(edit drawn, Cursor { tool: :sign, at })
     tapped.place_sign(at) catch _ {}
     expect tapped.places()[3..] == drawn.filter(mark => mark.shape == :ring).map(mark => mark.at)
     expect tapped.places()[3..].all(foot => (foot - at).length() < 0.125)

@@ -102,7 +102,7 @@ fn raised_marks(palace: Palace, cursor: Cursor, stage: Stage) -> List<Mark> {
   }
 
   pointing.add_gates(edit all, palace, stage.seconds)
-  pointing.add_cursor(edit all, cursor, palace)
+  pointing.add_cursor(edit all, cursor)
   all
 }
 

@@ -20,8 +20,9 @@ test "a tap on a board or a post finds the sign that shows there" (seed: Int) {
     at = post.at + vec2(0, rng.float32_pair().0 * 0.6)
     if boards.any(mark => plan.outside_box(at, mark.at, mark.half_size) < 0) { continue }
     shown = posts.last_where(mark => plan.outside_box(at, mark.at, mark.half_size) < 0)
-    found = signposts.find(palace.places(), at) else panic("a tap on a post found no sign")
-    expect palace.signs[found].at - vec2(0, 1) == shown?.at
+    found = signposts.post_at(signposts.posts_of(palace.signs), Map(), at)
+      else panic("a tap on a post found no sign")
+    expect found.at - vec2(0, 1) == shown?.at
   }
 
   for _ in 0..200 {
@@ -29,7 +30,8 @@ test "a tap on a board or a post finds the sign that shows there" (seed: Int) {
     at = vec2(19 + x * 20, 20 + y * 9)
     shown =
       boards.last_where(mark => plan.outside_box(at, mark.at, mark.half_size) < 0) else continue
-    found = signposts.find(palace.places(), at) else panic("a tap on a board found no sign")
-    expect signposts.board_center(palace.signs[found].at) == shown.at
+    found = signposts.post_at(signposts.posts_of(palace.signs), Map(), at)
+      else panic("a tap on a board found no sign")
+    expect signposts.board_center(found.at) == shown.at
   }
 }
