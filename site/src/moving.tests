@@ -322,7 +322,9 @@ test "zoomed in, a drag moves a sign if it begins on one with the Sign tool, or 
   point_at(tab, vec2(52, 47))
   for _ in 0..3 { tab.press_in(css(canvas), "+") }
   expect drag_north(tab, -200.0) == [60.0, 60.0, 60.0, 60.0]
-  expect drag_north(tab, 15.0) == [0.0, 0.0, 60.0, 0.0]
+
+  // An eighth of a tile is 8.9 pixels here, and the nearest whole number of them is seven.
+  expect drag_north(tab, 15.0) == [0.0, 0.0, 62.0, 0.0]
   tab.click("Look")
   expect drag_north(tab, 15.0) == [60.0, 60.0, 60.0, 60.0]
 }
