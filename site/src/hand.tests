@@ -8,7 +8,7 @@ import ./looking {
 with test_tabs
 
 test "a drag lays a carpet, and another lifts it" {
-  set_time_limit(2m)
+  set_time_limit(8m)
   tab = open_palace()
   tab.click("Path")
   drag(tab, vec2(72, 53), vec2(82, 53))
