@@ -4,6 +4,9 @@ import ./looking {
   color_at, drag, habit_of, is_carpet, is_marble, is_water, open_palace, pixel_of, point_at, redraw,
   tap,
 }
+import ./moving { draw_a_frame }
+import ./rules/habits { Habit }
+import ./trials { open_paused, rows, run_trial }
 
 with test_tabs
 
@@ -35,6 +38,22 @@ test "a brush changes a gate's lanterns, and the coats that it passes over" {
   expect lanterns.filter_map(at => habit_of(color_at(tab, at))) == [:compare, :compare, :follow]
   coats = stream.filter_map(at => habit_of(color_at(tab, at)))
   expect coats.has(:compare) and not coats.has(:trust)
+}
+
+test "a click teaches each gate whose lantern is under the ring, and no other" {
+  set_time_limit(8m)
+  tab = open_paused(arrivals: 1)
+  lanterns = [vec2(41.5, 58.4), vec2(48.5, 58.4), vec2(55.5, 58.4), vec2(62.5, 58.4)]
+  for (at, middle) in [(vec2(52, 51), Habit.trust), (vec2(57, 57.5), Habit.compare)] {
+    tap(tab, at)
+    point_at(tab, vec2(30, 30))
+    draw_a_frame(tab)
+    expect lanterns.filter_map(spot => habit_of(color_at(tab, spot)))
+      == [:compare, middle, middle, :follow]
+  }
+
+  _ = run_trial(tab)
+  expect rows(tab)[0][2] == "West compare Middle compare East follow"
 }
 
 test "a held brush works under the pointer that's down, and never under another" {

@@ -24,3 +24,10 @@ test "a brush on a gate's lantern teaches that gate" {
   Stroke { tool: :compare, from: lantern, to: lantern }.apply(edit palace)
   expect palace.lessons == [:compare, :compare, :follow]
 }
+
+test "a ring that covers some of a lantern on each side teaches both gates" {
+  var palace = Palace(1)
+  between = vec2(59, 57.5)
+  Stroke { tool: :compare, from: between, to: between }.apply(edit palace)
+  expect palace.lessons == [:compare, :compare, :compare]
+}
