@@ -41,3 +41,37 @@ test "a sign is put up just where its outline showed, within an eighth of the po
     expect tapped.places()[3..].all(foot => (foot - at).length() < 0.125)
   }
 }
+
+// This goes by the ring and the lanterns as they're drawn, and slides the ring along in small
+// steps.
+test "a stroke teaches just the gates that its ring covers some of" (seed: Int) {
+  var rng = random.new(seed), drawn = List<Mark>()
+  palace = Palace(1)
+  add_gates(edit drawn, palace, 0)
+  add_cursor(edit drawn, Cursor { tool: :follow, at: vec2(0, 0) })
+  ring = drawn.first_where(mark => mark.shape == :ring) else panic("a brush has a ring")
+  discs = drawn.filter(mark => mark.shape == :disc)
+
+  // A click, a short stroke, and one that may pass right through a gate.
+  for longest in [0, 4, 30] {
+    ((x, y), (turn, length)) = (rng.float32_pair(), rng.float32_pair())
+    from = vec2(27 + x * 50, 49 + y * 17)
+    to = from + direction(turn * tau) * length * F32(longest)
+    var brushed = copy palace
+    brushed.teach_everyone(:trust)
+    brushed.teach(:follow, from, to)
+    for gate, lesson in brushed.lessons {
+      lanterns = discs.filter(disc => (disc.at - plan.porch(gate)).length() < 7)
+      var gap: F32 = 100
+      for step in 0..=longest * 20 {
+        at = from.mix(to, F32(step) / F32(max(longest * 20, 1)))
+        gap = min(gap, plan.outside_box(at, plan.porch(gate), plan.porch_half_size))
+        for disc in lanterns { gap = min(gap, (at - disc.at).length() - disc.half_size.x) }
+      }
+
+      if (gap - ring.half_size.x).abs() > 0.01 {
+        expect (lesson == :follow) == (gap < ring.half_size.x)
+      }
+    }
+  }
+}
