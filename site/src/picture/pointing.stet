@@ -41,13 +41,12 @@ pub fn add_cursor(edit all: List<Mark>, cursor: Cursor) {
   }
 }
 
-// A gate has a lantern on each side, in the color of its habit.
+// A gate's lanterns are in the color of its habit.
 pub fn add_gates(edit all: List<Mark>, palace: Palace, seconds: F32) {
   for gate, habit in palace.lessons {
-    for side in [-1, 1] {
-      at = plan.porch(gate) + vec2(F32(side) * (plan.porch_half_size.x + 0.5), 0.9)
+    for at in plan.lanterns(gate) {
       flicker = 0.45 + sin(seconds * 5 + at.x) * 0.05
-      all.push(marks.round(:disc, at, 0.95, ink))
+      all.push(marks.round(:disc, at, plan.lantern_radius, ink))
       all.push(marks.round(:disc, at, 0.85, gold * 0.6))
       all.push(marks.round(:disc, at, 0.62, color_of(habit)))
       all.push(marks.round(:halo, at, 3.4, color_of(habit), flicker))

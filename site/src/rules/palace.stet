@@ -328,9 +328,23 @@ pub fn Palace.teach(edit self, habit: Habit, from: Vec2, to: Vec2) {
 
   @crowd.teach(habit, at => distance_to_stroke(at, from, to) < brush_radius)
   for gate, edit lesson in @lessons {
-    if distance_to_stroke(plan.porch(gate), from, to) < plan.gate_radius { lesson = habit }
+    if is_gate_brushed(gate, from, to) { lesson = habit }
   }
 }
+
+// Whether the brush, anywhere along a stroke, covers some of a gate's porch or of either lantern.
+// It's wider than the porch, so if it reaches that only between the stroke's ends, it covers a
+// corner too.
+fn is_gate_brushed(gate: Gate, from: Vec2, to: Vec2) -> Bool {
+  (porch, half_size) = (plan.porch(gate), plan.porch_half_size)
+  corners = [vec2(-1, -1), vec2(1, -1), vec2(-1, 1), vec2(1, 1)].map(way => porch + way * half_size)
+  [from, to].any(end => plan.outside_box(end, porch, half_size) < brush_radius)
+    or corners.any(at => distance_to_stroke(at, from, to) < brush_radius)
+    or plan.lanterns(gate)
+      .any(at => distance_to_stroke(at, from, to) < brush_radius + plan.lantern_radius)
+}
+
+expect brush_radius > max(plan.porch_half_size.x, plan.porch_half_size.y)
 
 pub fn Palace.teach_everyone(edit self, habit: Habit) {
   claim @crowd.has_only_learned(habit, old @crowd)

@@ -332,7 +332,7 @@ test "when a brush empties the front of a line, the next visitor walks up before
 
 test "a stroke teaches each gate that it passes over, and no other" {
   var palace = Palace(7)
-  palace.teach(:follow, plan.porch(0) - vec2(9, 0), plan.porch(0) + vec2(9, 0))
+  palace.teach(:follow, plan.porch(0) - vec2(9, 0), plan.porch(0) + vec2(6, 0))
   expect palace.lessons == [:follow, :trust, :follow]
   palace.teach_everyone(:compare)
   expect palace.lessons == [:compare, :compare, :compare]

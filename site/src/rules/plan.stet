@@ -98,12 +98,15 @@ pub type Gate = Int where 0 <= it < gate_count
 
 pub const gate_spacing: F32 = 14
 pub const porch_half_size = vec2(3, 1.5)
-
-// A gate's porch and its lanterns are all within this distance of the porch's middle.
-pub const gate_radius: F32 = 4.6
+pub const lantern_radius: F32 = 0.95
 
 // The middle of the porch where a gate's visitors appear.
 pub fn porch(gate: Gate) -> Vec2 { vec2(court_center.x + F32(gate - 1) * gate_spacing, 57.5) }
+
+// A gate has a lantern on each side.
+pub fn lanterns(gate: Gate) -> List<Vec2> {
+  [-1, 1].map(side => porch(gate) + vec2(F32(side) * (porch_half_size.x + 0.5), 0.9))
+}
 
 // How far a place is outside a rectangle, which is negative inside it.
 pub fn outside_box(at: Vec2, center: Vec2, half_size: Vec2) -> F32 {
