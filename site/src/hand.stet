@@ -170,6 +170,9 @@ pub fn move(event: PointerEvent) {
 }
 
 pub fn lift(event: PointerEvent) {
+  // This pointer went down somewhere else, or as the second half of a double click.
+  if @pressed is some(held) and held.start.id != event.id { return }
+
   is_tap = @pointers.lift(event) and not @is_panning
   if edit @pressed is some(held) { held.follow(event) }
   match @pressed.take() {

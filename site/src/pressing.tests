@@ -72,6 +72,20 @@ test "a tap does nothing if a key changes the signs or the tool while it's held"
   expect places(tab) == [vec2(38, 50.5), middle, added]
 }
 
+test "a press isn't ended by another pointer that's let go over the palace" {
+  set_time_limit(5m)
+  tab = open_with_sign_tool()
+  tab.point_at(css(".hint"), 5.0, 5.0)
+  tab.pointer_down()
+  (x, y) = pixel_of(tab, middle)
+  tab.finger_down(css(canvas), x, y)
+  point_at(tab, vec2(30, 30))
+  tab.pointer_up()
+  expect places(tab) == [west, middle, east]
+  tab.finger_up()
+  expect places(tab) == [west, east]
+}
+
 // ## A sign's words
 
 // The middle of a sign's words, in the canvas's pixels.
