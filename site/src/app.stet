@@ -113,7 +113,13 @@ fn pass_input(edit world: World) {
 }
 
 fn sight() -> Sight {
-  cursor = Cursor { tool: hand.tool, at: hand.place(), outline: hand.outline(), is_on_sign: hand.is_on_sign() }
+  cursor = Cursor {
+    tool: hand.tool,
+    at: hand.place(),
+    outline: hand.outline(),
+    is_on_sign: hand.is_on_sign(),
+  }
+
   Sight { camera: hand.viewpoint.camera(), cursor, hides_crowd: controls.hides_crowd }
 }
 

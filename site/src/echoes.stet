@@ -19,31 +19,25 @@ var is_echo = false
 
 // These capture, so they hear each event before the picture and the controls do.
 pub fn listen(page: HTMLElement) {
-  page.on_pointerdown(
-    event => {
-      slack = if event.pointer_type == "mouse" { mouse_slack } else { finger_slack }
-      @is_echo = @latest is some(click)
-        and event.time_stamp - click.time < longest_gap_ms
-        and (event.client_x - click.x).hypot(event.client_y - click.y) <= slack
-      drop_echo(event)
-    },
-    capture: true,
-  )
+  page.on_pointerdown(event => {
+    slack = if event.pointer_type == "mouse" { mouse_slack } else { finger_slack }
+    @is_echo = @latest is some(click)
+      and event.time_stamp - click.time < longest_gap_ms
+      and (event.client_x - click.x).hypot(event.client_y - click.y) <= slack
+    drop_echo(event)
+  }, capture: true)
 
   // A slider goes by these.
   page.on_mousedown(event => drop_echo(event), capture: true)
   page.on_touchstart(event => drop_echo(event), capture: true, passive: false)
 
-  page.on_click(
-    event => {
-      if event.detail == 0 { return }  // A key made this one.
-      drop_echo(event)
-      if not event.default_prevented and event.target_element?.closest("dialog") is some(dialog) {
-        @latest = Click { dialog, x: event.client_x, y: event.client_y, time: event.time_stamp }
-      }
-    },
-    capture: true,
-  )
+  page.on_click(event => {
+    if event.detail == 0 { return }  // A key made this one.
+    drop_echo(event)
+    if not event.default_prevented and event.target_element?.closest("dialog") is some(dialog) {
+      @latest = Click { dialog, x: event.client_x, y: event.client_y, time: event.time_stamp }
+    }
+  }, capture: true)
 }
 
 // While its dialog is still open, an echo is an ordinary press.

@@ -47,7 +47,8 @@ pub fn World.advance(edit self, seconds: F64, pace: F64) {
 
 fn World.apply(edit self, stroke: Stroke) {
   stroke.apply(edit @palace)
-  if stroke.tool == :look and watching.subject_at(@palace, stroke.to, words: stroke.words) is some(seen) {
+  if stroke.tool == :look
+      and watching.subject_at(@palace, stroke.to, words: stroke.words) is some(seen) {
     @subject = seen
   }
 

@@ -15,8 +15,8 @@ pub fn tile_at(at: Vec2) -> Int {
 
 pub fn center_of(tile: Int) -> Vec2 { vec2(F32(tile % width) + 0.5, F32(tile / width) + 0.5) }
 
-// Signs stand on whole eighths of a tile, which add up with no rounding. A half goes away from zero,
-// so opposite offsets stay opposite.
+// Signs stand on whole eighths of a tile, which add up with no rounding. A half goes away from
+// zero, so opposite offsets stay opposite.
 pub fn nearest_eighth(at: Vec2) -> Vec2 {
   claim is_on_eighths(result)
   claim if 0 <= at.x <= width and 0 <= at.y <= height {
