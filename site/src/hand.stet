@@ -32,9 +32,9 @@ var posts: List<Post> = []
 // `Pointers` allows a finger more, which on a phone is nearly three tiles.
 const shortest_drag = 4.0
 
-// A press of the Look or the Sign tool. It began with the event `start`, at the place `from`,
-// and on `post` if there was a sign there. `drag_end` is its pixel now, once it has gone far enough
-// for a drag. One that's canceled lasts until it's let go, so that the rest of it does nothing.
+// A press of the Look or the Sign tool. It began with the event `start`, at the place `from`, and
+// on `post` if there was a sign there. `drag_end` is its pixel now, once it has gone far enough for
+// a drag. One that's canceled lasts until it's let go, so that the rest of it does nothing.
 data Press {
   tool: Tool,
   start: PointerEvent,

@@ -55,6 +55,15 @@ pub fn Stroke.apply(self, edit palace: Palace) {
     earlier.id == pressed or any sign in palace.signs { identical(sign, earlier) }
   }
 
+  // Unless it's refused, a tap takes down the sign that it began on, or else adds one.
+  claim if succeeds and @tool == :sign and @carries is none {
+    if pressed is some(id) {
+      every sign in palace.signs { sign.id != id }
+    } else {
+      palace.signs.size == (old palace).signs.size + 1
+    }
+  }
+
   match @tool {
     :look => {}
     :path => palace.lay_carpet(@from, @to)
