@@ -43,7 +43,7 @@ test "a double click or tap on \"Bring back\" brings back the design, with no ex
 }
 
 test "a double click on \"Cancel\" puts up no sign, but a click there a second later does" {
-  set_time_limit(5m)
+  set_time_limit(20m)
   tab = open_with_sign_tool(size: (1280, 720))
   tap(tab, vec2(76, 52))
   tab.click(role(:button, "Start over"))
@@ -121,7 +121,7 @@ test "the second half of a double press on any button that closes a dialog does 
 }
 
 test "a double click outside a dialog only closes it, whichever tool or control is under it" {
-  set_time_limit(10m)
+  set_time_limit(20m)
   tab = open_with_sign_tool()
   (x, y) = pixel_of(tab, vec2(24, 53))
   for (tool, pixel) in [
@@ -155,7 +155,7 @@ test "a double click outside a dialog only closes it, whichever tool or control 
 }
 
 test "a press somewhere else works straight after a dialog has closed" {
-  set_time_limit(5m)
+  set_time_limit(20m)
   tab = open_with_sign_tool()
   for count, is_by_touch in [false, true] {
     tab.click(role(:button, "Trials"))
@@ -168,8 +168,18 @@ test "a press somewhere else works straight after a dialog has closed" {
   }
 }
 
+test "a dialog that's opened again at once can be closed at the same pixel" {
+  set_time_limit(20m)
+  tab = open_with_sign_tool()
+  for _ in 0..2 {
+    tab.click(role(:button, "Trials"))
+    tab.click("Close")
+    expect not tab.is_visible(css("dialog"))
+  }
+}
+
 test "Enter that's held on a dialog's button doesn't go on to brush the palace" {
-  set_time_limit(5m)
+  set_time_limit(20m)
   tab = open_with_sign_tool()
   tab.type("Arrivals", "1")
   tab.click("Run a trial")

@@ -3,15 +3,15 @@
 import browser
 
 // A system usually allows half a second for a double click.
-const longest_gap_ms = 750.0
+const longest_gap = 750ms
 
 // How many pixels the two halves may be apart.
 const mouse_slack = 10.0
 const finger_slack = 30.0
 
-data Click { dialog: Element, x: F64, y: F64, time: F64 }
+data Click { dialog: Element, x: F64, y: F64, time: MonotonicTime }
 
-// The latest click or tap in a dialog, or on the backdrop round one.
+// The latest click or tap in a dialog, or on the backdrop round one, until there's a press elsewhere.
 var latest: Click? = none
 
 // Whether the latest press came soon after that, and near it.
@@ -22,8 +22,9 @@ pub fn listen(page: HTMLElement) {
   page.on_pointerdown(event => {
     slack = if event.pointer_type == "mouse" { mouse_slack } else { finger_slack }
     @is_echo = @latest is some(click)
-      and event.time_stamp - click.time < longest_gap_ms
+      and Clock.monotonic() - click.time < longest_gap
       and (event.client_x - click.x).hypot(event.client_y - click.y) <= slack
+    if not @is_echo { @latest = none }
     drop_echo(event)
   }, capture: true)
 
@@ -35,7 +36,7 @@ pub fn listen(page: HTMLElement) {
     if event.detail == 0 { return }  // A key made this one.
     drop_echo(event)
     if not event.default_prevented and event.target_element?.closest("dialog") is some(dialog) {
-      @latest = Click { dialog, x: event.client_x, y: event.client_y, time: event.time_stamp }
+      @latest = Click { dialog, x: event.client_x, y: event.client_y, time: Clock.monotonic() }
     }
   }, capture: true)
 }

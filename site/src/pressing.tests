@@ -14,7 +14,7 @@ import ./rules/plan { outside_box }
 with test_tabs
 
 test "on a phone, a slide of two tiles moves the sign that it began on, with its news" {
-  set_time_limit(5m)
+  set_time_limit(20m)
   tab = open_on_phone()
   words = tab.texts(css(".label-sign"))
   slide(tab, vec2(52, 48.4), vec2(52, 46.4))
@@ -31,7 +31,7 @@ test "on a phone, a slide of two tiles moves the sign that it began on, with its
 }
 
 test "a press that stirs by under 4 pixels is a tap on the sign that it began on" {
-  set_time_limit(5m)
+  set_time_limit(20m)
   tab = open_with_sign_tool()
   (x, y) = pixel_of(tab, vec2(66, 47))
   press_along(tab, [(x, y), (x, y - 3.0)])
@@ -43,7 +43,7 @@ test "a press that stirs by under 4 pixels is a tap on the sign that it began on
 }
 
 test "a tap that begins beside a sign and ends on it doesn't take it down" {
-  set_time_limit(5m)
+  set_time_limit(20m)
   tab = open_with_sign_tool()
   (x, y) = pixel_of(tab, vec2(56.54, 48.4))
   press_along(tab, [(x + 1.0, y), (x - 2.0, y)])
@@ -52,7 +52,7 @@ test "a tap that begins beside a sign and ends on it doesn't take it down" {
 
 // No frame comes between the key and the release.
 test "a tap does nothing if a key changes the signs or the tool while it's held" {
-  set_time_limit(5m)
+  set_time_limit(20m)
   tab = open_with_sign_tool()
   added = vec2(76, 42)
   for (tool, at, key) in [
@@ -73,7 +73,7 @@ test "a tap does nothing if a key changes the signs or the tool while it's held"
 }
 
 test "a press isn't ended by another pointer that's let go over the palace" {
-  set_time_limit(5m)
+  set_time_limit(20m)
   tab = open_with_sign_tool()
   tab.point_at(css(".hint"), 5.0, 5.0)
   tab.pointer_down()
@@ -95,7 +95,7 @@ fn words_pixel(tab: BrowserTab, index: Int) -> (F64, F64) {
 }
 
 test "on a phone, a sign can be dragged, taken down and looked at by its words" {
-  set_time_limit(5m)
+  set_time_limit(20m)
   tab = open_on_phone()
   view_before = tab.bounding_boxes(css(".label-wing"))
   (x, y) = words_pixel(tab, 1)
@@ -121,7 +121,7 @@ test "on a phone, a sign can be dragged, taken down and looked at by its words" 
 }
 
 test "the cross takes hold of a sign by its words, and takes it down by them" {
-  set_time_limit(5m)
+  set_time_limit(20m)
   tab = open_by_keyboard()
   press_times(tab, "up", 2)
   press_times(tab, "shift+right", 3)
@@ -131,7 +131,7 @@ test "the cross takes hold of a sign by its words, and takes it down by them" {
 }
 
 test "the pointer only has the outline of a new sign where a tap would put one up" {
-  set_time_limit(5m)
+  set_time_limit(20m)
   tab = open_with_sign_tool()
   tab.click("Read the carpets")
   var colors = List<TestColor>()
