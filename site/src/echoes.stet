@@ -11,7 +11,8 @@ const finger_slack = 30.0
 
 data Click { dialog: Element, x: F64, y: F64, time: MonotonicTime }
 
-// The latest click or tap in a dialog, or on the backdrop round one, until there's a press elsewhere.
+// The latest click or tap in a dialog, or on the backdrop round one, until there's a press
+// elsewhere.
 var latest: Click? = none
 
 // Whether the latest press came soon after that, and near it.

@@ -147,6 +147,7 @@ pub fn Palace.of(design: Design, seed: Int) -> Palace {
     }
   }
 
+  prove signs[0].board.is_complete()
   Palace {
     settings: design.settings,
     now,
