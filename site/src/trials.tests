@@ -2,7 +2,7 @@ import shading { vec2 }
 import test_tabs { BrowserTab, becomes_true, css, role, wait }
 import ./looking { headcount, open_palace, point_at, tap }
 import ./rules/palace { Palace }
-import ./rules/trial { figures_for }
+import ./rules/samples { figures_for }
 
 with test_tabs
 

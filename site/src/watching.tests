@@ -1,9 +1,8 @@
 import test_tabs { css, wait }
 import ./looking { color_at, open_palace, redraw, tap }
-import ./rules/board { Bulletin }
 import ./rules/habits { Choice, Habit, Pair, Reason }
-import ./rules/palace { run_for }
 import ./rules/plan
+import ./rules/samples { run_for, sign_with_news }
 import ./rules/visitors { Body }
 import ./world { World }
 
@@ -22,21 +21,9 @@ expect reasoning(decided(:followed), 300) == "followed the person ahead to Pardo
 expect reasoning(decided(:beat(Reading { counter: 0, length: 8 })), 300)
   == "compared Pardons 3 (3) with Tolls 1 (8), and took the first."
 
-// Counter k's line is 50 - k long, and wing w was counted at tick 20 * w.
-pub fn sign_with_news(at: Vec2) -> Sign {
-  var sign = Sign(0, at)
-  for wing in 0..counters.wing_count {
-    lengths: List<Size> = List.filled_by(5, k => 50 - wing * 5 - k)
-    sign.send_dove(Bulletin { wing, lengths, counted_at: 20 * wing })
-  }
-
-  sign.fly_doves(1_000_000)
-  sign
-}
-
 test "a story gives the figures that the sign held, and their age" {
   at = vec2(52, 50)
-  var palace = Palace(1), sign = sign_with_news(at)
+  var palace = Palace(1), sign = sign_with_news(0, at, counter => 50 - counter)
   palace.settings.arrivals = 0
   run_for(edit palace, 10)
   truth = "Now it has 0 in line, and 0 on the way."

@@ -2,7 +2,7 @@ import shading { vec2 }
 import test_tabs { BrowserTab, css, role, wait }
 import ./looking { color_at, drag, headcount, is_carpet, is_marble, redraw, tap }
 import ./rules/palace { Settings }
-import ./rules/tally { figures_of_three_visitors }
+import ./rules/samples { figures_of_three_visitors }
 import ./trials { open_paused, run_trial, titles }
 
 const marble = vec2(78, 53)

@@ -1,14 +1,4 @@
-// A board that has heard from every wing. Each line is 9 long, apart from those that are listed.
-pub fn board_showing(exceptions: [(Counter, Size)]) -> Board {
-  var lengths: List<Size> = List.filled(counter_count, 9), board = Board()
-  for (counter, length) in exceptions { lengths[counter] = length }
-  for wing in 0..wing_count {
-    first = counters.first_in(wing)
-    board.post(Bulletin { wing, lengths: lengths[first..first + counters_per_wing], counted_at: 0 })
-  }
-
-  board
-}
+import ./samples { board_showing }
 
 test "a board is complete once it has heard from every wing" {
   var board = Board()

@@ -1,17 +1,10 @@
 import shading { vec2 }
-import ./board { Bulletin }
 import ./habits { Reason }
+import ./samples { bring_to_desks, sign_with_news }
 
 // A sign at x = 2 that gives every line as 9 long, apart from one that's empty.
-fn sign_naming(counter: Counter) -> Sign {
-  var sign = Sign(counter, vec2(2, 0))
-  for wing in 0..counters.wing_count {
-    lengths: List<Size> = List.filled_by(5, k => if wing * 5 + k == counter { 0 } else { 9 })
-    sign.send_dove(Bulletin { wing, lengths, counted_at: 0 })
-  }
-
-  sign.fly_doves(1_000_000)
-  sign
+fn sign_naming(empty: Counter) -> Sign {
+  sign_with_news(empty, vec2(2, 0), counter => if counter == empty { 0 } else { 9 })
 }
 
 fn body_at(x: F32) -> Body { Body { at: vec2(x, 0), was_at: vec2(x, 0) } }
@@ -26,11 +19,6 @@ fn line_of(length: Int, counter: Counter) -> Crowd {
   }
 
   crowd
-}
-
-// Stands everyone who's in line at their desk, so that they can be served without a tick.
-pub fn bring_to_desks(edit crowd: Crowd) {
-  crowd.each_in_line((counter, _, edit body) => body.at = plan.in_lane(counter, 0.5))
 }
 
 test "a line is served in the order that it was joined" {

@@ -1,5 +1,6 @@
 import shading { vec2 }
-import ./palace { Palace, run_for, usual_layout }
+import ./palace { Palace, usual_layout }
+import ./samples { run_for }
 
 const marble = vec2(78, 53)
 

@@ -1,4 +1,4 @@
-import ./board { board_showing }
+import ./samples { board_showing }
 
 const any_pair = Pair { first: 0, second: 1 }
 

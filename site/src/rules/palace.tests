@@ -1,10 +1,4 @@
-import ./crowd { bring_to_desks }
-
-pub fn run_for(edit palace: Palace, seconds: Int) {
-  for _ in 0..seconds * ticks_per_second { palace.tick() }
-}
-
-fn palace_of(habit: Habit) -> Palace { Palace { ..Palace(1), lessons: [habit, habit, habit] } }
+import ./samples { bring_to_desks, palace_with, run_for }
 
 fn busiest_wing(palace: Palace) -> Int {
   totals = palace.wing_totals()
@@ -17,7 +11,7 @@ fn seconds_waited(palace: Palace, habit: Habit) -> F64 {
 
 test "trusters slosh from wing to wing, and leave some wings empty meanwhile" {
   set_time_limit(2m)
-  var palace = palace_of(:trust), busiest = Set<Int>()
+  var palace = palace_with(habit: :trust), busiest = Set<Int>()
   run_for(edit palace, 30)
   for _ in 0..10 {
     run_for(edit palace, 10)
@@ -32,8 +26,8 @@ test "trusters slosh from wing to wing, and leave some wings empty meanwhile" {
 
 test "in a quiet palace, trusters reach every wing" {
   set_time_limit(5m)
-  var palace = palace_of(:trust), served = List.filled(wing_count, 0)
-  palace.settings = Settings { arrivals: 20, dove_speed: 6 }
+  var palace = palace_with(arrivals: 20, dove_speed: 6, habit: :trust)
+  var served = List.filled(wing_count, 0)
   for _ in 0..300 * ticks_per_second {
     palace.tick()
     for gone in palace.departures.filter(departure => departure.served_at == palace.now) {
@@ -47,8 +41,7 @@ test "in a quiet palace, trusters reach every wing" {
 
 test "in a busy palace, trusters stampede until one wing has over 600 waiting" {
   set_time_limit(5m)
-  var palace = palace_of(:trust)
-  palace.settings = Settings { arrivals: 42, dove_speed: 6 }
+  var palace = palace_with(arrivals: 42, dove_speed: 6, habit: :trust)
   while palace.now < 300 * ticks_per_second and palace.wing_totals().all(total => total <= 600) {
     palace.tick()
   }
@@ -58,7 +51,7 @@ test "in a busy palace, trusters stampede until one wing has over 600 waiting" {
 
 test "comparers spread out evenly" {
   set_time_limit(2m)
-  var palace = palace_of(:compare)
+  var palace = palace_with(habit: :compare)
   run_for(edit palace, 40)
   for _ in 0..6 {
     run_for(edit palace, 10)
@@ -186,8 +179,7 @@ fn count_inside(palace: Palace) -> Int { palace.crowd.arrived - palace.crowd.ser
 
 test "a palace is full from the moment that 4,000 are inside, until fewer than 3,800 are" {
   set_time_limit(5m)
-  var palace = palace_of(:trust), dips = 0
-  palace.settings = Settings { arrivals: 70, dove_speed: 1 }
+  var palace = palace_with(arrivals: 70, dove_speed: 1, habit: :trust), dips = 0
   run_for(edit palace, 45)
   expect not palace.crowd.is_full
   run_for(edit palace, 45)
@@ -222,7 +214,7 @@ test "a palace is full from the moment that 4,000 are inside, until fewer than 3
 }
 
 test "a palace is full though a clerk serves someone in the tick that fills it" {
-  var palace = palace_of(:trust)
+  var palace = palace_with(habit: :trust)
   sign = palace.signs[1].at
   palace.crowd.admit(:trust, Body { at: sign, was_at: sign })
   palace.crowd.read_signs(edit palace.signs, edit palace.rng)
@@ -292,7 +284,7 @@ test "a habit's average wait is that of its visitors who were served in the last
 }
 
 test "a clerk with a long line works at twice the pace, and no faster" {
-  var palace = palace_of(:trust)
+  var palace = palace_with(habit: :trust)
   palace.settings.arrivals = 0
   sign = palace.signs[1].at
   for _ in 0..500 { palace.crowd.admit(:trust, Body { at: sign, was_at: sign }) }
@@ -314,7 +306,7 @@ test "a clerk with a long line works at twice the pace, and no faster" {
 
 test "when a brush empties the front of a line, the next visitor walks up before it's served" {
   set_time_limit(2m)
-  var palace = palace_of(:trust)
+  var palace = palace_with(habit: :trust)
   run_for(edit palace, 30)
   counter = palace.crowd.lines.find_where(line => line.size > 80) else panic("there's no long line")
   palace.teach(:compare, plan.in_lane(counter, 0), plan.in_lane(counter, 8))
@@ -348,7 +340,7 @@ test "a brush over a gate teaches those who come through it later" {
 }
 
 test "a new sign is blank until its doves come, and then sends passers-by its own way" {
-  var palace = palace_of(:trust)
+  var palace = palace_with(habit: :trust)
   palace.place_sign(vec2(52, 44))
   run_for(edit palace, 8)
   expect palace.signs[3].board.last_choice is none
@@ -405,7 +397,7 @@ test "a palace stays rearranged when a path or a sign is taken away again" {
 }
 
 test "a sign that's moved keeps its news and its procession, and nothing else is touched" {
-  var palace = palace_of(:follow)
+  var palace = palace_with(habit: :follow)
   run_for(edit palace, 10)
   before = copy palace
   expect before.signs[1].board.procession > 0
@@ -492,7 +484,7 @@ test "a visitor goes at a third of the speed where a carpet has been lifted" {
 }
 
 test "visitors take to a shortcut soon after it's laid" {
-  var plain = palace_of(:compare), cut = palace_of(:compare)
+  var plain = palace_with(habit: :compare), cut = palace_with(habit: :compare)
   cut.lay_carpet(vec2(38, 51), vec2(20, 48))
   run_for(edit plain, 20)
   run_for(edit cut, 20)

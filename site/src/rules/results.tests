@@ -1,5 +1,5 @@
 import ./palace { Palace, Settings }
-import ./tally { figures_of_three_visitors }
+import ./samples { figures_of_three_visitors }
 
 fn design_with(arrivals: Size) -> Design {
   Design { ..Palace(1).design(), settings: Settings { arrivals } }

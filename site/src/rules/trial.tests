@@ -1,27 +1,12 @@
 import shading { vec2 }
 import ./habits { Habit }
-import ./palace { Settings, run_for }
 import ./plan
+import ./samples { figures_for, palace_with, run_for }
 import ./tally { Times }
-
-// The figures of a trial of this palace's design, as it is now.
-pub fn figures_for(palace: Palace, ticks_at_a_time: Size = 1000) -> Figures {
-  var trial = Trial(palace.design())
-  loop {
-    if trial.advance(ticks_at_a_time) is :over(figures) { return figures }
-  }
-}
-
-fn palace_with(arrivals: Size, dove_speed: Size = 6, habit: Habit? = none) -> Palace {
-  var palace = Palace(1)
-  palace.settings = Settings { arrivals, dove_speed }
-  if habit is some(lesson) { palace.teach_everyone(lesson) }
-  palace
-}
 
 test "the same crowd walks more if it compares, and takes less time in all" {
   set_time_limit(3m)
-  (usual, comparing) = (figures_for(Palace(1)), figures_for(palace_with(42, habit: :compare)))
+  (usual, comparing) = (figures_for(Palace(1)), figures_for(palace_with(habit: :compare)))
   expect 4750 <= usual.visitors <= 5350 and 300 <= usual.in_all <= 450
   expect comparing.visitors == usual.visitors and comparing.walking > usual.walking
   expect 180 <= comparing.in_all <= 230 and comparing.by_habit == [none, comparing.in_all, none]
@@ -40,7 +25,7 @@ test "a design gives the same figures whenever, and in whatever order, it was bu
 
   // The last two signs can be read from the same spots, so one has to be read first.
   places = [vec2(46, 35), vec2(58, 35), vec2(51, 46), vec2(53, 46)]
-  var hasty = palace_with(12, dove_speed: 1), patient = Palace(7)
+  var hasty = palace_with(arrivals: 12, dove_speed: 1), patient = Palace(7)
   for at in places { hasty.place_sign(at) }
   hasty.lay_carpet(vec2(38, 51), vec2(20, 48))
 
@@ -97,8 +82,8 @@ fn audit(design: Design) -> Audited {
 
 test "those who find the palace full wait outside, and everyone is served" {
   set_time_limit(15m)
-  comparers = audit(palace_with(70, habit: :compare).design())
-  followers = audit(palace_with(70, dove_speed: 1, habit: :follow).design())
+  comparers = audit(palace_with(arrivals: 70, habit: :compare).design())
+  followers = audit(palace_with(arrivals: 70, dove_speed: 1, habit: :follow).design())
   expect 8000 <= comparers.figures.visitors <= 8800
   expect followers.figures.visitors == comparers.figures.visitors
   expect followers.most_inside == 4000 and followers.most_outside > 100
@@ -119,7 +104,7 @@ test "any design's trial ends, with every visitor and every moment counted" (
   dove_speed: DoveSpeed,
 ) {
   set_time_limit(5m)
-  var palace = palace_with(2, dove_speed: 30)
+  var palace = palace_with(arrivals: 2, dove_speed: 30)
   for spot in signs {
     palace.place_sign(spot.at()) catch _ {}
   }
