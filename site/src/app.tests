@@ -1,13 +1,13 @@
 import shading { Vec2, vec2 }
 import test_tabs { TestColor, open_tab, wait }
-import ./looking {
-  color_at, drag, habit_of, is_carpet, is_marble, is_water, open_palace, point_at, redraw,
-}
 import ./picture/doves
 import ./picture/signposts
 import ./rules/habits { Habit }
 import ./rules/plan
 import ./rules/visitors { Visitor }
+import ./testing/input { drag, point_at }
+import ./testing/looking { color_at, habit_of, is_carpet, is_marble, is_water }
+import ./testing/opening { open_palace, redraw }
 
 with test_tabs
 

@@ -1,6 +1,9 @@
 import shading { vec2 }
-import test_tabs { BrowserTab, css, open_tab, role, wait }
-import ./looking { color_at, drag, habit_of, headcount, open_palace, redraw, tap }
+import test_tabs { BrowserTab, css, open_tab, wait }
+import ./testing/buttons { agree, asks_to_start_over }
+import ./testing/input { drag, tap }
+import ./testing/looking { color_at, habit_of, headcount }
+import ./testing/opening { open_palace, redraw }
 
 with test_tabs
 
@@ -62,18 +65,6 @@ test "teaching everyone changes every gate, and starting over undoes it" {
   redraw(tab)
   expect lanterns.filter_map(at => habit_of(color_at(tab, at))) == [:compare, :trust, :follow]
   expect headcount(tab)[0] < 40 and tab.texts(css(".waits b")) == ["–", "–", "–"]
-}
-
-// Presses "Start over", and returns whether the page asks first.
-fn asks_to_start_over(tab: BrowserTab) -> Bool {
-  tab.click(role(:button, "Start over"))
-  wait(300ms)
-  tab.is_visible(css("dialog"))
-}
-
-fn agree(tab: BrowserTab) {
-  tab.click(css("dialog button", text: "Start over"))
-  wait(300ms)
 }
 
 test "starting over asks first if a sign or a path would be lost" {

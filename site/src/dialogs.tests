@@ -1,9 +1,10 @@
 // Answering or closing a dialog does only what its button says.
 import shading { vec2 }
 import test_tabs { BrowserTab, css, role, wait }
-import ./looking { canvas, headcount, point_at, pixel_of, press_along, tap }
-import ./moving { open_on_phone, open_with_sign_tool, places }
-import ./trials { await_table, rows, run_trial }
+import ./testing/buttons { await_table, rows, run_trial }
+import ./testing/input { point_at, press_along, tap }
+import ./testing/looking { canvas, headcount, pixel_of, places }
+import ./testing/opening { open_on_phone, open_with_sign_tool }
 
 with test_tabs
 

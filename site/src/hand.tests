@@ -1,12 +1,10 @@
 import shading { vec2 }
 import test_tabs { BrowserTab, css, wait }
-import ./looking {
-  color_at, drag, habit_of, is_carpet, is_marble, is_water, open_palace, pixel_of, point_at, redraw,
-  tap,
-}
-import ./moving { draw_a_frame }
 import ./rules/habits { Habit }
-import ./trials { open_paused, rows, run_trial }
+import ./testing/buttons { rows, run_trial }
+import ./testing/input { drag, point_at, press_times, tap }
+import ./testing/looking { color_at, habit_of, is_carpet, is_marble, is_water, pixel_of }
+import ./testing/opening { draw_a_frame, open_palace, open_paused, redraw }
 
 with test_tabs
 
@@ -136,10 +134,6 @@ test "on a phone the page fits, and two fingers zoom without using the tool" {
 
   tab.press_in(css("canvas"), "0")
   expect 0.99 < between_wings(tab) / before < 1.01
-}
-
-pub fn press_times(tab: BrowserTab, key: Str, times: Int) {
-  for _ in 0..times { tab.press(key) }
 }
 
 // The cross starts at (52, 30), and each arrow moves it by a tile. The match has no `else`, so a

@@ -1,11 +1,12 @@
 // Where the panels and the controls are, in windows of many sizes.
 import shading { vec2 }
 import test_tabs { BoundingBox, BrowserTab, css, wait }
-import ./looking { canvas, open_palace, tap }
-import ./notice { start_stampede }
 import ./rules/counters { counter_count, wing_count }
 import ./rules/plan
-import ./trials { open_paused, run_button, run_trial }
+import ./testing/buttons { run_button, run_trial, start_stampede }
+import ./testing/input { tap }
+import ./testing/looking { canvas }
+import ./testing/opening { open_palace, open_paused }
 
 with test_tabs
 

@@ -1,5 +1,5 @@
 import test_tabs { css }
-import ./looking { open_palace }
+import ./testing/opening { open_palace }
 import ./world { World }
 
 // The page's first figures are those of its head start, which a palace with the same seed has too.

@@ -1,19 +1,18 @@
 // Moving a sign on the page.
 import shading { Vec2, vec2 }
 import test_tabs { BrowserTab, TestColor, css, role, wait }
-import ./hand { press_times }
-import ./looking {
-  canvas, color_at, drag, habit_of, headcount, is_marble, open_palace, pixel_of, point_at, redraw,
-  tap,
-}
 import ./picture/signposts
-import ./trials { await_table, open_paused, run_trial }
+import ./testing/buttons { await_table, run_trial }
+import ./testing/input { drag, point_at, press_times, tap }
+import ./testing/looking {
+  canvas, color_at, cross_pixel, east, habit_of, headcount, is_marble, label_pixels, middle,
+  pixel_of, places, west,
+}
+import ./testing/opening {
+  await_frame, draw_a_frame, open_by_keyboard, open_palace, open_paused, open_with_sign_tool,
+}
 
 with test_tabs
-
-pub const west = vec2(38, 51.5)
-pub const middle = vec2(52, 51.5)
-pub const east = vec2(66, 51.5)
 
 const refusal = "A sign has to stand on the floor of the court."
 
@@ -21,46 +20,6 @@ const refusal = "A sign has to stand on the floor of the court."
 fn corner_of(foot: Vec2) -> Vec2 { foot - vec2(4, 4.2) }
 
 fn drag_sign(tab: BrowserTab, from: Vec2, to: Vec2) { drag(tab, corner_of(from), corner_of(to)) }
-
-pub fn open_with_sign_tool(size: (Int, Int) = (1040, 600)) -> BrowserTab {
-  tab = open_paused(size: size)
-  tab.click("Sign")
-  tab
-}
-
-pub fn open_on_phone() -> BrowserTab {
-  tab = open_paused(has_touch_screen: true, size: (390, 800))
-  tab.tap("Sign")
-  tab
-}
-
-// The middle of the lower edge of each sign's words, in the canvas's pixels.
-pub fn label_pixels(tab: BrowserTab) -> List<(F64, F64)> {
-  picture = tab.bounding_box(css(canvas))
-  tab.bounding_boxes(css(".label-sign"))
-    .map(box => (box.x + box.width / 2.0 - picture.x, box.y + box.height - picture.y))
-}
-
-// After the next frame, where the signs' words say that they stand. The view mustn't be zoomed.
-pub fn measured_places(tab: BrowserTab) -> List<Vec2> {
-  wait(110ms)
-  ((left, top), (right, _)) = (pixel_of(tab, vec2(0, 0)), pixel_of(tab, vec2(1, 0)))
-  label_pixels(tab).map(((x, y)) => {
-    vec2(F32(x - left), F32(y - top)) / F32(right - left) + vec2(0, 4.65)
-  })
-}
-
-// The same, to a tenth of a tile.
-pub fn places(tab: BrowserTab) -> List<Vec2> {
-  measured_places(tab).map(at => (at * 10).map(F32.round) / 10)
-}
-
-pub fn draw_a_frame(tab: BrowserTab) {
-  tab.set_frame_rate(60)
-  wait(100ms)
-  redraw(tab)
-  tab.set_frame_rate(10)
-}
 
 // Whether this color runs all down both sides of the board of a sign that stood here.
 fn has_outline(tab: BrowserTab, foot: Vec2, is_color: fn(TestColor) -> Bool) -> Bool {
@@ -329,24 +288,9 @@ test "zoomed in, a drag moves a sign if it begins on one with the Sign tool, or 
   expect drag_north(tab, 15.0) == [60.0, 60.0, 60.0, 60.0]
 }
 
-// Where the middle of the cross is, in the canvas's pixels.
-pub fn cross_pixel(tab: BrowserTab) -> (F64, F64) {
-  (picture, box) = (tab.bounding_box(css(canvas)), tab.bounding_box(css(".cross")))
-  (box.x + box.width / 2.0 - picture.x, box.y + box.height / 2.0 - picture.y)
-}
-
 fn is_cross_at(tab: BrowserTab, at: Vec2) -> Bool {
   ((x, y), (wanted_x, wanted_y)) = (cross_pixel(tab), pixel_of(tab, at))
   (x - wanted_x).abs() < 1.0 and (y - wanted_y).abs() < 1.0
-}
-
-// The palace is paused, and the cross is at (52, 48), on the middle sign's board.
-pub fn open_by_keyboard(size: (Int, Int) = (1040, 600)) -> BrowserTab {
-  tab = open_palace(size: size)
-  tab.set_frame_rate(10)
-  for key in ["tab", "p", "4"] { tab.press(key) }
-  press_times(tab, "down", 18)
-  tab
 }
 
 // No frame comes between the presses of a run.
@@ -387,7 +331,7 @@ test "zoomed in, a sign keeps step with the cross, even where the lens moves in 
   (nameplate, gap) =
     (tab.bounding_boxes(css(".label-wing"))[0], cross_pixel(tab).1 - label_pixels(tab)[1].1)
   press_times(tab, "shift+down", 13)
-  wait(110ms)
+  await_frame()
   expect tab.bounding_boxes(css(".label-wing"))[0].y < nameplate.y - 10.0
   expect (cross_pixel(tab).1 - label_pixels(tab)[1].1 - gap).abs() < 1.0
 }

@@ -1,25 +1,15 @@
 import shading { vec2 }
 import test_tabs { BrowserTab, css, wait }
-import ./looking { headcount, open_palace, tap }
 import ./rules/counters
 import ./rules/palace { Palace, Settings }
+import ./testing/buttons { start_stampede }
+import ./testing/input { tap }
+import ./testing/looking { headcount }
+import ./testing/opening { open_palace }
 
 with test_tabs
 
 const first_sentence = "The palace is full, and the gates are holding people back."
-
-// Starts over with nothing but trusters, the most arrivals and the slowest doves. Four of the
-// palace's seconds then pass in each of the tab's.
-pub fn start_stampede(tab: BrowserTab) {
-  tab.set_frame_rate(10)
-  tab.click("Pause")
-  tab.type("Arrivals", "70")
-  tab.type("Dove speed", "1")
-  tab.click("Start over")
-  tab.click("Trust")
-  tab.click("Teach everyone")
-  tab.click("Fast forward")
-}
 
 fn count_inside(tab: BrowserTab) -> Int { headcount(tab)[1..3].sum() }
 

@@ -2,13 +2,10 @@
 import random
 import shading { vec2 }
 import test_tabs { BrowserTab, css, wait }
-import ./hand { press_times }
-import ./looking { canvas, press_along, tap }
-import ./moving {
-  cross_pixel, east, label_pixels, middle, open_by_keyboard, open_with_sign_tool, places, west,
-}
-import ./trials { run_trial, titles }
-import ./world { asks_to_bring_back }
+import ./testing/buttons { asks_to_bring_back, run_trial, titles }
+import ./testing/input { press_along, press_times, tap }
+import ./testing/looking { canvas, cross_pixel, east, label_pixels, middle, places, west }
+import ./testing/opening { await_frame, open_by_keyboard, open_with_sign_tool }
 
 with test_tabs
 
@@ -34,7 +31,7 @@ test "by keyboard, a sign that's put up at a place gives the same trial as one t
     press_times(tab, "down", 4)
     for key in keys {
       tab.press(key)
-      wait(110ms)
+      await_frame()
     }
 
     expect places(tab) == [west, east, vec2(53, 52)]
@@ -47,7 +44,7 @@ test "by keyboard, a sign that's put up at a place gives the same trial as one t
 
 // How far the cross is from the words of the second sign, in pixels.
 fn gap_to_words(tab: BrowserTab) -> (F64, F64) {
-  wait(110ms)
+  await_frame()
   ((x, y), (words_x, words_y)) = (cross_pixel(tab), label_pixels(tab)[1])
   (x - words_x, y - words_y)
 }
@@ -71,7 +68,7 @@ test "any move that's made backward again leaves the design as it was, at any zo
     for is_by_touch in [false, true] {
       (far_x, far_y) = (x + 5.0 + rng.float() * 90.0, y + rng.float() * 90.0)
       press_along(tab, [(x, y), (far_x, far_y)], is_by_touch: is_by_touch)
-      wait(110ms)
+      await_frame()
       expect label_pixels(tab).size == 2 and (label_pixels(tab)[1].0 - far_x).abs() < 5.0
       press_along(tab, [(far_x, far_y), (x, y)], is_by_touch: is_by_touch)
     }

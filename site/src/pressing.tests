@@ -3,13 +3,12 @@ import math { tau }
 import random { Rng }
 import shading { Vec2, direction, vec2 }
 import test_tabs { BrowserTab, TestColor, css, wait }
-import ./hand { press_times }
-import ./looking { canvas, color_at, pixel_of, point_at, press_along, slide, tap }
-import ./moving {
-  draw_a_frame, east, measured_places, middle, open_by_keyboard, open_on_phone, open_with_sign_tool,
-  places, west,
-}
 import ./rules/plan { outside_box }
+import ./testing/input { point_at, press_along, press_times, slide, tap }
+import ./testing/looking { canvas, color_at, east, measured_places, middle, pixel_of, places, west }
+import ./testing/opening {
+  await_frame, draw_a_frame, open_by_keyboard, open_on_phone, open_with_sign_tool,
+}
 
 with test_tabs
 
@@ -113,7 +112,7 @@ test "on a phone, a sign can be dragged, taken down and looked at by its words" 
     (1, "the shortest line is at Taxes 3: empty 10 s ago"),
     (0, "the shortest line is at Taxes 3: empty 12 s ago"),
   ] {
-    wait(110ms)
+    await_frame()
     press_along(tab, [words_pixel(tab, index)], is_by_touch: true)
     wait(300ms)
     expect tab.has_text(css(".story"), story)

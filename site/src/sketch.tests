@@ -1,8 +1,9 @@
 import shading { vec2 }
 import test_tabs { css }
-import ./looking { tap }
 import ./rules/carpets { Carpets }
-import ./trials { open_paused, run_trial }
+import ./testing/buttons { run_trial }
+import ./testing/input { tap }
+import ./testing/opening { open_paused }
 
 test "a sketch has each carpet and each sign in its place" {
   var carpets = Carpets.bare()

@@ -1,49 +1,13 @@
 import shading { vec2 }
-import test_tabs { BrowserTab, becomes_true, css, role, wait }
-import ./looking { headcount, open_palace, point_at, tap }
+import test_tabs { BrowserTab, css, role, wait }
 import ./rules/palace { Palace }
 import ./rules/samples { figures_for }
+import ./testing/buttons { await_table, figures_of, rows, run_button, run_trial, titles }
+import ./testing/input { point_at, tap }
+import ./testing/looking { headcount }
+import ./testing/opening { open_paused }
 
 with test_tabs
-
-pub const run_button = ".toolbar .run button"
-
-pub fn open_paused(
-  arrivals: Int = 42,
-  has_touch_screen: Bool = false,
-  size: (Int, Int) = (1040, 600),
-) -> BrowserTab {
-  tab = open_palace(has_touch_screen: has_touch_screen, size: size)
-  tab.set_frame_rate(10)
-  tab.click("Pause")
-  tab.type("Arrivals", "{arrivals}")
-  wait(300ms)
-  tab
-}
-
-pub fn await_table(tab: BrowserTab) {
-  expect becomes_true(20s, () => tab.is_visible(css(".trials")))
-}
-
-// Each row's cells, apart from its buttons.
-pub fn rows(tab: BrowserTab) -> List<List<Text>> {
-  List.filled_by(tab.count(css(".trials tbody tr:has(button)")), k => {
-    tab.texts(css(".trials tbody tr:nth-of-type({k + 1}) > :not(:has(button))"))
-  })
-}
-
-// Runs a trial, and returns its row's figures. The table is left open.
-pub fn run_trial(tab: BrowserTab) -> List<Text> {
-  if tab.is_visible(css(".trials")) { tab.click("Close") }
-  tab.click(css(run_button))
-  await_table(tab)
-  figures_of(rows(tab).last() else panic("there's no row"))
-}
-
-// These go from the visitors to the followers' time.
-pub fn figures_of(row: [Text]) -> List<Text> { row[row.size - 8..] }
-
-pub fn titles(tab: BrowserTab) -> List<Text> { rows(tab).map(row => row[0]) }
 
 fn number_in(text: Str) -> F64 {
   text.replace(",", "").replace(" s", "").to_float() else panic("{text} isn't a number")

@@ -1,9 +1,11 @@
 import test_tabs { css, wait }
-import ./looking { color_at, open_palace, redraw, tap }
 import ./rules/habits { Choice, Habit, Pair, Reason }
 import ./rules/plan
 import ./rules/samples { run_for, sign_with_news }
 import ./rules/visitors { Body }
+import ./testing/input { tap }
+import ./testing/looking { color_at }
+import ./testing/opening { open_palace, redraw }
 import ./world { World }
 
 fn decided(reason: Reason) -> Decision {

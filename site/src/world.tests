@@ -1,9 +1,11 @@
 import shading { vec2 }
 import test_tabs { BrowserTab, css, role, wait }
-import ./looking { color_at, drag, headcount, is_carpet, is_marble, redraw, tap }
 import ./rules/palace { Settings }
 import ./rules/samples { figures_of_three_visitors }
-import ./trials { open_paused, run_trial, titles }
+import ./testing/buttons { asks_to_bring_back, run_trial, titles }
+import ./testing/input { drag, tap }
+import ./testing/looking { color_at, headcount, is_carpet, is_marble }
+import ./testing/opening { open_paused, redraw }
 
 const marble = vec2(78, 53)
 
@@ -30,14 +32,6 @@ test "bringing back asks just when paths or signs would be lost that no row has"
   results.remove(2)
   expect world.grant(:bring_back(usual), results) fails WouldDiscard {}
   expect world.palace.signs.size == 4
-}
-
-// Returns whether the page asks first.
-pub fn asks_to_bring_back(tab: BrowserTab, number: Int) -> Bool {
-  if not tab.is_visible(css(".trials")) { tab.click("Trials") }
-  tab.click("Bring back trial {number}")
-  wait(300ms)
-  tab.is_visible("Bring back this design?")
 }
 
 fn color_of_marble(tab: BrowserTab) -> test_tabs.TestColor {
