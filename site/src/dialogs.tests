@@ -1,7 +1,7 @@
 // Answering or closing a dialog does only what its button says.
 import shading { vec2 }
 import test_tabs { BrowserTab, css, role, wait }
-import ./testing/buttons { await_table, rows, run_trial }
+import ./testing/buttons { asks_to_start_over, await_table, rows, run_trial }
 import ./testing/input { point_at, press_along, tap }
 import ./testing/looking { canvas, headcount, pixel_of, places }
 import ./testing/opening { open_on_phone, open_with_sign_tool }
@@ -20,15 +20,7 @@ fn press_at(tab: BrowserTab, pixel: (F64, F64), is_by_touch: Bool = false) {
     part => tab.is_visible(part)
   ) else panic("the page is blank")
   box = tab.bounding_box(front)
-  if is_by_touch {
-    tab.finger_down(front, pixel.0 - box.x, pixel.1 - box.y)
-    tab.finger_up()
-  } else {
-    tab.point_at(front, pixel.0 - box.x, pixel.1 - box.y)
-    tab.pointer_down()
-    tab.pointer_up()
-  }
-
+  press_along(tab, [(pixel.0 - box.x, pixel.1 - box.y)], is_by_touch: is_by_touch, target: front)
   wait(150ms)
 }
 
@@ -47,8 +39,7 @@ test "a double click on \"Cancel\" puts up no sign, but a click there a second l
   set_time_limit(20m)
   tab = open_with_sign_tool(size: (1280, 720))
   tap(tab, vec2(76, 52))
-  tab.click(role(:button, "Start over"))
-  wait(300ms)
+  expect asks_to_start_over(tab)
   button = middle_of(tab, "Cancel")
   for _ in 0..2 { press_at(tab, button) }
   expect tab.count(css(".label-sign")) == 4 and not tab.is_visible(css("dialog"))
@@ -150,9 +141,7 @@ test "a double click outside a dialog only closes it, whichever tool or control 
   }
 
   // No path was laid, so there's nothing to ask about.
-  tab.click(role(:button, "Start over"))
-  wait(300ms)
-  expect headcount(tab)[0] == 0
+  expect not asks_to_start_over(tab) and headcount(tab)[0] == 0
 }
 
 test "a press somewhere else works straight after a dialog has closed" {

@@ -2,7 +2,7 @@ import shading { vec2 }
 import test_tabs { BrowserTab, css, wait }
 import ./rules/habits { Habit }
 import ./testing/buttons { rows, run_trial }
-import ./testing/input { drag, point_at, press_times, tap }
+import ./testing/input { drag, hold, point_at, press_times, tap }
 import ./testing/looking { color_at, habit_of, is_carpet, is_marble, is_water, pixel_of }
 import ./testing/opening { draw_a_frame, open_palace, open_paused, redraw }
 
@@ -72,8 +72,7 @@ test "a held brush works under the pointer that's down, and never under another"
     }
   }
 
-  point_at(tab, gate)
-  tab.pointer_down()
+  hold(tab, [gate])
   redraw(tab)
   expect habit_of(color_at(tab, lantern)) == :compare
 }

@@ -4,7 +4,7 @@ import test_tabs { BoundingBox, BrowserTab, css, wait }
 import ./rules/counters { counter_count, wing_count }
 import ./rules/plan
 import ./testing/buttons { run_button, run_trial, start_stampede }
-import ./testing/input { tap }
+import ./testing/input { press_along, tap }
 import ./testing/looking { canvas }
 import ./testing/opening { open_palace, open_paused }
 
@@ -79,9 +79,7 @@ fn try_sliders(tab: BrowserTab) {
   for (label, least, most) in [("Dove speed", "1", "30"), ("Arrivals", "0", "70")] {
     box = tab.bounding_box(label)
     for (x, value) in [(box.width - 2.0, most), (2.0, least)] {
-      tab.point_at(label, x, box.height / 2.0)
-      tab.pointer_down()
-      tab.pointer_up()
+      press_along(tab, [(x, box.height / 2.0)], target: label)
       expect tab.value(label) == value
     }
   }

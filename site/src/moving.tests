@@ -1,9 +1,9 @@
 // Moving a sign on the page.
 import shading { Vec2, vec2 }
-import test_tabs { BrowserTab, TestColor, css, role, wait }
+import test_tabs { BrowserTab, TestColor, css, wait }
 import ./picture/signposts
-import ./testing/buttons { await_table, run_trial }
-import ./testing/input { drag, point_at, press_times, tap }
+import ./testing/buttons { asks_to_start_over, await_table, run_trial }
+import ./testing/input { drag, hold, point_at, press_along, press_times, tap }
 import ./testing/looking {
   canvas, color_at, cross_pixel, east, habit_of, headcount, is_marble, label_pixels, middle,
   pixel_of, places, west,
@@ -51,9 +51,7 @@ test "a sign stays put behind an outline until it's let go, and then is the same
   expect bars.has(true) and bars.has(false)
 
   north = middle - vec2(0, 8)
-  point_at(tab, corner_of(middle))
-  tab.pointer_down()
-  point_at(tab, corner_of(vec2(52, 35)))
+  hold(tab, [corner_of(middle), corner_of(vec2(52, 35))])
   draw_a_frame(tab)
   expect has_outline(tab, vec2(52, 35), is_red)
   point_at(tab, corner_of(north))
@@ -100,23 +98,12 @@ test "a sign that would stand in the fountain, a wing or the garden stays where 
     expect tab.count(css(".toast"), showing: refusal) == count + 1
   }
 
-  tab.click("Start over")
-  wait(300ms)
-  expect headcount(tab)[0] == 0
+  expect not asks_to_start_over(tab) and headcount(tab)[0] == 0
 }
 
 // Holds the middle sign 8 tiles north of where it stands.
 fn begin_drag(tab: BrowserTab, is_by_touch: Bool) {
-  (from, to) = (corner_of(middle), corner_of(vec2(52, 43.5)))
-  if is_by_touch {
-    ((x, y), (new_x, new_y)) = (pixel_of(tab, from), pixel_of(tab, to))
-    tab.finger_down(css(canvas), x, y)
-    tab.finger_move(css(canvas), new_x, new_y)
-  } else {
-    point_at(tab, from)
-    tab.pointer_down()
-    point_at(tab, to)
-  }
+  hold(tab, [corner_of(middle), corner_of(vec2(52, 43.5))], is_by_touch: is_by_touch)
 }
 
 fn expect_no_change(tab: BrowserTab) {
@@ -139,8 +126,7 @@ test "Escape cancels a drag, even one that hasn't stirred or that a finger is ma
   tab.pointer_up()
   expect_no_change(tab)
 
-  point_at(tab, middle)
-  tab.pointer_down()
+  hold(tab, [middle])
   tab.press("escape")
   tab.pointer_up()
   expect_no_change(tab)
@@ -209,8 +195,7 @@ test "a drag is canceled when the table opens over it, or its sign is taken down
   expect habit_of(color_at(tab, vec2(81.5, 52))) == :compare
 
   tab.press("4")
-  point_at(tab, middle)
-  tab.pointer_down()
+  hold(tab, [middle])
   tab.press("enter")
   expect places(tab) == [west, east]
   point_at(tab, vec2(52, 35))
@@ -238,9 +223,7 @@ test "a drag takes the sign in front, wherever it was just put, and may end wher
   tab = open_with_sign_tool()
   drag_sign(tab, east, vec2(53, 50.5))
   drag(tab, vec2(52, 48), vec2(30, 28))
-  point_at(tab, west)
-  tab.pointer_down()
-  for at in [vec2(30, 40), west] { point_at(tab, at) }
+  hold(tab, [west, vec2(30, 40), west])
   tab.pointer_up()
   expect places(tab) == [west, vec2(30, 31.5), vec2(53, 50.5)]
 }
@@ -248,17 +231,13 @@ test "a drag takes the sign in front, wherever it was just put, and may end wher
 test "a finger moves a sign too, and then starting over asks first" {
   set_time_limit(5m)
   tab = open_with_sign_tool()
-  ((x, y), (new_x, new_y)) = (pixel_of(tab, east), pixel_of(tab, vec2(76, 42)))
-  tab.finger_down(css(canvas), x, y)
-  tab.finger_move(css(canvas), new_x, new_y)
+  hold(tab, [east, vec2(76, 42)], is_by_touch: true)
   draw_a_frame(tab)
   expect places(tab) == [west, middle, east] and has_outline(tab, vec2(76, 42), is_white)
   tab.finger_up()
   expect places(tab) == [west, middle, vec2(76, 42)]
 
-  tab.click(role(:button, "Start over"))
-  wait(300ms)
-  expect tab.is_visible("Start over?")
+  expect asks_to_start_over(tab) and tab.is_visible("Start over?")
 }
 
 // Drags 60 pixels north from this far below the middle sign's words. Returns how many pixels north
@@ -266,10 +245,7 @@ test "a finger moves a sign too, and then starting over asks first" {
 fn drag_north(tab: BrowserTab, below_words: F64) -> List<F64> {
   before = tab.bounding_boxes(css(".label-wing, .label-sign"))
   (x, y) = label_pixels(tab)[1]
-  tab.point_at(css(canvas), x, y + below_words)
-  tab.pointer_down()
-  tab.point_at(css(canvas), x, y + below_words - 60.0)
-  tab.pointer_up()
+  press_along(tab, [(x, y + below_words), (x, y + below_words - 60.0)])
   wait(300ms)
   after = tab.bounding_boxes(css(".label-wing, .label-sign"))
   List.filled_by(4, k => (before[6 + k].y - after[6 + k].y).round())

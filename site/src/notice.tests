@@ -3,7 +3,7 @@ import test_tabs { BrowserTab, css, wait }
 import ./rules/counters
 import ./rules/palace { Palace, Settings }
 import ./testing/buttons { start_stampede }
-import ./testing/input { tap }
+import ./testing/input { press_along, tap }
 import ./testing/looking { headcount }
 import ./testing/opening { open_palace }
 
@@ -78,9 +78,7 @@ test "the notice is up from 4,000 inside down to 3,800, and a tool works through
   expect dips > 0
   tab.click("Sign")
   box = tab.bounding_box(css(".notice"))
-  tab.point_at(css("canvas"), box.x + box.width / 2.0, box.y + box.height / 2.0)
-  tab.pointer_down()
-  tab.pointer_up()
+  press_along(tab, [(box.x + box.width / 2.0, box.y + box.height / 2.0)])
   wait(300ms)
   expect tab.count(css(".label-sign")) == 4
 

@@ -4,7 +4,7 @@ import random { Rng }
 import shading { Vec2, direction, vec2 }
 import test_tabs { BrowserTab, TestColor, css, wait }
 import ./rules/plan { outside_box }
-import ./testing/input { point_at, press_along, press_times, slide, tap }
+import ./testing/input { hold, point_at, press_along, press_times, slide, tap }
 import ./testing/looking { canvas, color_at, east, measured_places, middle, pixel_of, places, west }
 import ./testing/opening {
   await_frame, draw_a_frame, open_by_keyboard, open_on_phone, open_with_sign_tool,
@@ -62,8 +62,7 @@ test "a tap does nothing if a key changes the signs or the tool while it's held"
     ("4", west, "shift+up"),
   ] {
     tab.press(tool)
-    point_at(tab, at)
-    tab.pointer_down()
+    hold(tab, [at])
     tab.press(key)
     tab.pointer_up()
   }

@@ -2,8 +2,10 @@ import shading { vec2 }
 import test_tabs { BrowserTab, css, role, wait }
 import ./rules/palace { Palace }
 import ./rules/samples { figures_for }
-import ./testing/buttons { await_table, figures_of, rows, run_button, run_trial, titles }
-import ./testing/input { point_at, tap }
+import ./testing/buttons {
+  agree, asks_to_start_over, await_table, figures_of, rows, run_button, run_trial, titles,
+}
+import ./testing/input { hold, point_at, tap }
 import ./testing/looking { headcount }
 import ./testing/opening { open_paused }
 
@@ -157,8 +159,7 @@ test "the table waits for the answer to a question, and a trial outlasts startin
   tab.click("Start over")
   wait(3s)
   expect tab.is_focused("Cancel") and not tab.is_visible(css(".trials"))
-  tab.click(css("dialog button", text: "Start over"))
-  wait(300ms)
+  agree(tab)
   expect titles(tab) == ["Trial 1"] and tab.count(css(".label-sign")) == 3
 }
 
@@ -167,16 +168,13 @@ test "a stroke that the table interrupts doesn't go on once it has closed" {
   tab = open_paused(arrivals: 1)
   tab.click("Run a trial")
   tab.click("Path")
-  point_at(tab, vec2(8, 8))
-  tab.pointer_down()
+  hold(tab, [vec2(8, 8)])
   await_table(tab)
   tab.pointer_up()
   tab.press("escape")
   point_at(tab, vec2(8, 30))
   point_at(tab, vec2(78, 53))
-  tab.click("Start over")
-  wait(300ms)
-  expect not tab.is_visible(css("dialog")) and headcount(tab)[0] == 0
+  expect not asks_to_start_over(tab) and headcount(tab)[0] == 0
 }
 
 // Tabs until the focus is on this control, and presses it.

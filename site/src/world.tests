@@ -1,11 +1,11 @@
 import shading { vec2 }
-import test_tabs { BrowserTab, css, role, wait }
+import test_tabs { BrowserTab, TestColor, css, wait }
 import ./rules/palace { Settings }
 import ./rules/samples { figures_of_three_visitors }
-import ./testing/buttons { asks_to_bring_back, run_trial, titles }
+import ./testing/buttons { agree, asks_to_bring_back, asks_to_start_over, run_trial, titles }
 import ./testing/input { drag, tap }
 import ./testing/looking { color_at, headcount, is_carpet, is_marble }
-import ./testing/opening { open_paused, redraw }
+import ./testing/opening { draw_a_frame, open_paused }
 
 const marble = vec2(78, 53)
 
@@ -34,11 +34,8 @@ test "bringing back asks just when paths or signs would be lost that no row has"
   expect world.palace.signs.size == 4
 }
 
-fn color_of_marble(tab: BrowserTab) -> test_tabs.TestColor {
-  tab.set_frame_rate(60)
-  wait(100ms)
-  redraw(tab)
-  tab.set_frame_rate(10)
+fn color_of_marble(tab: BrowserTab) -> TestColor {
+  draw_a_frame(tab)
   color_at(tab, vec2(76, 52.6))
 }
 
@@ -72,10 +69,8 @@ test "a design is brought back, with a question first if a path would be lost" w
   tab.click("Pause")
   wait(2s)
   expect 55 < headcount(tab)[0] < 115
-  tab.click(role(:button, "Start over"))
-  wait(300ms)
-  tab.click(css("dialog button", text: "Start over"))
-  wait(300ms)
+  expect asks_to_start_over(tab)
+  agree(tab)
   expect tab.count(css(".label-sign")) == 3 and tab.texts(css(".sliders b")) == ["12", "42"]
   tab.click("Trials")
   expect titles(tab) == ["Trial 1 Best", "Trial 2", "Trial 3"]
@@ -89,14 +84,11 @@ test "after a yes, a design replaces paths and signs that no row has" with test_
   tab.click("Sign")
   tap(tab, marble)
   expect asks_to_bring_back(tab, 1)
-  tab.click(css("dialog.confirm button", text: "Bring back"))
-  wait(300ms)
+  agree(tab, to: "Bring back")
   expect tab.count(css(".label-sign")) == 3 and headcount(tab) == [0, 0, 0, 0]
 
   // These are the usual paths and signs, so there's nothing to ask about.
-  tab.click(role(:button, "Start over"))
-  wait(300ms)
-  expect not tab.is_visible(css("dialog"))
+  expect not asks_to_start_over(tab)
 }
 
 test "signs that are still blank give the same trial as those put up in the other order"
@@ -111,8 +103,8 @@ test "signs that are still blank give the same trial as those put up in the othe
   tab.click("Close")
   expect tab.count(css(".label-sign b", text: "No news yet")) == 2
 
-  tab.click(role(:button, "Start over"))
-  wait(300ms)
+  // `agree` would wait for a frame, and these taps come before one.
+  expect asks_to_start_over(tab)
   tab.click(css("dialog button", text: "Start over"))
   for at in [east, west] { tap(tab, at) }
   tab.click("Fast forward")

@@ -10,8 +10,8 @@ pub fn asks_to_start_over(tab: BrowserTab) -> Bool {
   tab.is_visible(css("dialog"))
 }
 
-pub fn agree(tab: BrowserTab) {
-  tab.click(css("dialog button", text: "Start over"))
+pub fn agree(tab: BrowserTab, to: Str = "Start over") {
+  tab.click(css("dialog.confirm button", text: to))
   wait(300ms)
 }
 
