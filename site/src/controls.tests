@@ -2,7 +2,7 @@ import shading { vec2 }
 import test_tabs { BrowserTab, css, open_tab, wait }
 import ./testing/buttons { agree, asks_to_start_over }
 import ./testing/input { drag, tap }
-import ./testing/looking { color_at, habit_of, headcount }
+import ./testing/looking { color_at, habit_of, headcount, not_in_court }
 import ./testing/opening { open_palace, redraw }
 
 with test_tabs
@@ -89,7 +89,7 @@ test "starting over asks first if a sign or a path would be lost" {
 
   tap(tab, vec2(52, 35))
   wait(300ms)
-  expect tab.is_visible("A sign has to stand on the floor of the court.")
+  expect tab.is_visible(not_in_court)
   expect not asks_to_start_over(tab)
 
   tab.click("Lift")

@@ -77,21 +77,6 @@ test "a held brush works under the pointer that's down, and never under another"
   expect habit_of(color_at(tab, lantern)) == :compare
 }
 
-test "a tap puts up a sign or takes one down, and a refusal is explained" {
-  set_time_limit(2m)
-  tab = open_palace()
-  tab.click("Sign")
-  tap(tab, vec2(76, 52))
-  wait(300ms)
-  expect tab.texts(css(".label-sign"))[3] == "No news yet doves are coming"
-
-  tap(tab, vec2(76, 49))
-  tap(tab, vec2(52, 35))
-  wait(300ms)
-  expect tab.count(css(".label-sign")) == 3
-  expect tab.is_visible("A sign has to stand on the floor of the court.")
-}
-
 test "the wheel zooms in, and the words move with the picture" {
   set_time_limit(2m)
   tab = open_palace()

@@ -1,7 +1,7 @@
 // Presses of the mouse, a finger and the keys.
 import shading { Vec2 }
 import test_tabs { BrowserTab, css }
-import ./looking { canvas, pixel_of }
+import ./looking { canvas, corner_of, pixel_of }
 
 pub fn point_at(tab: BrowserTab, at: Vec2) {
   (x, y) = pixel_of(tab, at)
@@ -49,6 +49,10 @@ pub fn drag(tab: BrowserTab, from: Vec2, to: Vec2, is_by_touch: Bool = false) {
 pub fn tap(tab: BrowserTab, at: Vec2) { drag(tab, at, at) }
 
 pub fn slide(tab: BrowserTab, from: Vec2, to: Vec2) { drag(tab, from, to, is_by_touch: true) }
+
+pub fn drag_sign(tab: BrowserTab, from: Vec2, to: Vec2) {
+  drag(tab, corner_of(from), corner_of(to))
+}
 
 pub fn press_times(tab: BrowserTab, key: Str, times: Int) {
   for _ in 0..times { tab.press(key) }

@@ -50,6 +50,11 @@ pub const west = vec2(38, 51.5)
 pub const middle = vec2(52, 51.5)
 pub const east = vec2(66, 51.5)
 
+pub const not_in_court = "A sign has to stand on the floor of the court."
+
+// The north-west corner of a sign's board.
+pub fn corner_of(foot: Vec2) -> Vec2 { foot - vec2(4, 4.2) }
+
 // The middle of the lower edge of each sign's words, in the canvas's pixels.
 pub fn label_pixels(tab: BrowserTab) -> List<(F64, F64)> {
   picture = tab.bounding_box(css(canvas))

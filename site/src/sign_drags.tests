@@ -1,25 +1,16 @@
-// Moving a sign on the page.
+// Dragging a sign with a mouse or a finger, and canceling that.
 import shading { Vec2, vec2 }
 import test_tabs { BrowserTab, TestColor, css, wait }
 import ./picture/signposts
-import ./testing/buttons { asks_to_start_over, await_table, run_trial }
-import ./testing/input { drag, hold, point_at, press_along, press_times, tap }
+import ./testing/buttons { asks_to_start_over, await_table }
+import ./testing/input { drag, drag_sign, hold, point_at, press_along, tap }
 import ./testing/looking {
-  canvas, color_at, cross_pixel, east, habit_of, headcount, is_marble, label_pixels, middle,
-  pixel_of, places, west,
+  canvas, color_at, corner_of, east, habit_of, headcount, is_marble, label_pixels, middle,
+  not_in_court, pixel_of, places, west,
 }
-import ./testing/opening {
-  await_frame, draw_a_frame, open_by_keyboard, open_palace, open_paused, open_with_sign_tool,
-}
+import ./testing/opening { draw_a_frame, open_palace, open_paused, open_with_sign_tool }
 
 with test_tabs
-
-const refusal = "A sign has to stand on the floor of the court."
-
-// The north-west corner of a sign's board.
-fn corner_of(foot: Vec2) -> Vec2 { foot - vec2(4, 4.2) }
-
-fn drag_sign(tab: BrowserTab, from: Vec2, to: Vec2) { drag(tab, corner_of(from), corner_of(to)) }
 
 // Whether this color runs all down both sides of the board of a sign that stood here.
 fn has_outline(tab: BrowserTab, foot: Vec2, is_color: fn(TestColor) -> Bool) -> Bool {
@@ -95,7 +86,7 @@ test "a sign that would stand in the fountain, a wing or the garden stays where 
   for count, at in [vec2(52, 35), vec2(52, 12), vec2(12, 12)] {
     drag_sign(tab, middle, at)
     expect places(tab) == [west, middle, east]
-    expect tab.count(css(".toast"), showing: refusal) == count + 1
+    expect tab.count(css(".toast"), showing: not_in_court) == count + 1
   }
 
   expect not asks_to_start_over(tab) and headcount(tab)[0] == 0
@@ -262,69 +253,4 @@ test "zoomed in, a drag moves a sign if it begins on one with the Sign tool, or 
   expect drag_north(tab, 15.0) == [0.0, 0.0, 62.0, 0.0]
   tab.click("Look")
   expect drag_north(tab, 15.0) == [60.0, 60.0, 60.0, 60.0]
-}
-
-fn is_cross_at(tab: BrowserTab, at: Vec2) -> Bool {
-  ((x, y), (wanted_x, wanted_y)) = (cross_pixel(tab), pixel_of(tab, at))
-  (x - wanted_x).abs() < 1.0 and (y - wanted_y).abs() < 1.0
-}
-
-// No frame comes between the presses of a run.
-test "Shift with an arrow moves a sign and the cross together, and a refusal stops both" {
-  set_time_limit(5m)
-  tab = open_by_keyboard()
-  press_times(tab, "shift+up", 3)
-  expect places(tab) == [west, vec2(52, 48.5), east] and is_cross_at(tab, vec2(52, 45))
-  press_times(tab, "shift+up", 8)
-  expect places(tab) == [west, vec2(52, 40.5), east] and tab.count(css(".toast")) == 0
-
-  tab.press("shift+up")
-  expect places(tab) == [west, vec2(52, 40.5), east] and is_cross_at(tab, vec2(52, 37))
-  expect tab.is_visible(refusal)
-
-  // Off a sign, or with another tool, the cross goes alone.
-  tab.press("1")
-  press_times(tab, "shift+up", 4)
-  tab.press("4")
-  tab.press("shift+left")
-  expect places(tab) == [west, vec2(52, 40.5), east] and is_cross_at(tab, vec2(51, 33))
-}
-
-test "the cross keeps its sign as that passes behind another, until it moves alone" {
-  set_time_limit(5m)
-  tab = open_by_keyboard()
-  press_times(tab, "shift+right", 14)
-  expect places(tab) == [west, east, east]
-  for key in ["left", "shift+down"] { tab.press(key) }
-  expect places(tab) == [west, east, vec2(66, 52.5)]
-}
-
-test "zoomed in, a sign keeps step with the cross, even where the lens moves in its place" {
-  set_time_limit(5m)
-  tab = open_by_keyboard()
-  press_times(tab, "+", 3)
-  wait(300ms)
-  (nameplate, gap) =
-    (tab.bounding_boxes(css(".label-wing"))[0], cross_pixel(tab).1 - label_pixels(tab)[1].1)
-  press_times(tab, "shift+down", 13)
-  await_frame()
-  expect tab.bounding_boxes(css(".label-wing"))[0].y < nameplate.y - 10.0
-  expect (cross_pixel(tab).1 - label_pixels(tab)[1].1 - gap).abs() < 1.0
-}
-
-test "a trial's map has a sign where it was moved to, and each row brings back its own" {
-  set_time_limit(15m)
-  tab = open_with_sign_tool()
-  first = run_trial(tab)
-  tab.click("Close")
-  drag_sign(tab, middle, vec2(52, 43.5))
-  expect run_trial(tab)[0] == first[0]
-
-  for (row, y) in [(1, F32(51.5)), (2, F32(43.5))] {
-    expect tab.attribute(css(".trials tbody tr:nth-of-type({row}) .sketch-signs"), "d")
-      == "M38.0 51.5h0M52.0 {F64(y).to_fixed(1)}h0M66.0 51.5h0"
-    tab.click("Bring back trial {row}")
-    expect places(tab) == [west, vec2(52, y), east] and not tab.is_visible(css("dialog"))
-    tab.click("Trials")
-  }
 }

@@ -3,7 +3,7 @@ import random
 import shading { vec2 }
 import test_tabs { BrowserTab, css, wait }
 import ./testing/buttons { asks_to_bring_back, run_trial, titles }
-import ./testing/input { press_along, press_times, tap }
+import ./testing/input { drag_sign, press_along, press_times, tap }
 import ./testing/looking { canvas, cross_pixel, east, label_pixels, middle, places, west }
 import ./testing/opening { await_frame, open_by_keyboard, open_with_sign_tool }
 
@@ -104,4 +104,21 @@ test "zoomed in, eight steps up and eight down keep the cross on a sign, and giv
 
   figures = run_trial(tab)
   expect (figures[0], figures[1], figures[4]) == ("5,006", "211", "34.6 s")
+}
+
+test "a trial's map has a sign where it was moved to, and each row brings back its own" {
+  set_time_limit(15m)
+  tab = open_with_sign_tool()
+  first = run_trial(tab)
+  tab.click("Close")
+  drag_sign(tab, middle, vec2(52, 43.5))
+  expect run_trial(tab)[0] == first[0]
+
+  for (row, y) in [(1, F32(51.5)), (2, F32(43.5))] {
+    expect tab.attribute(css(".trials tbody tr:nth-of-type({row}) .sketch-signs"), "d")
+      == "M38.0 51.5h0M52.0 {F64(y).to_fixed(1)}h0M66.0 51.5h0"
+    tab.click("Bring back trial {row}")
+    expect places(tab) == [west, vec2(52, y), east] and not tab.is_visible(css("dialog"))
+    tab.click("Trials")
+  }
 }

@@ -1,16 +1,33 @@
-// Which sign a press is on, and whether it's a tap or a drag.
+// What a tap does to the signs, which sign a press is on, and whether it's a tap or a drag.
 import math { tau }
 import random { Rng }
 import shading { Vec2, direction, vec2 }
 import test_tabs { BrowserTab, TestColor, css, wait }
 import ./rules/plan { outside_box }
-import ./testing/input { hold, point_at, press_along, press_times, slide, tap }
-import ./testing/looking { canvas, color_at, east, measured_places, middle, pixel_of, places, west }
+import ./testing/input { hold, point_at, press_along, slide, tap }
+import ./testing/looking {
+  canvas, color_at, east, measured_places, middle, not_in_court, pixel_of, places, west,
+}
 import ./testing/opening {
-  await_frame, draw_a_frame, open_by_keyboard, open_on_phone, open_with_sign_tool,
+  await_frame, draw_a_frame, open_on_phone, open_palace, open_with_sign_tool,
 }
 
 with test_tabs
+
+test "a tap puts up a sign or takes one down, and a refusal is explained" {
+  set_time_limit(2m)
+  tab = open_palace()
+  tab.click("Sign")
+  tap(tab, vec2(76, 52))
+  wait(300ms)
+  expect tab.texts(css(".label-sign"))[3] == "No news yet doves are coming"
+
+  tap(tab, vec2(76, 49))
+  tap(tab, vec2(52, 35))
+  wait(300ms)
+  expect tab.count(css(".label-sign")) == 3
+  expect tab.is_visible(not_in_court)
+}
 
 test "on a phone, a slide of two tiles moves the sign that it began on, with its news" {
   set_time_limit(20m)
@@ -116,16 +133,6 @@ test "on a phone, a sign can be dragged, taken down and looked at by its words" 
     wait(300ms)
     expect tab.has_text(css(".story"), story)
   }
-}
-
-test "the cross takes hold of a sign by its words, and takes it down by them" {
-  set_time_limit(20m)
-  tab = open_by_keyboard()
-  press_times(tab, "up", 2)
-  press_times(tab, "shift+right", 3)
-  expect places(tab) == [west, vec2(55, 51.5), east]
-  tab.press("enter")
-  expect places(tab) == [west, east]
 }
 
 test "the pointer only has the outline of a new sign where a tap would put one up" {
