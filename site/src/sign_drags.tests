@@ -3,10 +3,10 @@ import shading { Vec2, vec2 }
 import test_tabs { BrowserTab, TestColor, css, wait }
 import ./picture/signposts
 import ./testing/buttons { asks_to_start_over, await_table }
-import ./testing/input { drag, drag_sign, hold, point_at, press_along, tap }
+import ./testing/input { drag, drag_sign, hold, point_at, press_along, press_times, tap }
 import ./testing/looking {
-  canvas, color_at, corner_of, east, habit_of, headcount, is_marble, label_pixels, middle,
-  not_in_court, pixel_of, places, west,
+  canvas, color_at, corner_of, east, expect_no_change, habit_of, headcount, is_marble, label_pixels,
+  middle, not_in_court, pixel_of, places, west,
 }
 import ./testing/opening { draw_a_frame, open_palace, open_paused, open_with_sign_tool }
 
@@ -95,10 +95,6 @@ test "a sign that would stand in the fountain, a wing or the garden stays where 
 // Holds the middle sign 8 tiles north of where it stands.
 fn begin_drag(tab: BrowserTab, is_by_touch: Bool) {
   hold(tab, [corner_of(middle), corner_of(vec2(52, 43.5))], is_by_touch: is_by_touch)
-}
-
-fn expect_no_change(tab: BrowserTab) {
-  expect places(tab) == [west, middle, east] and tab.count(css(".toast")) == 0
 }
 
 test "Escape cancels a drag, even one that hasn't stirred or that a finger is making" {
@@ -253,4 +249,30 @@ test "zoomed in, a drag moves a sign if it begins on one with the Sign tool, or 
   expect drag_north(tab, 15.0) == [0.0, 0.0, 62.0, 0.0]
   tab.click("Look")
   expect drag_north(tab, 15.0) == [60.0, 60.0, 60.0, 60.0]
+}
+
+test "a sign stays under the pointer though the view zooms in during its drag" {
+  set_time_limit(5m)
+  tab = open_with_sign_tool()
+  hold(tab, [vec2(52, 48.4), vec2(60, 40.4)])
+  width = tab.bounding_box(css(canvas)).width
+  press_times(tab, "+", 2)
+  expect label_pixels(tab)[2].0 - label_pixels(tab)[0].0 > width * 0.4
+  tab.pointer_up()
+  tab.press("0")
+  expect places(tab) == [west, vec2(60, 43.5), east]
+}
+
+test "zoomed right in, a drag of less than a sixteenth of a tile changes nothing" {
+  set_time_limit(10m)
+  tab = open_with_sign_tool(size: (1920, 1080))
+  (x, y) = pixel_of(tab, vec2(52, 48.4))
+  point_at(tab, vec2(52, 48.4))
+  for _ in 0..12 { tab.press_in(css(canvas), "+") }
+  tile_pixels = (label_pixels(tab)[2].0 - label_pixels(tab)[1].0) / 14.0
+  expect tile_pixels > 6.0 * 16.0
+  press_along(tab, [(x, y), (x + 6.0, y)])
+  tab.press("0")
+  expect_no_change(tab)
+  expect not asks_to_start_over(tab)
 }

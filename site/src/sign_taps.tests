@@ -4,12 +4,14 @@ import random { Rng }
 import shading { Vec2, direction, vec2 }
 import test_tabs { BrowserTab, TestColor, css, wait }
 import ./rules/plan { outside_box }
+import ./testing/buttons { asks_to_start_over }
 import ./testing/input { hold, point_at, press_along, slide, tap }
 import ./testing/looking {
-  canvas, color_at, east, measured_places, middle, not_in_court, pixel_of, places, west,
+  canvas, color_at, east, expect_no_change, measured_places, middle, not_in_court, pixel_of, places,
+  west,
 }
 import ./testing/opening {
-  await_frame, draw_a_frame, open_on_phone, open_palace, open_with_sign_tool,
+  await_frame, draw_a_frame, open_on_phone, open_palace, open_paused, open_with_sign_tool,
 }
 
 with test_tabs
@@ -27,6 +29,72 @@ test "a tap puts up a sign or takes one down, and a refusal is explained" {
   wait(300ms)
   expect tab.count(css(".label-sign")) == 3
   expect tab.is_visible(not_in_court)
+}
+
+test "a ninth sign is refused, and so is taking down the last one that has news" {
+  set_time_limit(20m)
+  tab = open_with_sign_tool()
+  added = List.filled_by(6, k => vec2(24 + F32(k) * 11, 26))
+  for at in added { tap(tab, at) }
+  expect places(tab) == [west, middle, east] + added[..5]
+  expect tab.is_visible("The palace only has 8 signs. Take one down first.")
+
+  for foot in [west, middle, east] { tap(tab, foot - vec2(0, 3.1)) }
+  expect places(tab) == [east] + added[..5]
+  expect tab.is_visible("The visitors need at least one sign that has news.")
+}
+
+test "a right click uses no tool" {
+  set_time_limit(20m)
+  tab = open_paused()
+  for tool in ["Sign", "Path"] {
+    tab.click(tool)
+    tab.right_click(css(canvas))
+  }
+
+  expect_no_change(tab)
+  expect not asks_to_start_over(tab)
+  tab.click("Sign")
+  tab.click(css(canvas))
+  expect places(tab) == [west, middle, east, vec2(52, 30)]
+}
+
+// While the GPU is lost, requests pile up, and one frame then gets them all.
+test "a tap finds the signs as the tap before it left them, however soon it comes" {
+  set_time_limit(20m)
+  tab = open_with_sign_tool()
+  tab.lose_gpu(missing_for: 1s)
+  wait(100ms)
+  for _ in 0..2 { tap(tab, vec2(30, 30)) }
+  (x, y) = pixel_of(tab, vec2(52, 48))
+  for _ in 0..2 { press_along(tab, [(x, y), (x + 3.0, y)]) }
+  wait(5s)
+  expect places(tab) == [west, east, vec2(52, 48)]
+}
+
+test "on a phone, only a short slide on empty floor puts up a sign, where it ends" {
+  set_time_limit(20m)
+  is_short = each(true, false)
+  tab = open_on_phone()
+  slide(tab, vec2(30, 30), if is_short { vec2(32, 30) } else { vec2(34, 30) })
+  added: List<Vec2> = if is_short { [vec2(32, 30)] } else { [] }
+  expect places(tab) == [west, middle, east] + added
+}
+
+test "on a phone, a Look tap that slides off a sign stays on it" {
+  set_time_limit(20m)
+  tab = open_on_phone()
+  press_along(tab, [pixel_of(tab, vec2(30, 30))], is_by_touch: true)
+  tab.tap("Look")
+  wait(300ms)
+  story = tab.texts(css(".story"))
+  press_along(tab, [pixel_of(tab, vec2(36, 27))], is_by_touch: true)
+  wait(300ms)
+  expect tab.texts(css(".story")) == story
+
+  slide(tab, vec2(34, 27), vec2(36, 27))
+  wait(300ms)
+  expect tab.texts(css(".story")) == ["This sign is waiting for a dove from every wing."]
 }
 
 test "on a phone, a slide of two tiles moves the sign that it began on, with its news" {

@@ -5,7 +5,7 @@ import ./rules/samples { figures_for }
 import ./testing/buttons {
   agree, asks_to_start_over, await_table, figures_of, rows, run_button, run_trial, titles,
 }
-import ./testing/input { hold, point_at, tap }
+import ./testing/input { drag, hold, point_at, tap }
 import ./testing/looking { headcount }
 import ./testing/opening { open_paused }
 
@@ -45,6 +45,7 @@ test "trials of one design agree, and the best of those with the same crowd is m
   expect third[0] == first[0] and number_in(third[2]) > number_in(first[2])
   expect 18.0 <= number_in(third[4]) <= 23.0 and third[5..] == ["–", third[4], "–"]
   expect titles(tab) == ["Trial 1", "Trial 2", "Trial 3 Best"]
+  expect (first[4], third[4]) == ("34.6 s", "20.0 s")  // README.md gives these.
 
   tab.click("Close")
   tab.type("Arrivals", "20")
@@ -54,6 +55,21 @@ test "trials of one design agree, and the best of those with the same crowd is m
   expect titles(tab) == ["Trial 1 Best", "Trial 2", "Trial 4"]
   _ = run_trial(tab)
   expect titles(tab) == ["Trial 1 Best", "Trial 2", "Trial 4 Best", "Trial 5"]
+}
+
+test "a trial has what each kind of tool did to the design" {
+  set_time_limit(15m)
+  tab = open_paused(arrivals: 20)
+  tab.type("Dove speed", "12")
+  tab.click("Sign")
+  tap(tab, vec2(30, 30))
+  drag(tab, vec2(52, 48.4), vec2(52, 40.4))
+  tab.click("Lift")
+  tap(tab, vec2(38, 53))
+  tab.click("Follow")
+  tap(tab, vec2(38, 57.5))
+  expect run_trial(tab) == ["2,384", "117", "14.6 s", "13.5 s", "28.0 s", "25.6 s", "–", "32.0 s"]
+  expect rows(tab)[0][2] == "West follow Middle trust East follow"
 }
 
 test "a trial that fills its own palace brings up no notice, and shows its progress" {
@@ -80,6 +96,8 @@ test "a trial that fills its own palace brings up no notice, and shows its progr
   expect shown == shown.sorted() and shown[0] < 30.0 and shown[shown.size - 1] > 80.0
   expect 8000.0 <= number_in(comparers[0]) <= 8800.0
   expect figures_of(rows(tab)[1])[0] == comparers[0]
+  expect figures_of(rows(tab)[1])
+    == ["8,403", "860", "7.5 s", "134.5 s", "142.0 s", "–", "–", "142.0 s"]
   expect headcount(tab)[0] == counts[0] and tab.count(css(".notice")) == 0
 }
 

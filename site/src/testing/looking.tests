@@ -76,6 +76,11 @@ pub fn places(tab: BrowserTab) -> List<Vec2> {
   measured_places(tab).map(at => (at * 10).map(F32.round) / 10)
 }
 
+// The three first signs are in their places, and there's no message.
+pub fn expect_no_change(tab: BrowserTab) {
+  expect places(tab) == [west, middle, east] and tab.count(css(".toast")) == 0
+}
+
 // Where the middle of the cross is, in the canvas's pixels.
 pub fn cross_pixel(tab: BrowserTab) -> (F64, F64) {
   (picture, box) = (tab.bounding_box(css(canvas)), tab.bounding_box(css(".cross")))
