@@ -69,17 +69,7 @@ pub spec fn Board.agrees_about(self, wing: Wing, other: Board) -> Bool {
 }
 
 pub fn Board.post(edit self, bulletin: Bulletin) {
-  spec first = bulletin.wing * counters_per_wing
-
-  claim every counter in 0..counter_count {
-    @lengths[counter]
-      == if first <= counter < first + counters_per_wing {
-        bulletin.lengths[counter - first]
-      } else {
-        (old @lengths)[counter]
-      }
-  }
-
+  // This wing's news becomes the bulletin's, and every other wing's is as it was.
   claim @shows(bulletin)
   claim every wing in 0..wing_count { wing == bulletin.wing or @agrees_about(wing, old self) }
 

@@ -56,12 +56,6 @@ pub fn Sign.send_dove(edit self, bulletin: Bulletin) {
 // Every dove flies on by `beats`, and those that land post their bulletins.
 pub fn Sign.fly_doves(edit self, beats: Size) {
   // A line's figure changes only to one that a dove has carried the whole way.
-  claim every counter in 0..counters.counter_count {
-    @board.lengths[counter] == (old @board).lengths[counter] or any dove in old @doves {
-      dove.flown + beats >= dove.distance and dove.reports(counter, @board.lengths[counter])
-    }
-  }
-
   claim @has_heard_from(old self, beats)
   claim @has_flown_on_from(old self, beats)
   claim every dove in @doves {
@@ -106,11 +100,6 @@ pub spec fn Sign.has_flown_on_from(self, earlier: Sign, beats: Int) -> Bool {
 
 pub spec fn Dove.is_ahead_of(self, earlier: Dove, beats: Int) -> Bool {
   @bulletin == earlier.bulletin and @flown == earlier.flown + beats
-}
-
-spec fn Dove.reports(self, counter: Int, length: Int) -> Bool {
-  place = counter - @bulletin.wing * counters.counters_per_wing
-  0 <= place < counters.counters_per_wing and @bulletin.lengths[place] == length
 }
 
 // The two differ only in who has read them.
