@@ -49,11 +49,11 @@ pub type Crowd {
   claim every pub method except [serve] { @served == old @served }
   // The gates never hold anyone back unless the palace counts as full, and it doesn't with room to
   // spare.
-  claim if @arrived - @served >= 4000 { @is_full }
-  claim if @arrived - @served < 3800 { not @is_full }
+  claim if @count_inside() >= 4000 { @is_full }
+  claim if @count_inside() < 3800 { not @is_full }
   // Between the two, it stays as it was.
   claim every pub method {
-    if 3800 <= @arrived - @served < 4000 { @is_full == old @is_full }
+    if 3800 <= @count_inside() < 4000 { @is_full == old @is_full }
   }
 
 pub spec fn Crowd.has(self, mind: Mind) -> Bool {
@@ -93,6 +93,12 @@ spec fn count_with_id(walkers: [Visitor], lines: [List<Waiter>], id: Int) -> Int
 }
 
 pub fn Crowd.new() -> Crowd { Crowd { lines: List.filled(counter_count, []) } }
+
+pub fn Crowd.count_inside(self) -> Int {
+  claim result == @walkers.size + @lines.sum(line => line.size)
+
+  @arrived - @served
+}
 
 // The figures that the page shows.
 pub data Headcount { arrived: Int = 0, walking: Int = 0, waiting: Int = 0, served: Int = 0 }
@@ -149,9 +155,9 @@ pub fn Crowd.find(self, id: Int) -> Visitor? {
 pub fn Crowd.admit(edit self, habit: Habit, body: Body) {
   claim @arrived == old @arrived + 1 and @walkers.size == old @walkers.size + 1
 
+  if @count_inside() + 1 >= capacity { @is_full = true }
   @walkers.push(Visitor(@arrived, habit, body))
   @arrived += 1
-  if @arrived - @served >= capacity { @is_full = true }
 }
 
 // A walker goes to the back of the line that it chose. The last walker takes over its index.
@@ -190,8 +196,8 @@ pub fn Crowd.serve(edit self, counter: Counter) -> Waiter? {
 
   first = try @lines[counter].first()
   if not plan.is_at_desk(first.visitor.body.at, counter) { return none }
+  if @count_inside() - 1 < nearly_full { @is_full = false }
   @served += 1
-  if @arrived - @served < nearly_full { @is_full = false }
   @lines[counter].remove(0)
 }
 

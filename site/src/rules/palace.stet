@@ -68,7 +68,7 @@ pub type Palace {
     sign.id < @signs_made and every earlier in 0..later { @signs[earlier].id < sign.id }
   }
   // The palace is never overfull.
-  claim @crowd.arrived - @crowd.served <= capacity
+  claim @crowd.count_inside() <= capacity
   // No tool hurries a dove or changes what a sign says, and a new sign's doves carry true counts.
   // `move_sign` says so for itself.
   claim every pub method except [tick, move_sign] {
@@ -432,20 +432,20 @@ fn Palace.admit_visitors(edit self) {
   for gate in 0..plan.gate_count {
     chance = arrivals.chance_at(gate, @settings.arrivals)
     for _ in 0..arrivals.tries_per_tick {
-      has_room = @crowd.arrived - @crowd.served < capacity
+      has_room = @crowd.count_inside() < capacity
       if has_room and @rng.chance(chance) { @admit_at(gate) }
     }
   }
 }
 
 fn Palace.admit_at(edit self, gate: Gate) {
-  proved require @crowd.arrived - @crowd.served < capacity
+  proved require @crowd.count_inside() < capacity
 
   @crowd.admit(@lessons[gate], arrivals.draw_body(gate, edit @rng))
 }
 
 fn Palace.admit_guests(edit self, queue: [Guest]) {
-  spec admitted = min(queue.size, old @crowd.served + capacity - old @crowd.arrived)
+  spec admitted = min(queue.size, capacity - (old @crowd).count_inside())
 
   claim identical(@crowd.lines, old @crowd.lines) and @crowd.served == old @crowd.served
   claim @crowd.arrived == old @crowd.arrived + admitted
@@ -463,7 +463,7 @@ fn Palace.admit_guests(edit self, queue: [Guest]) {
     }
   }
 
-  room = capacity - (@crowd.arrived - @crowd.served)
+  room = capacity - @crowd.count_inside()
   for guest in queue[..min(queue.size, room)] { @crowd.admit(@lessons[guest.gate], guest.body) }
 }
 

@@ -144,8 +144,7 @@ test "once the gates shut, everyone who came is served, and nobody has gone thro
     run_for(edit palace, 1)
     inside = palace.crowd.everyone()
     expect inside.all(visitor => routes.is_open(visitor.body.at))
-    expect Set.of(inside.map(visitor => visitor.id)).size
-      == palace.crowd.arrived - palace.crowd.served
+    expect Set.of(inside.map(visitor => visitor.id)).size == palace.crowd.count_inside()
   }
 
   expect palace.crowd.served == palace.crowd.arrived and 950 < palace.crowd.arrived < 1150
@@ -175,8 +174,6 @@ test "a queue comes in from its front as far as there's room, and nobody comes b
     == [(3997, :follow), (3998, :trust), (3999, :compare)]
 }
 
-fn count_inside(palace: Palace) -> Int { palace.crowd.arrived - palace.crowd.served }
-
 test "a palace is full from the moment that 4,000 are inside, until fewer than 3,800 are" {
   set_time_limit(5m)
   var palace = palace_with(arrivals: 70, dove_speed: 1, habit: :trust), dips = 0
@@ -185,13 +182,13 @@ test "a palace is full from the moment that 4,000 are inside, until fewer than 3
   run_for(edit palace, 45)
   for _ in 0..300 * ticks_per_second {
     expect palace.crowd.is_full
-    if count_inside(palace) < 4000 { dips += 1 }
+    if palace.crowd.count_inside() < 4000 { dips += 1 }
     palace.tick()
   }
 
   expect dips > 100
   palace.settings.arrivals = 0
-  while count_inside(palace) > 3810 {
+  while palace.crowd.count_inside() > 3810 {
     palace.tick()
     expect palace.crowd.is_full
   }
@@ -199,13 +196,13 @@ test "a palace is full from the moment that 4,000 are inside, until fewer than 3
   // A tick may serve several, so the last few are served one at a time.
   longest = palace.crowd.longest_line() else panic("nobody is in line")
   bring_to_desks(edit palace.crowd)
-  while count_inside(palace) >= 3800 {
+  while palace.crowd.count_inside() >= 3800 {
     expect palace.crowd.is_full
     expect palace.crowd.serve(longest.counter) is not none
   }
 
-  expect count_inside(palace) == 3799
-  while count_inside(palace) < 4000 {
+  expect palace.crowd.count_inside() == 3799
+  while palace.crowd.count_inside() < 4000 {
     expect not palace.crowd.is_full
     palace.admit_at(0)
   }
@@ -220,10 +217,11 @@ test "a palace is full though a clerk serves someone in the tick that fills it" 
   palace.crowd.read_signs(edit palace.signs, edit palace.rng)
   palace.crowd.join_line(0, 0)
   bring_to_desks(edit palace.crowd)
-  while count_inside(palace) < 3999 { palace.admit_at(0) }
+  while palace.crowd.count_inside() < 3999 { palace.admit_at(0) }
   palace.settings.arrivals = 200
   palace.tick()
-  expect (palace.crowd.arrived, count_inside(palace)) == (4000, 3999) and palace.crowd.is_full
+  expect (palace.crowd.arrived, palace.crowd.count_inside()) == (4000, 3999)
+    and palace.crowd.is_full
 }
 
 test "each habit's wear adds up to the time that its visitors have waited" {
