@@ -1,8 +1,9 @@
 // The marks that show what a touch would do, what's being watched, and which habit each gate is
 // teaching.
 import shading { Vec2, sin, srgb, vec2, white }
+import ../rules/brush { brush_radius }
 import ../rules/carpets { path_radius }
-import ../rules/palace { Palace, brush_radius, can_stand_sign }
+import ../rules/palace { Palace, can_stand_sign }
 import ../rules/plan
 import ../rules/signs { Sign }
 import ../rules/traffic { waiters_per_tile }

@@ -2,16 +2,17 @@
 import random { Rng }
 import shading { Vec2, vec2 }
 import ./arrivals { Guest }
-import ./board { Bulletin }
-import ./carpets { Carpets, distance_to_stroke }
+import ./brush
+import ./carpets { Carpets }
 import ./chronicle { Chronicle }
-import ./counters { Counter, Wing, counter_count, counters_per_wing, wing_count }
+import ./counters { Counter, counter_count, wing_count }
 import ./crowd { Crowd, Waiter, capacity }
 import ./design { Design, Layout }
 import ./habits { Habit }
+import ./news
 import ./plan { Gate }
 import ./routes { Footing }
-import ./signs { Dove, Sign, beats_per_tile }
+import ./signs { Sign, beats_per_tile }
 import ./traffic { Traffic }
 import ./visitors { Body, Mind, Visitor }
 import ./wear { Wear }
@@ -24,10 +25,7 @@ const quickest_service = 11
 const slowest_service = 23
 pub const alarming_line = 60
 
-const ticks_between_doves = 42
-
 pub const most_signs = 8
-pub const brush_radius: F32 = 3.5
 
 // `arrivals` is in visitors a second, and `dove_speed` in tiles a second.
 pub data Settings { arrivals: Size = 42, dove_speed: Size = 6 }
@@ -74,7 +72,7 @@ pub type Palace {
   claim every pub method except [tick, move_sign] {
     @now == old @now and every sign in @signs {
       (any earlier in old @signs { identical(sign, earlier) })
-        or is_newly_placed(sign, @crowd, @now)
+        or news.is_newly_placed(sign, @crowd, @now)
     }
   }
   // Only the three tools for signs put one up, move one or take one down.
@@ -115,7 +113,7 @@ const first_signs: List<Sign> = signs_at_opening()
 fn signs_at_opening() -> List<Sign> {
   var signs = List.filled_by(plan.gate_count, gate => Sign(gate, usual_place(gate)))
   for now in 1 - 15 * ticks_per_second..=0 {
-    for edit sign in signs { carry_news(edit sign, Crowd(), now, Settings {}.wingbeats()) }
+    for edit sign in signs { news.carry(edit sign, Crowd(), now, Settings {}.wingbeats()) }
   }
 
   signs
@@ -143,7 +141,7 @@ pub fn Palace.of(design: Design, seed: Int) -> Palace {
   while not signs.all(sign => sign.board.is_complete()) {
     now += 1
     for edit sign in signs {
-      carry_news(edit sign, crowd, now, design.settings.wingbeats())
+      news.carry(edit sign, crowd, now, design.settings.wingbeats())
     }
   }
 
@@ -186,7 +184,7 @@ pub fn Palace.tick(edit self, queue: [Guest]? = none) {
 
   claim @now == old @now + 1
   claim @signs.size == old @signs.size and every i, sign in @signs {
-    has_news_moved_on((old @signs)[i], sign, old @crowd, @now, beats)
+    news.has_moved_on((old @signs)[i], sign, old @crowd, @now, beats)
   }
 
   // A visitor keeps its decision, unless it's walking and reads one of the palace's signs.
@@ -219,7 +217,7 @@ pub fn Palace.tick(edit self, queue: [Guest]? = none) {
 }
 
 pub fn Palace.wing_totals(self) -> List<Int> {
-  List.filled_by(wing_count, wing => count_lines(@crowd, wing, @now).lengths.sum())
+  List.filled_by(wing_count, wing => news.count_lines(@crowd, wing, @now).lengths.sum())
 }
 
 // ## What a person can change
@@ -265,9 +263,7 @@ pub fn Palace.place_sign(edit self, near: Vec2) {
   if not can_stand_sign(at) { fail Refusal.not_in_court }
   if @signs.size == most_signs { fail Refusal.too_many_signs }
 
-  var sign = Sign(@signs_made, at)
-  for wing in 0..wing_count { sign.send_dove(count_lines(@crowd, wing, @now)) }
-  @signs.push(sign)
+  @signs.push(news.new_sign(@signs_made, at, @crowd, @now))
   prove every standing in @signs { can_stand_sign(standing.at) }
   @signs_made += 1
   @is_rearranged = true
@@ -327,25 +323,11 @@ pub fn Palace.remove_sign(edit self, id: Int) {
 pub fn Palace.teach(edit self, habit: Habit, from: Vec2, to: Vec2) {
   claim @crowd.has_only_learned(habit, old @crowd)
 
-  @crowd.teach(habit, at => distance_to_stroke(at, from, to) < brush_radius)
+  @crowd.teach(habit, at => brush.covers(at, from, to))
   for gate, edit lesson in @lessons {
-    if is_gate_brushed(gate, from, to) { lesson = habit }
+    if brush.covers_gate(gate, from, to) { lesson = habit }
   }
 }
-
-// Whether the brush, anywhere along a stroke, covers some of a gate's porch or of either lantern.
-// It's wider than the porch, so if it reaches that only between the stroke's ends, it covers a
-// corner too.
-fn is_gate_brushed(gate: Gate, from: Vec2, to: Vec2) -> Bool {
-  (porch, half_size) = (plan.porch(gate), plan.porch_half_size)
-  corners = [vec2(-1, -1), vec2(1, -1), vec2(-1, 1), vec2(1, 1)].map(way => porch + way * half_size)
-  [from, to].any(end => plan.outside_box(end, porch, half_size) < brush_radius)
-    or corners.any(at => distance_to_stroke(at, from, to) < brush_radius)
-    or plan.lanterns(gate)
-      .any(at => distance_to_stroke(at, from, to) < brush_radius + plan.lantern_radius)
-}
-
-expect brush_radius > max(plan.porch_half_size.x, plan.porch_half_size.y)
 
 pub fn Palace.teach_everyone(edit self, habit: Habit) {
   claim @crowd.has_only_learned(habit, old @crowd)
@@ -359,63 +341,17 @@ pub fn Palace.teach_everyone(edit self, habit: Habit) {
 // How far each dove flies in a tick.
 pub fn Settings.wingbeats(self) -> Size { @dove_speed * beats_per_tile / ticks_per_second }
 
-// In one tick, each dove flies on by `beats`, a sign learns only from those that land, and any
-// other dove has just set off.
-spec fn has_news_moved_on(before: Sign, after: Sign, crowd: Crowd, now: Int, beats: Int) -> Bool {
-  after.id == before.id
-    and identical(after.at, before.at)
-    and after.has_heard_from(before, beats)
-    and after.has_flown_on_from(before, beats)
-    and every dove in after.doves {
-      is_setting_off(dove, crowd, now)
-        or any earlier in before.doves { dove.is_ahead_of(earlier, beats) }
-    }
-}
-
-// The dove is still at its wing, and carries the lengths that the lines there have now.
-spec fn is_setting_off(dove: Dove, crowd: Crowd, now: Int) -> Bool {
-  dove.flown == 0 and dove.bulletin.counted_at == now and every k in 0..counters_per_wing {
-    dove.bulletin.lengths[k] == crowd.lines[dove.bulletin.wing * counters_per_wing + k].size
-  }
-}
-
-spec fn is_newly_placed(sign: Sign, crowd: Crowd, now: Int) -> Bool {
-  sign.doves.size == wing_count and every wing, dove in sign.doves {
-    sign.board.counted_at[wing] is none
-      and dove.bulletin.wing == wing
-      and is_setting_off(dove, crowd, now)
-  }
-}
-
 fn Palace.spread_news(edit self) {
   claim @signs.size == old @signs.size and every i, sign in @signs {
-    has_news_moved_on((old @signs)[i], sign, @crowd, @now, @settings.wingbeats())
+    news.has_moved_on((old @signs)[i], sign, @crowd, @now, @settings.wingbeats())
   }
 
   readable_before = @readable_signs()
-  for edit sign in @signs { carry_news(edit sign, @crowd, @now, @settings.wingbeats()) }
+  for edit sign in @signs { news.carry(edit sign, @crowd, @now, @settings.wingbeats()) }
   if @readable_signs() != readable_before { @traffic.replan(@carpets, @signs) }
 }
 
 fn Palace.readable_signs(self) -> Int { @signs.count(sign => sign.board.is_complete()) }
-
-// The wings take turns to send their doves.
-fn carry_news(edit sign: Sign, crowd: Crowd, now: Int, beats: Size) {
-  claim has_news_moved_on(old sign, sign, crowd, now, beats)
-
-  sign.fly_doves(beats)
-  for wing in 0..wing_count {
-    if now.floor_mod(ticks_between_doves) == wing * ticks_between_doves / wing_count {
-      sign.send_dove(count_lines(crowd, wing, now))
-    }
-  }
-}
-
-fn count_lines(crowd: Crowd, wing: Wing, now: Int) -> Bulletin {
-  lengths: List<Size> =
-    List.filled_by(counters_per_wing, k => crowd.lines[counters.first_in(wing) + k].size)
-  Bulletin { wing, lengths, counted_at: now }
-}
 
 // ## Visitors
 

@@ -76,7 +76,7 @@ test "a sign shows what a line really was when it was counted, a dove's flight a
         expect length == if counted_at < 1 { 0 } else { history[counted_at - 1][counter] }
 
         flight = (sign.at - plan.dovecote(wing)).length() / 6 * ticks_per_second
-        expect flight - 1 <= F32(palace.now - counted_at) <= flight + ticks_between_doves + 1
+        expect flight - 1 <= F32(palace.now - counted_at) <= flight + news.ticks_between_doves + 1
       }
     }
   }
