@@ -45,7 +45,7 @@ pub type Palace {
   pub readonly is_rearranged: Bool = false,
   busy_until: List<Int>,
   traffic: Traffic,
-  signs_made: Int = plan.gate_count,
+  signs_made: Int,
   rng: Rng,
 }
   claim 1 <= @signs.size <= most_signs

@@ -43,7 +43,6 @@ pub fn Palace.place_sign(edit self, near: Vec2) {
   if @signs.size == most_signs { fail Refusal.too_many_signs }
 
   @signs.push(news.new_sign(@signs_made, at, @crowd, @now))
-  prove every standing in @signs { can_stand_sign(standing.at) }
   @signs_made += 1
   @is_rearranged = true
 }
@@ -72,6 +71,8 @@ pub fn Palace.move_sign(edit self, id: Int, near: Vec2) {
   @traffic.replan(@carpets, @signs)
 }
 
+// The palace's claims compare places by `identical`, which tells 0.0 from -0.0 where `==` doesn't.
+// Comparing bits is the way for code to ask the same question.
 fn is_same_place(a: Vec2, b: Vec2) -> Bool {
   claim result == identical(a, b)
 

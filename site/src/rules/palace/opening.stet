@@ -1,27 +1,19 @@
-// The two ways that a palace opens: as usual, or from a design.
+// A palace opens as usual, or from a design. Either way its doves go round first, so that there's a
+// sign to read. The two warm-ups differ on purpose, and each says why.
 part of palace
 
 pub fn Palace.new(seed: Int) -> Palace {
+  // The prover sees only the numbers in a constant, so it has to be told that these were rounded.
   prove every sign in first_signs { identical(sign.at, plan.nearest_eighth(sign.at)) }
 
-  carpets = Carpets.star()
-  Palace {
-    now: 0,
-    crowd: Crowd(),
-    carpets,
-    wear: Wear(),
-    chronicle: Chronicle(),
-    signs: first_signs,
-    busy_until: List.filled(counter_count, 0),
-    traffic: Traffic(carpets, first_signs),
-    rng: random.new(seed),
-  }
+  empty_palace(Carpets.star(), first_signs, 0, seed)
 }
 
-const first_signs: List<Sign> = signs_at_opening()
+const first_signs: List<Sign> = warm_up_usual_signs()
 
-// The doves are already going round when the gates open, at tick 0.
-fn signs_at_opening() -> List<Sign> {
+// The usual signs and the doves' first speed are known, so a fixed time is enough, and this is
+// worked out as the page is built. It ends at tick 0, when the gates open.
+fn warm_up_usual_signs() -> List<Sign> {
   var signs = List.filled_by(plan.gate_count, gate => Sign(gate, usual_place(gate)))
   for now in 1 - 15 * ticks_per_second..=0 {
     for edit sign in signs { news.carry(edit sign, Crowd(), now, Settings {}.wingbeats()) }
@@ -47,6 +39,8 @@ pub fn Palace.of(design: Design, seed: Int) -> Palace {
 
   claim result.is_rearranged == not design.layout.is_same_as(usual_layout())
 
+  // No fixed time would do here, since a design's doves may be slow and its signs far from a wing.
+  // So the clock runs from 0, and the gates open at whichever tick the last sign is ready.
   (layout, crowd) = (design.layout, Crowd())
   var signs = List.filled_by(layout.places.size, id => Sign(id, layout.places[id])), now = 0
   while not signs.all(sign => sign.board.is_complete()) {
@@ -56,19 +50,28 @@ pub fn Palace.of(design: Design, seed: Int) -> Palace {
     }
   }
 
-  prove signs[0].board.is_complete()
+  var palace = empty_palace(layout.carpets, signs, now, seed)
+  palace.settings = design.settings
+  palace.lessons = design.lessons
+  palace.is_rearranged = not layout.is_same_as(usual_layout())
+  palace
+}
+
+fn empty_palace(carpets: Carpets, signs: [Sign], now: Int, seed: Int) -> Palace {
+  proved require 1 <= signs.size <= most_signs and signs[0].board.is_complete()
+  proved require every i, sign in signs {
+    sign.id == i and can_stand_sign(sign.at) and plan.is_on_eighths(sign.at)
+  }
+
   Palace {
-    settings: design.settings,
     now,
-    crowd,
-    carpets: layout.carpets,
+    crowd: Crowd(),
+    carpets,
     wear: Wear(),
     chronicle: Chronicle(),
     signs,
-    lessons: design.lessons,
-    is_rearranged: not layout.is_same_as(usual_layout()),
     busy_until: List.filled(counter_count, 0),
-    traffic: Traffic(layout.carpets, signs),
+    traffic: Traffic(carpets, signs),
     signs_made: signs.size,
     rng: random.new(seed),
   }
