@@ -95,17 +95,20 @@ task cancel_drag_under_dialog {
 
 fn pass_input(edit world: World) {
   for request in controls.take_requests() {
-    if request is :run_trial { trials.run(world.palace.design()) }
-    world.grant(request, trials.results) catch e {
+    sequel = world.grant(request, trials.results) catch e {
       match e {
         Refusal(refusal) => toasts.show(tools.explain(refusal))
-        WouldDiscard(_) => controls.offer_to_discard(request)
+        WouldDiscard(held_up) => controls.offer_to_discard(held_up.opening)
       }
 
       continue
     }
 
-    if request is :bring_back(_) | :discard_and_bring_back(_) { trials.close_table() }
+    match sequel {
+      :nothing => {}
+      :run_trial(design) => trials.run(design)
+      :close_table => trials.close_table()
+    }
   }
 
   controls.show_settings(world.palace.settings)

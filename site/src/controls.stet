@@ -4,7 +4,7 @@ import widgets/shortcuts { Command }
 import ./hand
 import ./rules/palace { Settings }
 import ./tools { Tool }
-import ./world { Request }
+import ./world { Opening, Request }
 
 const fast_pace = 4.0
 
@@ -57,6 +57,8 @@ pub fn set_dove_speed(tiles_per_second: Size) {
 // The sliders go where a design that's brought back has put them.
 pub fn show_settings(of_palace: Settings) { @settings = of_palace }
 
+pub fn reopen(opening: Opening) { ask(:reopen(opening, may_discard: false)) }
+
 pub fn ask(request: Request) {
   gather_strokes()
   @requests.push(request)
@@ -72,13 +74,12 @@ fn gather_strokes() {
   for stroke in hand.take_strokes() { @requests.push(:stroke(stroke)) }
 }
 
-pub action offer_to_discard(refused: Request) {
+pub action offer_to_discard(opening: Opening) {
   skip if running
 
-  (question, accept, request) = match refused {
-    :bring_back(design) =>
-      ("Bring back this design?", "Bring back", Request.discard_and_bring_back(design))
-    else => ("Start over?", "Start over", Request.discard_and_start_over)
+  (question, accept) = match opening {
+    :start_over => ("Start over?", "Start over")
+    :bring_back(_) => ("Bring back this design?", "Bring back")
   }
 
   is_agreed = await dialog.confirm(
@@ -88,5 +89,5 @@ pub action offer_to_discard(refused: Request) {
     is_destructive: true,
   )
 
-  if is_agreed { ask(request) }
+  if is_agreed { ask(:reopen(opening, may_discard: true)) }
 }

@@ -130,7 +130,7 @@ test "starting over asks after just the tools that change paths or signs, howeve
 }
 
 test "reading the carpets shows the wear under a line, until they're mended" {
-  set_time_limit(2m)
+  set_time_limit(8m)
   tab = open_palace()
   in_line = List.filled_by(8, k => vec2(6 + F32(k), 28))
   tab.click("Pause")

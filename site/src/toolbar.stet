@@ -95,7 +95,7 @@ view Buttons() {
       icon={icons.sparkles}
       on.click={controls.ask(:clear_wear)}
     />
-    <IconButton label="Start over" icon={icons.rotate_ccw} on.click={controls.ask(:start_over)}/>
+    <IconButton label="Start over" icon={icons.rotate_ccw} on.click={controls.reopen(:start_over)}/>
     <IconButton label="About" icon={icons.info} on.click={controls.run(:help)}/>
   </div>
 }

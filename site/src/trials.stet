@@ -56,7 +56,7 @@ pub fn close_table() { @shows_table = false }
 
 pub fn bring_back(number: Int) {
   row = @results.rows.first_where(row => row.number == number) else panic("it has no such row")
-  controls.ask(:bring_back(row.design))
+  controls.reopen(:bring_back(row.design))
 }
 
 pub fn remove(number: Int) { @results.remove(number) }

@@ -12,7 +12,9 @@ import ./rules/visitors { Decision, Visitor }
 // the departure is kept here.
 pub type Subject = sign(Int) | visitor(Int) | served(Departure)
 
-pub const middle_sign = Subject.sign(1)
+// The story begins with a palace's second sign from the west, which is usually the middle one. If
+// there's only one, that stands in until a second is put up.
+pub const first_subject = Subject.sign(1)
 
 // How far from a visitor a tap may be, in tiles.
 const reach: F32 = 2
@@ -35,7 +37,7 @@ pub fn Subject.keep_up(edit self, palace: Palace) {
   }
 }
 
-// If the sign has been taken down, the oldest one stands in for it.
+// If there's no such sign, the oldest one stands in for it.
 pub fn sign_with(palace: Palace, id: Int) -> read Sign {
   palace.signs[palace.signs.find_where(sign => sign.id == id) else 0]
 }

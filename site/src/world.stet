@@ -23,7 +23,7 @@ const ticks_between_rugs = 10
 pub type World {
   seed: Int,
   pub palace: Palace,
-  pub readonly subject: Subject = watching.middle_sign,
+  pub readonly subject: Subject = watching.first_subject,
   blend: F64 = 0.0,
   rugs: Rugs? = none,
 }
@@ -45,16 +45,12 @@ pub fn World.advance(edit self, seconds: F64, pace: F64) {
   }
 }
 
-fn World.apply(edit self, stroke: Stroke) {
-  stroke.apply(edit @palace)
-  if stroke.tool == :look
-      and watching.subject_at(@palace, stroke.to, words: stroke.words) is some(seen) {
-    @subject = seen
-  }
+// ## Requests
 
-  if stroke.tool is :path | :lift { @rugs = none }
-}
+// The two buttons that replace the palace with a new one.
+pub type Opening = start_over | bring_back(Design)
 
+// `may_discard` is whether the person has agreed to lose their paths and signs.
 pub type Request =
   | stroke(Stroke)
   | teach_everyone(Habit)
@@ -62,20 +58,21 @@ pub type Request =
   | set_dove_speed(Size)
   | run_trial
   | clear_wear
-  | start_over
-  | discard_and_start_over
-  | bring_back(Design)
-  | discard_and_bring_back(Design)
+  | reopen(opening: Opening, may_discard: Bool)
 
-pub spec fn Request.discards(self) -> Bool {
-  self is :discard_and_start_over | :discard_and_bring_back(_)
-}
+pub spec fn Request.discards(self) -> Bool { self is :reopen(_, true) }
 
-// A new palace would lose paths or signs, so the person has to be asked.
-pub type WouldDiscard {}
+// A brush that's held makes a stroke at each frame, so those mustn't each send the carpets to the
+// GPU. Other requests are too few for that to matter.
+fn Request.keeps_rugs(self) -> Bool { self is :stroke(stroke) and stroke.tool is not :path | :lift }
 
-// A palace that starts over is empty, so that its first stampede can be watched from the gates.
-pub fn World.grant(edit self, request: Request, results: Results) {
+// What's left for the page to do, once a request has been granted.
+pub type Sequel = nothing | run_trial(Design) | close_table
+
+// The new palace would lose paths or signs, so the person has to be asked.
+pub data WouldDiscard { opening: Opening }
+
+pub fn World.grant(edit self, request: Request, results: Results) -> Sequel {
   spec is_in_a_row = any row in results.rows {
     row.design.layout.is_same_as((old @palace).layout())
   }
@@ -83,43 +80,73 @@ pub fn World.grant(edit self, request: Request, results: Results) {
   // Paths and signs go only when that's what was asked for, or when a row could bring them back.
   claim if old @palace.is_rearranged
       and not request.discards()
-      and not (request is :bring_back(_) and is_in_a_row) {
+      and not (request is :reopen(:bring_back(_), _) and is_in_a_row) {
     @seed == old @seed and @palace.is_rearranged
   }
 
-  claim if request is :start_over { fails == old @palace.is_rearranged }
-  claim if request is :start_over and fails { identical(@palace, old @palace) }
-  claim if request is :bring_back(_) { fails == (old @palace.is_rearranged and not is_in_a_row) }
-  claim if request is :bring_back(_) and fails { identical(@palace, old @palace) }
-  claim if succeeds and request is :bring_back(design) | :discard_and_bring_back(design) {
+  claim if request is :reopen(:start_over, false) { fails == old @palace.is_rearranged }
+  claim if request is :reopen(:bring_back(_), false) {
+    fails == (old @palace.is_rearranged and not is_in_a_row)
+  }
+
+  claim if request is :reopen(_, _) and fails { identical(@palace, old @palace) }
+  claim if succeeds and request is :reopen(:bring_back(design), _) {
     identical(@palace, Palace.of(design, @seed))
   }
 
   claim if request is :run_trial { identical(@palace, old @palace) }
 
+  var sequel = Sequel.nothing
   match request {
-    :stroke(stroke) => return @apply(stroke)
+    :stroke(stroke) => @apply(stroke)
     :teach_everyone(habit) => @palace.teach_everyone(habit)
     :set_arrivals(per_second) => @palace.settings.arrivals = per_second
     :set_dove_speed(speed) => @palace.settings.dove_speed = speed
-    :run_trial => {}  // It has a palace of its own, and only waits here for its turn.
+    :run_trial => sequel = :run_trial(@palace.design())
     :clear_wear => @palace.clear_wear()
-    :start_over if @palace.is_rearranged => fail WouldDiscard {}
-    :start_over | :discard_and_start_over => {
-      var palace = Palace(@seed + 1)
-      palace.settings = @palace.settings
-      self = World { seed: @seed + 1, palace }
-    }
-    :bring_back(_)
-      if @palace.is_rearranged and not results.has_layout(@palace.layout()) => fail WouldDiscard {}
-    :bring_back(design) | :discard_and_bring_back(design) => self = World {
-      seed: @seed + 1,
-      palace: Palace.of(design, @seed + 1),
+    :reopen(opening, may_discard) => {
+      if not may_discard and @would_discard(opening, results) { fail WouldDiscard { opening } }
+      sequel = @reopen(opening)
     }
   }
 
-  @rugs = none
+  if not request.keeps_rugs() { @rugs = none }
+  sequel
 }
+
+fn World.apply(edit self, stroke: Stroke) {
+  stroke.apply(edit @palace)
+  if stroke.tool == :look
+      and watching.subject_at(@palace, stroke.to, words: stroke.words) is some(seen) {
+    @subject = seen
+  }
+}
+
+fn World.would_discard(self, opening: Opening, results: Results) -> Bool {
+  match opening {
+    :start_over => @palace.is_rearranged
+    :bring_back(_) => @palace.is_rearranged and not results.has_layout(@palace.layout())
+  }
+}
+
+// The new palace is empty, so that its first stampede can be watched from the gates.
+fn World.reopen(edit self, opening: Opening) -> Sequel {
+  seed = @seed + 1
+  match opening {
+    :start_over => {
+      var palace = Palace(seed)
+      palace.settings = @palace.settings
+      self = World { seed, palace }
+      :nothing
+    }
+    :bring_back(design) => {
+      self = World { seed, palace: Palace.of(design, seed) }
+      :close_table
+    }
+  }
+}
+
+// ## Drawing
 
 pub fn World.forget_gpu(edit self) { @rugs = none }
 

@@ -14,23 +14,25 @@ fn world_of(palace: Palace) -> World { World { seed: 1, palace } }
 test "bringing back asks just when paths or signs would be lost that no row has" {
   var results = Results(), world = world_of(Palace(1))
   usual = world.palace.design()
-  expect world.grant(:bring_back(usual), results) succeeds
+  start_over = Request.reopen(:start_over, may_discard: false)
+  bring_back = Request.reopen(:bring_back(usual), may_discard: false)
+  expect world.grant(bring_back, results) succeeds
 
   world.palace.place_sign(marble)
   results.add(usual, figures_of_three_visitors())
-  expect world.grant(:bring_back(usual), results) fails WouldDiscard {}
+  expect world.grant(bring_back, results) fails WouldDiscard { .. }
 
   // The row needn't have the same habits or sliders.
   results.add(world.palace.design(), figures_of_three_visitors())
   world.palace.teach_everyone(:follow)
   world.palace.settings = Settings { arrivals: 1, dove_speed: 1 }
   var saved = copy world
-  expect saved.grant(:start_over, results) fails WouldDiscard {}
-  expect saved.grant(:bring_back(usual), results) succeeds
-  expect saved.palace.design() == usual and saved.grant(:start_over, results) succeeds
+  expect saved.grant(start_over, results) fails WouldDiscard { .. }
+  expect saved.grant(bring_back, results) succeeds
+  expect saved.palace.design() == usual and saved.grant(start_over, results) succeeds
 
   results.remove(2)
-  expect world.grant(:bring_back(usual), results) fails WouldDiscard {}
+  expect world.grant(bring_back, results) fails WouldDiscard { .. }
   expect world.palace.signs.size == 4
 }
 
