@@ -3,10 +3,10 @@ import shading { Vec2, vec2 }
 import extra/gestures { Motion, Pointers }
 import ./labels
 import ./lens { Lens }
-import ./picture/signposts { Post, WordSizes }
 import ./rules/palace { can_stand_sign }
 import ./rules/plan
 import ./rules/signs { Sign }
+import ./spots { SignPlace, Spot, WordSizes }
 import ./tools { Stroke, Tool }
 
 pub var tool = Tool.compare
@@ -26,28 +26,28 @@ var is_panning = false
 
 // The palace only hears of strokes at the next frame. The hand can't wait for that to know what's
 // under it, so it keeps track of the signs.
-var posts: List<Post> = []
+var known_signs: List<SignPlace> = []
 
 // A press that has hold of a sign is a drag once it has been this many pixels from where it began.
 // `Pointers` allows a finger more, which on a phone is nearly three tiles.
 const shortest_drag = 4.0
 
 // A press of the Look or the Sign tool. It began with the event `start`, at the place `from`, and
-// on `post` if there was a sign there. `drag_end` is its pixel now, once it has gone far enough for
+// on `sign` if there was a sign there. `drag_end` is its pixel now, once it has gone far enough for
 // a drag. One that's canceled lasts until it's let go, so that the rest of it does nothing.
 data Press {
   tool: Tool,
   start: PointerEvent,
   from: Vec2,
   words: WordSizes,
-  post: Post?,
+  sign: SignPlace?,
   drag_end: (F64, F64)? = none,
   is_canceled: Bool = false,
 }
 
 // The sign that it has hold of.
-fn Press.grip(self) -> Post? {
-  if @tool == :sign { @post } else { none }
+fn Press.grip(self) -> SignPlace? {
+  if @tool == :sign { @sign } else { none }
 }
 
 fn Press.follow(edit self, event: PointerEvent) {
@@ -109,14 +109,14 @@ pub fn press_key(event: KeyEvent) {
 fn move_cross(across: F64, down: F64, is_drag: Bool) {
   (x, y) = @cross
   from = @viewpoint.place_at(x, y)
-  towed = if is_drag and @tool == :sign { post_to_tow(from) } else { none }
+  towed = if is_drag and @tool == :sign { sign_to_tow(from) } else { none }
   @in_tow = towed?.id
   var step_pixels = @viewpoint.fitted_tile()
-  if towed is some(post) {
+  if towed is some(sign) {
     step = plan.nearest_eighth(vec2(F32(across), F32(down)) / F32(@viewpoint.zoom.scale))
     cancel_tap()
-    carry(post, post.at + step)
-    if not can_stand_sign(post.at + step) { return }
+    carry(sign, sign.at + step)
+    if not can_stand_sign(sign.at + step) { return }
 
     // The cross takes the sign's step, or it would creep off the sign.
     step_pixels = F64(step.length()) * @viewpoint.tile_pixels()
@@ -151,7 +151,13 @@ pub fn press(event: PointerEvent) {
     none
   } else {
     words = measure_words()
-    Press { tool: @tool, start: event, from, words, post: signposts.post_at(@posts, words, from) }
+    Press {
+      tool: @tool,
+      start: event,
+      from,
+      words,
+      sign: Spot { at: from, words }.sign_among(@known_signs),
+    }
   }
 }
 
@@ -178,11 +184,11 @@ pub fn lift(event: PointerEvent) {
   match @pressed.take() {
     none => if is_tap and @tool.draws() { dab(event.x, event.y) }
     some(held) if held.is_canceled => {}
-    some(held) if held.grip() is some(post) and held.drag_end is not none =>
-      carry(post, destination(held, post))
+    some(held) if held.grip() is some(sign) and held.drag_end is not none =>
+      carry(sign, destination(held, sign))
     some(held) => if is_tap or held.grip() is not none {
       // A tap on a sign stays on that sign, wherever it's let go.
-      to = if held.post is none { @viewpoint.place_at(event.x, event.y) } else { held.from }
+      to = if held.sign is none { @viewpoint.place_at(event.x, event.y) } else { held.from }
       @strokes.push(Stroke { tool: held.tool, from: held.from, to, words: held.words })
     }
   }
@@ -215,33 +221,33 @@ pub fn take_strokes() -> List<Stroke> {
 
 // Call this once the palace has had every stroke.
 pub fn see_signs(signs: [Sign]) {
-  @posts = signposts.posts_of(signs)
-  if @pressed?.post is some(post) and not @posts.has(post) { cancel_drag() }
+  @known_signs = spots.places_of(signs)
+  if @pressed?.sign is some(sign) and not @known_signs.has(sign) { cancel_drag() }
 }
 
-fn measure_words() -> WordSizes { labels.measure(@posts, @viewpoint) }
+fn measure_words() -> WordSizes { labels.measure(@known_signs, @viewpoint) }
 
 // Whether a tap of the Sign tool would be on a sign. One that has begun goes by where it began.
 pub fn is_on_sign() -> Bool {
   if @tool != :sign { return false }
-  if @pressed is some(held) { return held.post is not none }
-  place() is some(at) and signposts.post_at(@posts, measure_words(), at) is not none
+  if @pressed is some(held) { return held.sign is not none }
+  place() is some(at) and Spot { at, words: measure_words() }.sign_among(@known_signs) is not none
 }
 
 // The cross keeps its sign, or it would swap it for any other that it passed behind.
-fn post_to_tow(at: Vec2) -> Post? {
-  words = measure_words()
-  signposts.post_at(@posts.filter(post => post.id == @in_tow), words, at)
-    else signposts.post_at(@posts, words, at)
+fn sign_to_tow(at: Vec2) -> SignPlace? {
+  spot = Spot { at, words: measure_words() }
+  spot.sign_among(@known_signs.filter(sign => sign.id == @in_tow))
+    else spot.sign_among(@known_signs)
 }
 
 // Where the sign would stand if it were let go now. The drag is measured in pixels and rounded by
 // itself, so that the same drag backward is exactly its opposite.
-fn destination(held: Press, post: Post) -> Vec2 {
-  (x, y) = held.drag_end else return post.at
+fn destination(held: Press, sign: SignPlace) -> Vec2 {
+  (x, y) = held.drag_end else return sign.at
   dragged = vec2(F32(x - held.start.x), F32(y - held.start.y)) / F32(@viewpoint.tile_pixels())
   lens_moved = @viewpoint.place_at(held.start.x, held.start.y) - held.from
-  post.at + plan.nearest_eighth(dragged + lens_moved)
+  sign.at + plan.nearest_eighth(dragged + lens_moved)
 }
 
 pub fn outline() -> Vec2? {
@@ -264,10 +270,10 @@ pub fn notice_press(event: PointerEvent) {
 }
 
 // A move that will be refused is still sent, so that the person is told why.
-fn carry(post: Post, to: Vec2) {
-  @strokes.push(Stroke { tool: :sign, from: post.at, to, carries: post.id })
+fn carry(sign: SignPlace, to: Vec2) {
+  @strokes.push(Stroke { tool: :sign, from: sign.at, to, carries: sign.id })
   if not can_stand_sign(to) { return }
-  for edit known in @posts {
-    if known.id == post.id { known.at = to }
+  for edit known in @known_signs {
+    if known.id == sign.id { known.at = to }
   }
 }

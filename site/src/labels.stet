@@ -2,11 +2,12 @@
 import page
 import shading { Vec2, vec2 }
 import ./lens { Lens }
-import ./picture/signposts { Post, WordSizes }
+import ./picture/signposts
 import ./rules/counters
 import ./rules/palace { Palace, ticks_per_second }
 import ./rules/plan
 import ./rules/signs { Sign }
+import ./spots { SignPlace, WordSizes }
 
 pub type Kind = wing | sign
 
@@ -71,11 +72,11 @@ pub view Labels(labels: [Label], lens: Lens) {
 }
 
 // The words of these signs, as they're showing now.
-pub fn measure(posts: [Post], lens: Lens) -> WordSizes {
+pub fn measure(signs: [SignPlace], lens: Lens) -> WordSizes {
   var sizes = WordSizes()
-  for post in posts {
-    box = page.rect(".labels [data-sign='{post.id}']") else continue
-    sizes[post.id] = vec2(F32(box.width), F32(box.height)) / F32(lens.tile_pixels())
+  for sign in signs {
+    box = page.rect(".labels [data-sign='{sign.id}']") else continue
+    sizes[sign.id] = vec2(F32(box.width), F32(box.height)) / F32(lens.tile_pixels())
   }
 
   sizes

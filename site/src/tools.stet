@@ -1,9 +1,9 @@
 // The tools that a person can pick up, and what each does to the palace.
 import icons
 import shading { Vec2 }
-import ./picture/signposts { WordSizes }
 import ./rules/habits { Habit }
 import ./rules/palace { Palace, Refusal, most_signs }
+import ./spots { Spot, WordSizes }
 
 pub table Tool | label: Str | key: Str | teaches: Habit? {
   look         | "Look"     | "1"      | none
@@ -43,7 +43,7 @@ pub data Stroke { tool: Tool, from: Vec2, to: Vec2, carries: Int? = none, words:
 
 // The id of the sign that the stroke began on.
 fn Stroke.sign_in(self, palace: Palace) -> Int? {
-  @carries else signposts.post_at(signposts.posts_of(palace.signs), @words, @from)?.id
+  @carries else Spot { at: @from, words: @words }.sign_in(palace)
 }
 
 pub fn Stroke.apply(self, edit palace: Palace) {

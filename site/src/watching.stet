@@ -1,12 +1,12 @@
 // The one sign or visitor that a person is watching, and its story so far.
-import shading { Vec2, vec2 }
+import shading { vec2 }
 import ./labels { describe_line }
-import ./picture/signposts { WordSizes }
 import ./rules/counters { Counter, counter_name }
 import ./rules/habits { Reading }
 import ./rules/palace { Departure, Palace, ticks_per_second }
 import ./rules/signs { Sign }
 import ./rules/visitors { Decision, Visitor }
+import ./spots { Spot }
 
 // A sign or a visitor is known by its id. The palace soon forgets someone who's been served, so
 // the departure is kept here.
@@ -19,12 +19,10 @@ pub const first_subject = Subject.sign(1)
 // How far from a visitor a tap may be, in tiles.
 const reach: F32 = 2
 
-pub fn subject_at(palace: Palace, at: Vec2, words: WordSizes = Map()) -> Subject? {
-  if signposts.post_at(signposts.posts_of(palace.signs), words, at) is some(post) {
-    return :sign(post.id)
-  }
+pub fn subject_at(palace: Palace, spot: Spot) -> Subject? {
+  if spot.sign_in(palace) is some(id) { return :sign(id) }
 
-  feet = at + vec2(0, 0.4)
+  feet = spot.at + vec2(0, 0.4)
   nearest = try palace.crowd.everyone().min_by(visitor => (visitor.body.at - feet).length())
   if (nearest.body.at - feet).length() < reach { :visitor(nearest.id) } else { none }
 }

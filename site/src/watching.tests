@@ -59,7 +59,7 @@ test "a visitor's story runs from the gate to the desk" {
 test "a tap on empty floor picks nobody, and a sign that's gone has a stand-in" {
   var palace = Palace(1)
   run_for(edit palace, 1)
-  expect subject_at(palace, vec2(25, 25)) is none
+  expect subject_at(palace, Spot { at: vec2(25, 25), words: Map() }) is none
   palace.remove_sign(1)
   expect sign_with(palace, 1).id == 0
 }

@@ -6,6 +6,7 @@ import ./rules/design { Design }
 import ./rules/habits { Habit }
 import ./rules/palace { Palace, ticks_per_second }
 import ./rules/results { Results }
+import ./spots { Spot }
 import ./tools { Stroke }
 import ./watching { Subject }
 
@@ -117,7 +118,7 @@ pub fn World.grant(edit self, request: Request, results: Results) -> Sequel {
 fn World.apply(edit self, stroke: Stroke) {
   stroke.apply(edit @palace)
   if stroke.tool == :look
-      and watching.subject_at(@palace, stroke.to, words: stroke.words) is some(seen) {
+      and watching.subject_at(@palace, Spot { at: stroke.to, words: stroke.words }) is some(seen) {
     @subject = seen
   }
 }

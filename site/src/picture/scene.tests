@@ -1,6 +1,7 @@
 import random
 import shading { vec2 }
 import ../rules/palace { can_stand_sign, most_signs }
+import ../spots { Spot }
 
 // The signs are crowded into one corner of the court, so that their boards overlap in every order.
 test "a tap on a board or a post finds the sign that shows there" (seed: Int) {
@@ -20,7 +21,7 @@ test "a tap on a board or a post finds the sign that shows there" (seed: Int) {
     at = post.at + vec2(0, rng.float32_pair().0 * 0.6)
     if boards.any(mark => plan.outside_box(at, mark.at, mark.half_size) < 0) { continue }
     shown = posts.last_where(mark => plan.outside_box(at, mark.at, mark.half_size) < 0)
-    found = signposts.post_at(signposts.posts_of(palace.signs), Map(), at)
+    found = Spot { at, words: Map() }.sign_among(spots.places_of(palace.signs))
       else panic("a tap on a post found no sign")
     expect found.at - vec2(0, 1) == shown?.at
   }
@@ -30,7 +31,7 @@ test "a tap on a board or a post finds the sign that shows there" (seed: Int) {
     at = vec2(19 + x * 20, 20 + y * 9)
     shown =
       boards.last_where(mark => plan.outside_box(at, mark.at, mark.half_size) < 0) else continue
-    found = signposts.post_at(signposts.posts_of(palace.signs), Map(), at)
+    found = Spot { at, words: Map() }.sign_among(spots.places_of(palace.signs))
       else panic("a tap on a board found no sign")
     expect signposts.board_center(found.at) == shown.at
   }

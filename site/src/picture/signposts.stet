@@ -12,9 +12,9 @@ const slate = srgb(0x14182b)
 pub const beacon = srgb(0xb9c8ff)
 
 pub const board_half_size = vec2(4.3, 1.3)
-const frame_half_size = board_half_size + 0.24
-const post_half_size = vec2(0.12, 1)
-const base_radius: F32 = 0.32
+pub const frame_half_size = board_half_size + 0.24
+pub const post_half_size = vec2(0.12, 1)
+pub const base_radius: F32 = 0.32
 const bar_spacing: F32 = 0.195
 const wing_gap: F32 = 0.19
 const tallest_bar: F32 = 2.1
@@ -27,7 +27,7 @@ pub fn board_center(foot: Vec2) -> Vec2 { foot - vec2(0, 3.1) }
 // The middle of the lower edge of a sign's words, which rest on its board.
 pub fn words_base(foot: Vec2) -> Vec2 { board_center(foot) - vec2(0, board_half_size.y + 0.25) }
 
-fn post_center(foot: Vec2) -> Vec2 { foot - vec2(0, post_half_size.y) }
+pub fn post_center(foot: Vec2) -> Vec2 { foot - vec2(0, post_half_size.y) }
 
 // This is drawn under the visitors' feet.
 pub fn add_to_floor(edit all: List<Mark>, sign: Sign) {
@@ -97,41 +97,4 @@ pub fn bar_foot(foot: Vec2, counter: Counter) -> Vec2 {
 // The signs' indexes, in the order that they're drawn.
 pub fn back_to_front(feet: [Vec2]) -> List<Int> {
   List.filled_by(feet.size, index => index).sorted_by(index => feet[index].y)
-}
-
-// Which sign is drawn in front at a place, or else which one's post is near it.
-fn find(feet: [Vec2], at: Vec2) -> Int? {
-  order = back_to_front(feet)
-  drawn = order.last_where(index => is_drawn_at(feet[index], at))
-  if drawn is not none { return drawn }
-  order.last_where(index => (at - feet[index] + vec2(0, 0.7)).length() < 1.5)
-}
-
-fn is_drawn_at(foot: Vec2, at: Vec2) -> Bool {
-  plan.outside_box(at, board_center(foot), frame_half_size) < 0
-    or plan.outside_box(at, post_center(foot), post_half_size) < 0
-    or (at - foot).length() < base_radius
-}
-
-// Which sign it is, and where it stands.
-pub data Post { id: Int, at: Vec2 }
-
-pub fn posts_of(signs: [Sign]) -> List<Post> {
-  signs.map(sign => Post { id: sign.id, at: sign.at })
-}
-
-// The size of each sign's words in tiles, by its id. The browser lays them out, so only the page
-// can measure them.
-pub type WordSizes = Map<Int, Vec2>
-
-// The sign that a person sees at a place. Words lie over every board, and later ones over earlier.
-pub fn post_at(posts: [Post], words: WordSizes, at: Vec2) -> Post? {
-  posts.last_where(post => words.get(post.id) is some(size) and are_words_at(post.at, size, at))
-    else posts[try find(posts.map(post => post.at), at)]
-}
-
-// They count as reaching the frame, so that no press falls between the two.
-fn are_words_at(foot: Vec2, size: Vec2, at: Vec2) -> Bool {
-  (at.x - foot.x).abs() < size.x / 2
-    and words_base(foot).y - size.y < at.y <= board_center(foot).y - frame_half_size.y
 }
