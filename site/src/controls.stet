@@ -60,18 +60,18 @@ pub fn show_settings(of_palace: Settings) { @settings = of_palace }
 pub fn reopen(opening: Opening) { ask(:reopen(opening, may_discard: false)) }
 
 pub fn ask(request: Request) {
-  gather_strokes()
+  gather_deeds()
   @requests.push(request)
 }
 
 pub fn take_requests() -> List<Request> {
-  gather_strokes()
+  gather_deeds()
   replace(edit @requests, [])
 }
 
-// Strokes wait their turn with the other requests, so that "Start over" knows of all before it.
-fn gather_strokes() {
-  for stroke in hand.take_strokes() { @requests.push(:stroke(stroke)) }
+// The hand's deeds wait their turn too, so that "Start over" knows of all before it.
+fn gather_deeds() {
+  for deed in hand.take_deeds() { @requests.push(:deed(deed)) }
 }
 
 pub action offer_to_discard(opening: Opening) {

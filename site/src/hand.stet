@@ -1,4 +1,4 @@
-// Turns the pointer and the keys into strokes of the chosen tool, and into moves of the lens.
+// Turns the pointer and the keys into deeds of the chosen tool, and into moves of the lens.
 import shading { Vec2, vec2 }
 import extra/gestures { Motion, Pointers }
 import ./labels
@@ -7,13 +7,13 @@ import ./rules/palace { can_stand_sign }
 import ./rules/plan
 import ./rules/signs { Sign }
 import ./spots { SignPlace, Spot, WordSizes }
-import ./tools { Stroke, Tool }
+import ./tools { Deed, Tool }
 
 pub var tool = Tool.compare
 pub var viewpoint = Lens {}
 
 var pointers = Pointers.new()
-var strokes: List<Stroke> = []
+var deeds: List<Deed> = []
 
 // This is in the page's pixels, so that it stays under the pointer when the lens moves.
 var cursor: (F64, F64)? = none
@@ -24,7 +24,7 @@ var held_at: (F64, F64)? = none
 // A second finger or another button moves the lens, whatever the tool, until all are let go.
 var is_panning = false
 
-// The palace only hears of strokes at the next frame. The hand can't wait for that to know what's
+// The palace only hears of deeds at the next frame. The hand can't wait for that to know what's
 // under it, so it keeps track of the signs.
 var known_signs: List<SignPlace> = []
 
@@ -91,7 +91,7 @@ pub fn press_key(event: KeyEvent) {
     "ArrowRight" => move_cross(1.0, 0.0, event.shift)
     "ArrowUp" => move_cross(0.0, -1.0, event.shift)
     "ArrowDown" => move_cross(0.0, 1.0, event.shift)
-    "Enter" | " " => if not event.repeat or (@may_repeat and @tool.teaches is not none) {
+    "Enter" | " " => if not event.repeat or (@may_repeat and @tool.teaches() is not none) {
       @may_repeat = true
       cancel_tap()
       dab(x, y)
@@ -126,8 +126,8 @@ fn move_cross(across: F64, down: F64, is_drag: Bool) {
   (new_x, new_y) = @viewpoint.keep_in_view((wished_x, wished_y))
   @cursor = (new_x, new_y)
   move_lens(Motion { x, y, dx: new_x - wished_x, dy: new_y - wished_y })
-  if is_drag and @tool.draws() {
-    @strokes.push(Stroke { tool: @tool, from, to: @viewpoint.place_at(new_x, new_y) })
+  if is_drag and @tool.paint is some(paint) {
+    @deeds.push(:stroke(paint, from, @viewpoint.place_at(new_x, new_y)))
   }
 }
 
@@ -147,7 +147,7 @@ pub fn press(event: PointerEvent) {
   if not event.touch { @cursor = (event.x, event.y) }
 
   from = @viewpoint.place_at(event.x, event.y)
-  @pressed = if @is_panning or @tool.draws() {
+  @pressed = if @is_panning or @tool.paint is not none {
     none
   } else {
     words = measure_words()
@@ -169,10 +169,11 @@ pub fn move(event: PointerEvent) {
   motion = moved else return
   @held_at = (motion.x, motion.y)
   if @has_grip { return }
-  if @is_panning or not @tool.draws() { return move_lens(motion) }
+  if @is_panning { return move_lens(motion) }
+  paint = @tool.paint else return move_lens(motion)
 
   from = @viewpoint.place_at(motion.x - motion.dx, motion.y - motion.dy)
-  @strokes.push(Stroke { tool: @tool, from, to: @viewpoint.place_at(motion.x, motion.y) })
+  @deeds.push(:stroke(paint, from, @viewpoint.place_at(motion.x, motion.y)))
 }
 
 pub fn lift(event: PointerEvent) {
@@ -182,14 +183,14 @@ pub fn lift(event: PointerEvent) {
   is_tap = @pointers.lift(event) and not @is_panning
   if edit @pressed is some(held) { held.follow(event) }
   match @pressed.take() {
-    none => if is_tap and @tool.draws() { dab(event.x, event.y) }
+    none => if is_tap and @tool.paint is not none { dab(event.x, event.y) }
     some(held) if held.is_canceled => {}
     some(held) if held.grip() is some(sign) and held.drag_end is not none =>
       carry(sign, destination(held, sign))
     some(held) => if is_tap or held.grip() is not none {
       // A tap on a sign stays on that sign, wherever it's let go.
       to = if held.sign is none { @viewpoint.place_at(event.x, event.y) } else { held.from }
-      @strokes.push(Stroke { tool: held.tool, from: held.from, to, words: held.words })
+      @deeds.push(held.tool.tap(Spot { at: held.from, words: held.words }, to))
     }
   }
 
@@ -198,8 +199,10 @@ pub fn lift(event: PointerEvent) {
 
 fn dab(x: F64, y: F64) {
   at = @viewpoint.place_at(x, y)
-  words = if @tool.draws() { WordSizes() } else { measure_words() }
-  @strokes.push(Stroke { tool: @tool, from: at, to: at, words })
+  @deeds.push(match @tool.paint {
+    some(paint) => :stroke(paint, at, at)
+    none => @tool.tap(Spot { at, words: measure_words() }, at)
+  })
 }
 
 pub fn cancel(event: PointerEvent) {
@@ -210,16 +213,16 @@ pub fn cancel(event: PointerEvent) {
 
 pub fn leave() { @cursor = none }
 
-// The strokes since the last frame. A brush that's held still teaches whoever walks under it.
-pub fn take_strokes() -> List<Stroke> {
-  is_held = @pointers.count() == 1 and not @is_panning and @tool.teaches is not none
+// The deeds since the last frame. A brush that's held still teaches whoever walks under it.
+pub fn take_deeds() -> List<Deed> {
+  is_held = @pointers.count() == 1 and not @is_panning and @tool.teaches() is not none
   if is_held and not @has_grip and @held_at is some((x, y)) { dab(x, y) }
-  replace(edit @strokes, [])
+  replace(edit @deeds, [])
 }
 
 // ## Moving a sign
 
-// Call this once the palace has had every stroke.
+// Call this once the palace has had every deed.
 pub fn see_signs(signs: [Sign]) {
   @known_signs = spots.places_of(signs)
   if @pressed?.sign is some(sign) and not @known_signs.has(sign) { cancel_drag() }
@@ -271,7 +274,7 @@ pub fn notice_press(event: PointerEvent) {
 
 // A move that will be refused is still sent, so that the person is told why.
 fn carry(sign: SignPlace, to: Vec2) {
-  @strokes.push(Stroke { tool: :sign, from: sign.at, to, carries: sign.id })
+  @deeds.push(:move(sign.id, to))
   if not can_stand_sign(to) { return }
   for edit known in @known_signs {
     if known.id == sign.id { known.at = to }

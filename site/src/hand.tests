@@ -162,7 +162,7 @@ test "every tool can be used with the keyboard alone" {
       :trust | :compare | :follow => {
         tab.press("enter")
         redraw(tab)
-        expect habit_of(color_at(tab, vec2(69.9, 58.7))) == chosen.teaches
+        expect habit_of(color_at(tab, vec2(69.9, 58.7))) == chosen.teaches()
       }
     }
   }

@@ -10,7 +10,7 @@ pub view Toolbar() {
   <footer class="toolbar">
     <p class="hint">
       <span>{tools.hint(hand.tool)}</span>
-      if hand.tool.teaches is some(habit) {
+      if hand.tool.teaches() is some(habit) {
         <button class="link habit-{habit.name}" on.click={controls.ask(:teach_everyone(habit))}>
           "Teach everyone"
         </button>

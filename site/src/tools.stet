@@ -3,20 +3,24 @@ import icons
 import shading { Vec2 }
 import ./rules/habits { Habit }
 import ./rules/palace { Palace, Refusal, most_signs }
-import ./spots { Spot, WordSizes }
+import ./spots { Spot }
 
-pub table Tool | label: Str | key: Str | teaches: Habit? {
+pub table Tool | label: Str | key: Str | paint: Paint? {
   look         | "Look"     | "1"      | none
-  path         | "Path"     | "2"      | none
-  lift         | "Lift"     | "3"      | none
+  path         | "Path"     | "2"      | :carpet
+  lift         | "Lift"     | "3"      | :marble
   sign         | "Sign"     | "4"      | none
-  trust        | "Trust"    | "5"      | :trust
-  compare      | "Compare"  | "6"      | :compare
-  follow       | "Follow"   | "7"      | :follow
+  trust        | "Trust"    | "5"      | :habit(:trust)
+  compare      | "Compare"  | "6"      | :habit(:compare)
+  follow       | "Follow"   | "7"      | :habit(:follow)
 }
 
-// Whether a drag makes strokes as it goes.
-pub fn Tool.draws(self) -> Bool { self is not :look | :sign }
+// What a tool leaves behind as it's dragged. Look and Sign have none, and act when they're let go.
+pub type Paint = carpet | marble | habit(Habit)
+
+pub fn Tool.teaches(self) -> Habit? {
+  if @paint is some(:habit(habit)) { habit } else { none }
+}
 
 pub table hint(tool: Tool) -> Str {
   :look    => "Tap a visitor or a sign for its story. Drag to move about, and scroll or pinch to zoom."
@@ -36,27 +40,45 @@ pub table icon(tool: Tool) -> icons.Drawing {
   :trust or :compare or :follow => icons.brush
 }
 
-// A stroke that `carries` a sign has its id, and ends where that sign is to stand. Any other stroke
-// of the Sign tool is a tap, which takes down the sign that it began on, or else puts one up where
-// it ends. A tap has the signs' `words` as they were when it began.
-pub data Stroke { tool: Tool, from: Vec2, to: Vec2, carries: Int? = none, words: WordSizes = Map() }
+// One use of a tool. A `tap` is the Sign tool's, and takes down the sign that it began on, or else
+// puts one up where it ended. A `move` has a sign's id, and where that sign is to stand.
+//
+// A tap or a look has a spot and not an id. Several deeds may come between two frames, and only the
+// palace knows which signs those before it have put up or taken down.
+pub type Deed =
+  | stroke(paint: Paint, from: Vec2, to: Vec2)
+  | tap(began: Spot, ended: Vec2)
+  | move(id: Int, to: Vec2)
+  | look(Spot)
 
-// The id of the sign that the stroke began on.
-fn Stroke.sign_in(self, palace: Palace) -> Int? {
-  @carries else Spot { at: @from, words: @words }.sign_in(palace)
+// What a tap of the Look or the Sign tool does.
+pub fn Tool.tap(self, began: Spot, ended: Vec2) -> Deed {
+  require @paint is none
+
+  if self == :look { :look(Spot { ..began, at: ended }) } else { :tap(began, ended) }
 }
 
-pub fn Stroke.apply(self, edit palace: Palace) {
-  // A stroke that begins on a sign never adds one, and no stroke moves or takes down a sign that it
+// The id of the sign that it may move or take down.
+spec fn Deed.target(self, palace: Palace) -> Int? {
+  match self {
+    :tap(began, _) => began.sign_in(palace)
+    :move(id, _) => id
+    :stroke(_, _, _) | :look(_) => none
+  }
+}
+
+pub fn Deed.apply(self, edit palace: Palace) {
+  spec pressed = @target(old palace)
+
+  // Only a tap that begins off the signs adds one, and no deed moves or takes down a sign that it
   // didn't begin on.
-  spec pressed = @sign_in(old palace)
-  claim if pressed is not none { palace.signs.size <= (old palace).signs.size }
+  claim palace.signs.size <= (old palace).signs.size or (self is :tap(_, _) and pressed is none)
   claim every earlier in (old palace).signs {
     earlier.id == pressed or any sign in palace.signs { identical(sign, earlier) }
   }
 
   // Unless it's refused, a tap takes down the sign that it began on, or else adds one.
-  claim if succeeds and @tool == :sign and @carries is none {
+  claim if succeeds and self is :tap(_, _) {
     if pressed is some(id) {
       every sign in palace.signs { sign.id != id }
     } else {
@@ -64,16 +86,14 @@ pub fn Stroke.apply(self, edit palace: Palace) {
     }
   }
 
-  match @tool {
-    :look => {}
-    :path => palace.lay_carpet(@from, @to)
-    :lift => palace.lift_carpet(@from, @to)
-    :sign if @carries is some(id) => palace.move_sign(id, @to)
-    :sign if @sign_in(palace) is some(id) => palace.remove_sign(id)
-    :sign => palace.place_sign(@to)
-    :trust => palace.teach(:trust, @from, @to)
-    :compare => palace.teach(:compare, @from, @to)
-    :follow => palace.teach(:follow, @from, @to)
+  match self {
+    :stroke(:carpet, from, to) => palace.lay_carpet(from, to)
+    :stroke(:marble, from, to) => palace.lift_carpet(from, to)
+    :stroke(:habit(habit), from, to) => palace.teach(habit, from, to)
+    :tap(began, _) if began.sign_in(palace) is some(id) => palace.remove_sign(id)
+    :tap(_, ended) => palace.place_sign(ended)
+    :move(id, to) => palace.move_sign(id, to)
+    :look(_) => {}
   }
 }
 

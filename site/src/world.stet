@@ -6,8 +6,7 @@ import ./rules/design { Design }
 import ./rules/habits { Habit }
 import ./rules/palace { Palace, ticks_per_second }
 import ./rules/results { Results }
-import ./spots { Spot }
-import ./tools { Stroke }
+import ./tools { Deed }
 import ./watching { Subject }
 
 // The first picture is of a palace that has been open for this many seconds.
@@ -53,7 +52,7 @@ pub type Opening = start_over | bring_back(Design)
 
 // `may_discard` is whether the person has agreed to lose their paths and signs.
 pub type Request =
-  | stroke(Stroke)
+  | deed(Deed)
   | teach_everyone(Habit)
   | set_arrivals(Size)
   | set_dove_speed(Size)
@@ -65,7 +64,9 @@ pub spec fn Request.discards(self) -> Bool { self is :reopen(_, true) }
 
 // A brush that's held makes a stroke at each frame, so those mustn't each send the carpets to the
 // GPU. Other requests are too few for that to matter.
-fn Request.keeps_rugs(self) -> Bool { self is :stroke(stroke) and stroke.tool is not :path | :lift }
+fn Request.keeps_rugs(self) -> Bool {
+  self is :deed(deed) and deed is not :stroke(:carpet | :marble, _, _)
+}
 
 // What's left for the page to do, once a request has been granted.
 pub type Sequel = nothing | run_trial(Design) | close_table
@@ -99,7 +100,7 @@ pub fn World.grant(edit self, request: Request, results: Results) -> Sequel {
 
   var sequel = Sequel.nothing
   match request {
-    :stroke(stroke) => @apply(stroke)
+    :deed(deed) => @apply(deed)
     :teach_everyone(habit) => @palace.teach_everyone(habit)
     :set_arrivals(per_second) => @palace.settings.arrivals = per_second
     :set_dove_speed(speed) => @palace.settings.dove_speed = speed
@@ -115,12 +116,9 @@ pub fn World.grant(edit self, request: Request, results: Results) -> Sequel {
   sequel
 }
 
-fn World.apply(edit self, stroke: Stroke) {
-  stroke.apply(edit @palace)
-  if stroke.tool == :look
-      and watching.subject_at(@palace, Spot { at: stroke.to, words: stroke.words }) is some(seen) {
-    @subject = seen
-  }
+fn World.apply(edit self, deed: Deed) {
+  deed.apply(edit @palace)
+  if deed is :look(spot) and watching.subject_at(@palace, spot) is some(seen) { @subject = seen }
 }
 
 fn World.would_discard(self, opening: Opening, results: Results) -> Bool {

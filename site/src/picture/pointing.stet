@@ -29,7 +29,7 @@ pub fn add_cursor(edit all: List<Mark>, cursor: Cursor) {
   }
 
   at = cursor.at else return
-  if cursor.tool.teaches is some(habit) {
+  if cursor.tool.teaches() is some(habit) {
     all.push(marks.round(:halo, at, brush_radius * 1.5, color_of(habit), 0.2))
     all.push(marks.round(:ring, at, brush_radius, color_of(habit)))
   }
