@@ -1,6 +1,7 @@
 // Turns the pointer and the keys into deeds of the chosen tool, and into moves of the lens.
 import shading { Vec2, vec2 }
 import extra/gestures { Motion, Pointers }
+import ./hand/press { Press }
 import ./labels
 import ./lens { Lens }
 import ./rules/palace { can_stand_sign }
@@ -28,38 +29,8 @@ var is_panning = false
 // under it, so it keeps track of the signs.
 var known_signs: List<SignPlace> = []
 
-// A press that has hold of a sign is a drag once it has been this many pixels from where it began.
-// `Pointers` allows a finger more, which on a phone is nearly three tiles.
-const shortest_drag = 4.0
-
-// A press of the Look or the Sign tool. It began with the event `start`, at the place `from`, and
-// on `sign` if there was a sign there. `drag_end` is its pixel now, once it has gone far enough for
-// a drag. One that's canceled lasts until it's let go, so that the rest of it does nothing.
-data Press {
-  tool: Tool,
-  start: PointerEvent,
-  from: Vec2,
-  words: WordSizes,
-  sign: SignPlace?,
-  drag_end: (F64, F64)? = none,
-  is_canceled: Bool = false,
-}
-
-// The sign that it has hold of.
-fn Press.grip(self) -> SignPlace? {
-  if @tool == :sign { @sign } else { none }
-}
-
-fn Press.follow(edit self, event: PointerEvent) {
-  if event.id != @start.id or @grip() is none { return }
-
-  // This goes by the window, since the picture may shift under a pointer that's still.
-  gone = (event.client_x - @start.client_x).hypot(event.client_y - @start.client_y)
-  if gone >= shortest_drag or @drag_end is not none { @drag_end = (event.x, event.y) }
-}
-
 var pressed: Press? = none
-live has_grip = @pressed?.grip() is not none
+live has_grip = @pressed?.keeps_pointer() == true
 
 // The id of the sign that the cross took along on its last step, unless it has gone on alone since.
 var in_tow: Int? = none
@@ -115,7 +86,7 @@ fn move_cross(across: F64, down: F64, is_drag: Bool) {
   if towed is some(sign) {
     step = plan.nearest_eighth(vec2(F32(across), F32(down)) / F32(@viewpoint.zoom.scale))
     cancel_tap()
-    carry(sign, sign.at + step)
+    carry(sign.id, sign.at + step)
     if not can_stand_sign(sign.at + step) { return }
 
     // The cross takes the sign's step, or it would creep off the sign.
@@ -150,14 +121,8 @@ pub fn press(event: PointerEvent) {
   @pressed = if @is_panning or @tool.paint is not none {
     none
   } else {
-    words = measure_words()
-    Press {
-      tool: @tool,
-      start: event,
-      from,
-      words,
-      sign: Spot { at: from, words }.sign_among(@known_signs),
-    }
+    began = Spot { at: from, words: measure_words() }
+    Press(@tool, event, began, began.sign_among(@known_signs))
   }
 }
 
@@ -178,19 +143,16 @@ pub fn move(event: PointerEvent) {
 
 pub fn lift(event: PointerEvent) {
   // This pointer went down somewhere else, or as the second half of a double click.
-  if @pressed is some(held) and held.start.id != event.id { return }
+  if @pressed is some(held) and not held.owns(event) { return }
 
   is_tap = @pointers.lift(event) and not @is_panning
   if edit @pressed is some(held) { held.follow(event) }
   match @pressed.take() {
     none => if is_tap and @tool.paint is not none { dab(event.x, event.y) }
-    some(held) if held.is_canceled => {}
-    some(held) if held.grip() is some(sign) and held.drag_end is not none =>
-      carry(sign, destination(held, sign))
-    some(held) => if is_tap or held.grip() is not none {
-      // A tap on a sign stays on that sign, wherever it's let go.
-      to = if held.sign is none { @viewpoint.place_at(event.x, event.y) } else { held.from }
-      @deeds.push(held.tool.tap(Spot { at: held.from, words: held.words }, to))
+    some(held) => match held.deed(@viewpoint.place_at(event.x, event.y), is_tap, @viewpoint) {
+      some(:move(id, to)) => carry(id, to)
+      some(deed) => @deeds.push(deed)
+      none => {}
     }
   }
 
@@ -244,39 +206,27 @@ fn sign_to_tow(at: Vec2) -> SignPlace? {
     else spot.sign_among(@known_signs)
 }
 
-// Where the sign would stand if it were let go now. The drag is measured in pixels and rounded by
-// itself, so that the same drag backward is exactly its opposite.
-fn destination(held: Press, sign: SignPlace) -> Vec2 {
-  (x, y) = held.drag_end else return sign.at
-  dragged = vec2(F32(x - held.start.x), F32(y - held.start.y)) / F32(@viewpoint.tile_pixels())
-  lens_moved = @viewpoint.place_at(held.start.x, held.start.y) - held.from
-  sign.at + plan.nearest_eighth(dragged + lens_moved)
-}
-
-pub fn outline() -> Vec2? {
-  held = try @pressed
-  if held.is_canceled { none } else { destination(held, try held.grip()) }
-}
+pub fn outline() -> Vec2? { (try @pressed).outline(@viewpoint) }
 
 pub fn cancel_drag() {
-  if edit @pressed is some(held) { held.is_canceled = true }
+  if edit @pressed is some(held) { held.cancel() }
 }
 
 // A key may change which sign is at the place where a tap began.
 fn cancel_tap() {
-  if @pressed?.drag_end is none { cancel_drag() }
+  if @pressed is some(held) and not held.is_drag() { cancel_drag() }
 }
 
 // A second finger cancels a drag wherever on the page it lands.
 pub fn notice_press(event: PointerEvent) {
-  if @pressed?.start.id != event.id { cancel_drag() }
+  if @pressed is some(held) and not held.owns(event) { cancel_drag() }
 }
 
 // A move that will be refused is still sent, so that the person is told why.
-fn carry(sign: SignPlace, to: Vec2) {
-  @deeds.push(:move(sign.id, to))
+fn carry(id: Int, to: Vec2) {
+  @deeds.push(:move(id, to))
   if not can_stand_sign(to) { return }
   for edit known in @known_signs {
-    if known.id == sign.id { known.at = to }
+    if known.id == id { known.at = to }
   }
 }
