@@ -11,10 +11,12 @@ import ./about { About }
 import ./controls
 import ./echoes
 import ./hand
+import ./hand/aim
+import ./hand/keyboard
+import ./hand/pointer
 import ./labels { Label, Labels }
 import ./ledger { Ledger, Sum, Tides, Waits }
 import ./notice { Fullness, Notice }
-import ./picture/pointing { Cursor }
 import ./picture/scene { Sight }
 import ./rules/palace { Refusal }
 import ./toolbar { Toolbar }
@@ -68,7 +70,7 @@ task play {
     if replace(edit @is_gpu_new, false) { world.forget_gpu() }
 
     graphics.resize_to_display(canvas)
-    hand.resize(F64(canvas.client_width), F64(canvas.client_height))
+    aim.resize(F64(canvas.client_width), F64(canvas.client_height))
     places = world.palace.places()
     pass_input(edit world)
     world.advance(seconds, controls.pace)
@@ -87,10 +89,10 @@ task play {
 }
 
 // A dialog hides the outline, and keeps Escape for itself.
-task cancel_drag_under_dialog {
+task cancel_press_under_dialog {
   run while trials.shows_table or controls.shows_help or controls.offer_to_discard.running
 
-  hand.cancel_drag()
+  pointer.cancel_press()
 }
 
 fn pass_input(edit world: World) {
@@ -116,14 +118,7 @@ fn pass_input(edit world: World) {
 }
 
 fn sight() -> Sight {
-  cursor = Cursor {
-    tool: hand.tool,
-    at: hand.place(),
-    outline: hand.outline(),
-    is_on_sign: hand.is_on_sign(),
-  }
-
-  Sight { camera: hand.viewpoint.camera(), cursor, hides_crowd: controls.hides_crowd }
+  Sight { camera: aim.viewpoint.camera(), cursor: hand.cursor(), hides_crowd: controls.hides_crowd }
 }
 
 view Page() {
@@ -132,15 +127,15 @@ view Page() {
   <main
     class="dark"
     on.mount={echoes.listen(element)}
-    on.pointerdown={hand.notice_press(event)}
+    on.pointerdown={pointer.cancel_for_other_pointer(event)}
     on.keydown={
-      if event.key == "Escape" { hand.cancel_drag() }
+      if event.key == "Escape" { pointer.cancel_press() }
       if @keys.press(event, controls.commands) is some(id) and not event.repeat { controls.run(id) }
     }
   >
     <div class="palace">
       <Picture/>
-      <Labels labels={@captions} lens={hand.viewpoint}/>
+      <Labels labels={@captions} lens={aim.viewpoint}/>
       if @fullness is some(fullness) { <Notice fullness={fullness}/> }
       <KeyboardAids/>
       if @has_gpu == false { <p class="alert">"This page needs WebGPU."</p> }
@@ -171,22 +166,25 @@ view Picture() {
     aria-label="A palace seen from above, with seven wings of petition counters round a marble court."
     class="tool-{hand.tool.name}"
     tabindex="0"
-    on.keydown={hand.press_key(event)}
-    on.blur={hand.lose_focus()}
+    on.keydown={keyboard.press_key(event, hand.tool)}
+    on.blur={keyboard.lose_focus()}
     on.mount={@screen = element}
-    on.pointerdown={hand.press(event)}
-    on.pointermove={hand.move(event)}
-    on.pointerup={hand.lift(event)}
-    on.pointercancel={hand.cancel(event)}
-    on.pointerleave={hand.leave()}
-    on.wheel.prevent={hand.move_lens(gestures.wheel(event, always_zooms: true))}
+    on.pointerdown={pointer.go_down(event, hand.tool)}
+    on.pointermove={
+      keyboard.stop_towing()
+      pointer.move(event, hand.tool)
+    }
+    on.pointerup={pointer.go_up(event, hand.tool)}
+    on.pointercancel={pointer.forget(event)}
+    on.pointerleave={aim.leave()}
+    on.wheel.prevent={aim.move_lens(gestures.wheel(event, always_zooms: true))}
     on.contextmenu={event.prevent_default()}
   ></canvas>
 }
 
 // These only show while the picture has the keyboard's focus.
 view KeyboardAids() {
-  (x, y) = hand.cross
+  (x, y) = aim.cross
 
   <div class="keyboard-aids">
     <span class="cross" style.left="{x}px" style.top="{y}px"></span>
