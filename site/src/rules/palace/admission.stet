@@ -14,6 +14,12 @@ fn Palace.admit_visitors(edit self) {
   for gate in 0..plan.gate_count {
     chance = arrivals.chance_at(gate, @settings.arrivals)
     for _ in 0..arrivals.tries_per_tick {
+      // Without this, the proof that newcomers have new ids takes a long search.
+      invariant @crowd.arrived >= old @crowd.arrived
+      invariant every i in old @crowd.walkers.size..@crowd.walkers.size {
+        @crowd.walkers[i].id >= old @crowd.arrived and @crowd.walkers[i].decision is none
+      }
+
       has_room = @crowd.count_inside() < capacity
       if has_room and @rng.chance(chance) { @admit_at(gate) }
     }

@@ -45,6 +45,9 @@ pub fn Palace.place_sign(edit self, near: Vec2) {
   @signs.push(news.new_sign(@signs_made, at, @crowd, @now))
   @signs_made += 1
   @is_rearranged = true
+
+  // The palace claims this too. Without this step, that proof takes a long search.
+  prove every sign in @signs { can_stand_sign(sign.at) }
 }
 
 pub fn Palace.move_sign(edit self, id: Int, near: Vec2) {
